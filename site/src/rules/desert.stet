@@ -1,0 +1,103 @@
+// What a desert is made of. The journey's rules hold for any desert, and places/ has the real one.
+
+pub type Couplet = [Text; 2]
+
+// Nothing is free, and nothing takes the whole morning.
+pub type Seconds = Int where 1 <= it <= 600
+
+// Food is counted in crumbs. A negative number is food that she gives up.
+pub type Crumbs = Int where -99 <= it <= 99
+
+// Stops are numbered outward: the nest is 0, then come the places, and the far end is last.
+pub type Stop = Int where 0 <= it <= 99
+
+pub table Verb | label: Str        | is_debt: Bool {
+  topple       | "Topple"          | false
+  borrow       | "Borrow"          | true
+  promise      | "Promise"         | true
+  leave        | "Leave for later" | false
+}
+
+// A borrowed thing, which helps until she gives it back.
+pub table Gift | label: Str    | effect: Str {
+  parasol      | "Thistledown" | "No glare on any road"
+  dew          | "Dewdrop"     | "Every road is 4 s quicker"
+  sling        | "Silk sling"  | "Her load weighs half"
+  blade        | "Glass blade" | "Carves in half the time"
+}
+
+pub type Landmark = thistle | pit | dune | skull | cairn | bottle
+pub type Season = early | ripe | late
+pub type Omen = help | trouble
+
+// One way through a return scene.
+pub data Reply {
+  label: Text,
+  seconds: Seconds,
+  crumbs: Crumbs = 0,
+  keeps_word: Bool = false,
+  verse: Couplet,
+}
+
+// The last reply never asks for food, so an ant with none to spare can still get past.
+pub data Scene { omen: Omen, verse: Couplet, replies: List<Reply> }
+  where replies.size > 0 and replies[replies.size - 1].crumbs >= 0
+
+// A way home that passes by at least one place.
+pub data Shortcut { name: Text, from: Stop, to: Stop, seconds: Seconds } where to + 1 < from
+
+// Something to do on the way out, with all that can come of it. `ripens` and `spoils` are counted
+// from the moment that the deed is finished.
+pub data Deed {
+  verb: Verb,
+  label: Text,
+  hint: Text,
+  seconds: Seconds,
+  gift: Gift? = none,
+  shortcut: Shortcut? = none,
+  verse: Couplet,
+  ripens: Seconds,
+  spoils: Seconds,
+  early: Scene,
+  ripe: Scene,
+  late: Scene,
+  unmet: Couplet,  // This is sung if she never comes back this way.
+} where ripens < spoils
+
+pub data Place { landmark: Landmark, name: Text, verse: Couplet, deeds: List<Deed> }
+  where deeds.size > 0
+
+pub data Burden { label: Text, seconds: Seconds, crumbs: Crumbs, verse: Couplet } where crumbs > 0
+
+pub data Desert { places: List<Place>, burdens: List<Burden> }
+  where places.size < 99 and burdens.size > 0
+
+pub fn Desert.far_end(self) -> Stop { @places.size + 1 }
+
+pub fn Deed.season(self, age: Int) -> Season {
+  claim (result == :early) == (age < @ripens)
+  claim (result == :late) == (age >= @spoils)
+
+  if age < @ripens { :early } else if age < @spoils { :ripe } else { :late }
+}
+
+pub fn Deed.scene(self, season: Season) -> read Scene {
+  match season {
+    :early => @early
+    :ripe => @ripe
+    :late => @late
+  }
+}
+
+// How long until the deed next turns, if it turns into help.
+pub fn Deed.seconds_until_help(self, age: Size) -> Seconds? {
+  claim if result is some(wait) {
+    @scene(@season(age + wait)).omen == :help and @season(age + wait - 1) != @season(age + wait)
+  }
+
+  match @season(age) {
+    :early if @ripe.omen == :help => @ripens - age
+    :ripe if @late.omen == :help => @spoils - age
+    else => none
+  }
+}

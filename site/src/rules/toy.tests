@@ -1,0 +1,44 @@
+// A desert of three places, with round numbers that can be added up by hand.
+import ./desert { Burden, Couplet, Deed, Desert, Place, Reply, Scene, Shortcut, Verb }
+
+fn sung(words: Str) -> Couplet { ["{words} 1", "{words} 2"] }
+
+fn reply(label: Str) -> Reply { Reply { label, seconds: 20, verse: sung(label) } }
+
+// It takes 10 s, and is help from 100 s to 200 s later.
+pub fn toy_deed(verb: Verb) -> Deed {
+  pay = Reply { ..reply("pay"), seconds: 5, crumbs: -2, keeps_word: true }
+  gather = Reply { ..reply("gather"), seconds: 5, crumbs: 3, keeps_word: true }
+  Deed {
+    verb,
+    label: verb.name,
+    hint: "",
+    seconds: 10,
+    verse: sung(verb.name),
+    ripens: 100,
+    spoils: 200,
+    early: Scene { omen: :trouble, verse: sung("early"), replies: [pay, reply("pass")] },
+    ripe: Scene { omen: :help, verse: sung("ripe"), replies: [gather, reply("pass")] },
+    late: Scene { omen: :trouble, verse: sung("late"), replies: [reply("pass")] },
+    unmet: sung("unmet"),
+  }
+}
+
+pub fn toy_desert() -> Desert {
+  tunnel = Shortcut { name: "tunnel", from: 3, to: 1, seconds: 20 }
+  Desert {
+    places: [
+      place("first", [toy_deed(:leave), Deed { ..toy_deed(:topple), shortcut: tunnel }]),
+      place("second", [toy_deed(:promise), Deed { ..toy_deed(:borrow), gift: :sling }]),
+      place("third", [toy_deed(:leave), Deed { ..toy_deed(:borrow), gift: :blade }]),
+    ],
+    burdens: [
+      Burden { label: "light", seconds: 10, crumbs: 2, verse: sung("light") },
+      Burden { label: "heavy", seconds: 30, crumbs: 40, verse: sung("heavy") },
+    ],
+  }
+}
+
+fn place(name: Str, deeds: List<Deed>) -> Place {
+  Place { landmark: :thistle, name, verse: sung(name), deeds }
+}
