@@ -34,7 +34,7 @@ pub fn toy_desert() -> Desert {
     ],
     burdens: [
       Burden { label: "light", seconds: 10, crumbs: 2, verse: sung("light") },
-      Burden { label: "heavy", seconds: 30, crumbs: 40, verse: sung("heavy") },
+      Burden { label: "heavy", seconds: 30, crumbs: 45, verse: sung("heavy") },
     ],
   }
 }

@@ -1,0 +1,80 @@
+import ./toy { toy_desert }
+
+fn played(picks: [Int]) -> Journey {
+  replay(toy_desert(), picks) else panic("a pick isn't offered")
+}
+
+fn costs(journey: Journey) -> List<Int> { journey.offers().map(offer => offer.seconds) }
+
+fn route(journey: Journey) -> List<Int> { journey.visits.map(visit => visit.stop) }
+
+// These reach the far end at 87 s, having left marks at 24, 48 and 72 s.
+const plain: List<Int> = [0, 0, 0, 0, 0, 0, 0]
+const with_tunnel: List<Int> = [0, 1, 0, 0, 0, 0, 0]
+const with_gifts: List<Int> = [0, 0, 0, 1, 0, 1, 0]
+
+test "the way out leaves a mark at each place" {
+  journey = played(plain)
+  expect journey.marks.map(mark => mark.left_at) == [24, 48, 72]
+  expect (journey.stop, journey.now) == (4, 87)
+  expect costs(journey) == [10, 30]
+}
+
+test "the way home is the way out, backward" {
+  journey = played(plain + [0, 0, 0, 0, 1, 0, 1, 0])
+  expect route(journey) == [3, 2, 1, 0]
+  expect journey.phase == :home and journey.offers().is_empty()
+}
+
+test "a road home costs running, glare and load" {
+  journey = played(plain + [0])
+  expect journey.pace() == Pace { running: 14, glare: 1, load: 4 }
+  expect costs(journey) == [19, 1]
+}
+
+test "a shortcut is offered only where it starts, and only if she learned it" {
+  expect costs(played(with_tunnel + [0])) == [19, 1]
+  expect costs(played(plain + [0, 0, 0])) == [20, 1]
+  expect costs(played(with_tunnel + [0, 0, 0])) == [20, 26, 1]
+  expect route(played(with_tunnel + [0, 0, 0, 1, 1, 0])) == [3, 1, 0]
+}
+
+test "waiting turns trouble into help" {
+  // She's back at 116 s, and what she left at 72 s ripens at 172 s.
+  early = played(plain + [0, 0])
+  expect early.return_scene()?.omen == :trouble and costs(early) == [20, 56]
+  ripe = played(plain + [0, 0, 1])
+  expect ripe.now == 172 and ripe.return_scene()?.omen == :help
+  expect played(plain + [0, 0, 1, 0]).load == 5
+}
+
+test "she can't pay or drop her last crumb" {
+  expect played(plain + [0, 0]).offers().all(offer => not asks_for_food(offer))
+  expect played(with_gifts + [1, 0]).offers().any(asks_for_food)
+  expect costs(played(plain + [0, 1])) == [17]
+}
+
+fn asks_for_food(offer: Offer) -> Bool { offer.choice is :reply(reply) and reply.crumbs < 0 }
+
+test "a borrowed thing helps until it's given back" {
+  expect costs(played(with_gifts)) == [5, 15]
+  expect played(with_gifts + [1]).pace().load == 45
+  expect played(with_gifts + [1, 0, 1, 0, 1]).holds(:sling)
+  expect not played(with_gifts + [1, 0, 1, 0, 0]).holds(:sling)
+}
+
+test "noon catches her on the road, and she never arrives" {
+  journey = played(plain + [1, 0, 0, 0, 0, 0, 0, 0])
+  expect journey.phase == :caught and journey.now > 600
+  expect route(journey) == [3, 2, 1] and journey.offers().is_empty()
+}
+
+test "an offer that's out of date, or cut in price, is refused" {
+  var journey = played([])
+  run = journey.offers()[0]
+  expect journey.choose(Offer { ..run, seconds: 1 }) fails NotOffered {}
+  journey.choose(run)
+  expect journey.choose(run) fails NotOffered {}
+  expect journey.now == 14
+  expect replay(toy_desert(), [0, 7]) is none
+}
