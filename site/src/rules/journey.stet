@@ -38,6 +38,44 @@ pub type Journey {
   pub readonly visits: List<Visit> = [],
   pub readonly steps: List<Step> = [],
 }
+  // The way home goes back one stop at a time, except by a shortcut that a deed of hers revealed.
+  claim every i, visit in @visits {
+    from = if i == 0 { @desert.far_end() } else { @visits[i - 1].stop }
+    match visit.shortcut {
+      none => visit.stop == from - 1
+      some(way) => way.from == from and way.to == visit.stop and is_known(way, @marks)
+    }
+  }
+  // Each mark is one of its own place's deeds.
+  claim @marks.size <= @desert.places.size
+  claim every i, mark in @marks { @desert.places[i].deeds.has(mark.deed) }
+  // The clock is the sum of the costs that she accepted, and she's lost only if it passes noon.
+  claim @now == @steps.sum(step => step.offer.seconds) and @now >= 0
+  claim (@phase == :caught) == (@now > noon)
+  claim every mark in @marks { 0 <= mark.left_at <= @now }
+  // She turns back only when she has left a mark everywhere, and always carries something home.
+  claim if @burden is none {
+    @load == 0 and @visits.is_empty() and match @phase {
+      :scene => @marks.size == @stop - 1
+      :road => @marks.size == @stop
+      :home => false
+      :caught => true
+    }
+  } else {
+    @load >= 1
+      and @marks.size == @desert.places.size
+      and @stop
+        == (if @visits.is_empty() { @desert.far_end() } else { @visits[@visits.size - 1].stop })
+  }
+  claim 0 <= @stop <= @desert.far_end()
+  claim if @burden is not none { (@phase == :home) == (@stop == 0) }
+  claim if @burden is not none and @phase == :scene {
+    @stop < @desert.far_end() and @visits[@visits.size - 1].met_at == @now
+  }
+
+spec fn is_known(way: Shortcut, marks: [Mark]) -> Bool {
+  marks.any(mark => mark.deed.shortcut == way)
+}
 
 pub fn Journey.new(desert: Desert) -> Journey { Journey { desert: Frozen.of(desert) } }
 
@@ -60,6 +98,20 @@ pub fn Journey.holds(self, gift: Gift) -> Bool {
 
 // The return scene that she's facing, if she's facing one.
 pub fn Journey.return_scene(self) -> read Scene? {
+  claim (result is not none) == (@phase == :scene and @burden is not none)
+  claim if result is some(scene) {
+    deed = @marks[@stop - 1].deed
+    age = @now - @marks[@stop - 1].left_at
+    scene
+      == (if age < deed.ripens {
+        deed.early
+      } else if age < deed.spoils {
+        deed.ripe
+      } else {
+        deed.late
+      })
+  }
+
   if @phase != :scene or not @is_homeward() { return none }
   mark = @marks[@stop - 1]
   mark.deed.scene(mark.season_at(@now))
@@ -67,7 +119,30 @@ pub fn Journey.return_scene(self) -> read Scene? {
 
 // All that she can do now, each with its cost.
 pub fn Journey.offers(self) -> List<Offer> {
+  // She's never stuck, and no choice is free or turns the clock back.
+  claim result.is_empty() == @is_over()
+  claim every offer in result { offer.seconds >= 1 }
+  claim every offer in result { @permits(offer.choice) }
+
   @choices().map(choice => Offer { choice, seconds: @cost(choice) })
+}
+
+// When each kind of choice may be offered.
+spec fn Journey.permits(self, choice: Choice) -> Bool {
+  is_out = @burden is none
+  match choice {
+    :act(deed) => @phase == :scene
+      and is_out
+      and @stop < @desert.far_end()
+      and @desert.places[@stop - 1].deeds.has(deed)
+    :lift(_) => @phase == :scene and is_out and @stop == @desert.far_end()
+    :reply(reply) =>
+      @load + reply.crumbs > 0 and @return_scene() is some(scene) and scene.replies.has(reply)
+    :wait(seconds) => @phase == :scene and not is_out and seconds >= 1
+    :run => @phase == :road
+    :cut(way) => @phase == :road and not is_out and way.from == @stop and is_known(way, @marks)
+    :shed => @phase == :road and @load > 1
+  }
 }
 
 fn Journey.choices(self) -> List<Choice> {
@@ -81,9 +156,13 @@ fn Journey.choices(self) -> List<Choice> {
 }
 
 fn Journey.roads(self) -> List<Choice> {
+  proved require @phase == :road
+
   var choices: List<Choice> = [:run]
   if not @is_homeward() { return choices }
   for mark in @marks {
+    invariant choices.size > 0 and every choice in choices { @permits(choice) }
+
     if mark.deed.shortcut is some(way) and way.from == @stop { choices.push(:cut(way)) }
   }
 
@@ -140,7 +219,20 @@ pub fn Journey.destination(self, choice: Choice) -> Int {
 
 // Takes one of `offers`. If noon comes before it's done, then nothing comes of it.
 pub fn Journey.choose(edit self, offer: Offer) {
+  claim succeeds == (old @offers()).has(offer)
+  claim if fails { identical(self, old self) } else { @now == old @now + offer.seconds }
+
+  // What she has left is never changed, and she takes a shortcut only by choosing it.
+  claim every i, mark in old @marks { @marks[i] == mark }
+  claim if @marks.size > old @marks.size {
+    offer.choice is :act(deed) and @marks == old @marks + [Mark { deed, left_at: @now }]
+  }
+
+  claim if @stop < old @stop - 1 { offer.choice is :cut(_) }
+
   if not @offers().has(offer) { fail NotOffered {} }
+  prove @permits(offer.choice)
+  destination = @destination(offer.choice)
   @steps.push(Step { offer, stop: @stop, began: @now })
   @now += offer.seconds
   if @now > noon {
@@ -166,10 +258,10 @@ pub fn Journey.choose(edit self, offer: Offer) {
     :wait(_) => @visits[@visits.size - 1].met_at = @now
     :shed => @load -= 1
     :run | :cut(_) => {
-      @stop = @destination(offer.choice)
+      @stop = destination
       @phase = if @stop == 0 { :home } else { :scene }
       shortcut = if offer.choice is :cut(way) { some(way) } else { none }
-      if @is_homeward() { @visits.push(Visit { stop: @stop, shortcut, met_at: @now }) }
+      if @burden is not none { @visits.push(Visit { stop: @stop, shortcut, met_at: @now }) }
     }
   }
 }
@@ -183,4 +275,12 @@ pub fn replay(desert: Desert, picks: [Int]) -> Journey? {
   }
 
   journey
+}
+
+// No shortcut, however it's laid out, can send her back outward or to the same place twice.
+pub proof fn never_doubles_back(journey: Journey, earlier: Int, later: Int) {
+  require 0 <= earlier < later < journey.visits.size
+  claim journey.visits[later].stop < journey.visits[earlier].stop
+
+  if earlier < later - 1 { never_doubles_back(journey, earlier, later - 1) }
 }
