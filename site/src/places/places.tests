@@ -1,9 +1,10 @@
 import ../rules/desert { Deed, Place, Season }
 import ./dune
 import ./pit
+import ./skull
 import ./thistle
 
-const places: List<Place> = [thistle.place, pit.place, dune.place]
+const places: List<Place> = [thistle.place, pit.place, dune.place, skull.place]
 
 fn all_deeds() -> List<Deed> { places.flat_map(place => place.deeds) }
 
