@@ -1,10 +1,11 @@
 import ../rules/desert { Deed, Place, Season }
+import ./cairn
 import ./dune
 import ./pit
 import ./skull
 import ./thistle
 
-const places: List<Place> = [thistle.place, pit.place, dune.place, skull.place]
+const places: List<Place> = [thistle.place, pit.place, dune.place, skull.place, cairn.place]
 
 fn all_deeds() -> List<Deed> { places.flat_map(place => place.deeds) }
 
