@@ -85,7 +85,7 @@ const topple = Deed {
         crumbs: -2,
         verse: [
           "The beetle, who has not forgotten, names",
-          "her price, which covers carriage, and claims.",
+          "a fare that covers damages and claims.",
         ],
       },
       slog,
@@ -181,7 +181,7 @@ const say_nothing = Reply {
   seconds: 12,
   verse: [
     "She has no breath for stories, and goes past.",
-    "The question hangs there, upside down, unasked.",
+    "The beetle's first adventure is her last.",
   ],
 }
 

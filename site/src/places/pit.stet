@@ -178,7 +178,10 @@ const promise = Deed {
       cheat,
     ],
   },
-  unmet: ["He lays a place for dinner, in the sand.", "He'll never trust another. Understand?"],
+  unmet: [
+    "He smooths his funnel, ready for his guest,",
+    "and waits, and goes on hoping for the best.",
+  ],
 }
 
 const pass_grain = Reply {

@@ -1,13 +1,6 @@
-import ../rules/desert { Deed, Place, Season }
-import ./cairn
-import ./dune
-import ./pit
-import ./skull
-import ./thistle
+import ../rules/desert { Deed, Season }
 
-const places: List<Place> = [thistle.place, pit.place, dune.place, skull.place, cairn.place]
-
-fn all_deeds() -> List<Deed> { places.flat_map(place => place.deeds) }
+fn all_deeds() -> List<Deed> { whole.places.flat_map(place => place.deeds) }
 
 test "every deed can ripen into help, and into trouble" {
   for deed in all_deeds() {

@@ -1,0 +1,69 @@
+// The desert that the page plays in.
+import ../rules/desert { Burden, Couplet, Desert }
+import ./bottle
+import ./cairn
+import ./dune
+import ./pit
+import ./skull
+import ./thistle
+
+pub const whole = Desert {
+  places: [thistle.place, pit.place, dune.place, skull.place, cairn.place, bottle.place],
+  burdens: [
+    Burden {
+      label: "Snip off a wing",
+      seconds: 8,
+      crumbs: 2,
+      verse: [
+        "She takes one wing, a window made of light,",
+        "and turns for home, and holds her window tight.",
+      ],
+    },
+    Burden {
+      label: "Saw off a haunch",
+      seconds: 20,
+      crumbs: 5,
+      verse: [
+        "She saws the leg that leapt across the sea,",
+        "and turns for home, and buckles at the knee.",
+      ],
+    },
+    Burden {
+      label: "Take the head of the prince",
+      seconds: 36,
+      crumbs: 9,
+      verse: [
+        "She takes the head, horns, helmet, eyes and all,",
+        "and turns for home, magnificent and small.",
+      ],
+    },
+  ],
+}
+
+pub const setting_out: List<Couplet> = [
+  ["The sand grows hot. The hunters slink away.", "Ten minutes: that is all an ant calls day."],
+  ["She buckles on her coat of silver hair,", "and steps into the white, enormous air."],
+]
+
+pub const far_end: Couplet = [
+  "And here, where all the tracks there are run out,",
+  "a locust lies, a prince brought down by drought.",
+]
+
+pub const welcome: Couplet = [
+  "The gate! The dark! Her sisters, row on row,",
+  "reach up to draw her to the cool below.",
+]
+
+pub const elegy: Couplet = [
+  "The sun stands still. The last thin shadow goes.",
+  "One grain is silver, where the hot wind blows.",
+]
+
+pub fn name_of(stop: Int) -> Str {
+  if stop == 0 { return "The Nest" }
+  if stop == whole.far_end() { "The Fallen Locust" } else { whole.places[stop - 1].name }
+}
+
+// The name as it's written in the middle of a sentence.
+pub fn the(stop: Int) -> Text { name_of(stop).replace("The ", "the ") }
