@@ -25,8 +25,8 @@ const topple = Deed {
     "She digs beneath a pane as tall as day.",
     "It chimes, and bows, and falls across the way.",
   ],
-  ripens: 48,
-  spoils: 76,
+  ripens: 55,
+  spoils: 90,
   early: Scene {
     omen: :trouble,
     verse: [
@@ -105,8 +105,8 @@ const borrow = Deed {
     "A cricket in the neck lends her his knife.",
     "“For one song only. Guard it with your life.”",
   ],
-  ripens: 46,
-  spoils: 64,
+  ripens: 55,
+  spoils: 75,
   early: Scene {
     omen: :trouble,
     verse: [
@@ -183,8 +183,8 @@ const leave = Deed {
     "She rolls a grub to where the bright spot lies,",
     "and is the first cook underneath the skies.",
   ],
-  ripens: 54,
-  spoils: 74,
+  ripens: 65,
+  spoils: 90,
   early: Scene {
     omen: :trouble,
     verse: [

@@ -29,8 +29,8 @@ const topple = Deed {
     "She picks the keystone grain. The boulder drops,",
     "and bares a tunnel, and the hissing stops.",
   ],
-  ripens: 115,
-  spoils: 160,
+  ripens: 120,
+  spoils: 175,
   early: Scene {
     omen: :help,
     verse: [
@@ -117,8 +117,8 @@ const promise = Deed {
     "“That tick,” she says. “I'll pull it, by and by.”",
     "“Do that,” he says, and shuts the other eye.",
   ],
-  ripens: 125,
-  spoils: 165,
+  ripens: 130,
+  spoils: 175,
   early: Scene {
     omen: :trouble,
     verse: [
@@ -210,8 +210,8 @@ const leave = Deed {
     "She hauls a moth up to the very sill,",
     "and leaves it there, and lets him eat his fill.",
   ],
-  ripens: 120,
-  spoils: 160,
+  ripens: 125,
+  spoils: 175,
   early: Scene {
     omen: :trouble,
     verse: [

@@ -28,8 +28,8 @@ const topple = Deed {
     "She finds the grain on which the rest depend,",
     "and kicks. She hears a mountain range descend.",
   ],
-  ripens: 255,
-  spoils: 345,
+  ripens: 280,
+  spoils: 370,
   early: Scene {
     omen: :trouble,
     verse: ["The avalanche she started isn't done.", "The whole hill pours and hisses in the sun."],
@@ -116,8 +116,8 @@ const borrow = Deed {
     "One drop is left. The beetle lets it slide.",
     "“It's all the sea I have. Don't get it dried.”",
   ],
-  ripens: 255,
-  spoils: 325,
+  ripens: 260,
+  spoils: 330,
   early: Scene {
     omen: :trouble,
     verse: ["The beetle, not expecting her so soon,", "has gone to bed a long way down the dune."],
@@ -195,8 +195,8 @@ const promise = Deed {
     "“I'll bring you news of where the fog is from.”",
     "The beetle shows a slide, and whispers, “Come.”",
   ],
-  ripens: 250,
-  spoils: 330,
+  ripens: 280,
+  spoils: 360,
   early: Scene {
     omen: :help,
     verse: [

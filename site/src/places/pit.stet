@@ -28,8 +28,8 @@ const topple = Deed {
     "She sets her shoulder to a stone, and shoves.",
     "He gets a meal, though not the kind he loves.",
   ],
-  ripens: 320,
-  spoils: 405,
+  ripens: 345,
+  spoils: 435,
   early: Scene {
     omen: :help,
     verse: [
@@ -116,8 +116,8 @@ const promise = Deed {
     "“I'm thin,” she says, “but I'll be back with more.”",
     "The jaws consider, and become a door.",
   ],
-  ripens: 335,
-  spoils: 420,
+  ripens: 345,
+  spoils: 430,
   early: Scene {
     omen: :trouble,
     verse: [
@@ -202,8 +202,8 @@ const leave = Deed {
     "She finds a barley grain, as hard as flint,",
     "and leaves it for the sun to take the hint.",
   ],
-  ripens: 340,
-  spoils: 415,
+  ripens: 355,
+  spoils: 440,
   early: Scene {
     omen: :trouble,
     verse: [

@@ -9,6 +9,8 @@ import ./thistle
 
 pub const whole = Desert {
   places: [thistle.place, pit.place, dune.place, skull.place, cairn.place, bottle.place],
+  road_seconds: 20,
+  crumb_seconds: 3,
   burdens: [
     Burden {
       label: "Snip off a wing",

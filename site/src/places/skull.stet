@@ -26,8 +26,8 @@ const borrow = Deed {
     "The spider knots a sling, and bites it free.",
     "“All threads,” she says, “lead back at last to me.”",
   ],
-  ripens: 180,
-  spoils: 240,
+  ripens: 195,
+  spoils: 245,
   early: Scene {
     omen: :trouble,
     verse: [
@@ -119,8 +119,8 @@ const promise = Deed {
     "“I'll tie your web down when I'm passing back.”",
     "The spider shows a high and shining track.",
   ],
-  ripens: 150,
-  spoils: 225,
+  ripens: 180,
+  spoils: 255,
   early: Scene {
     omen: :help,
     verse: [
@@ -200,8 +200,8 @@ const leave = Deed {
     "She stows a shred of date behind a tooth,",
     "the sweetest thing it's tasted since its youth.",
   ],
-  ripens: 185,
-  spoils: 240,
+  ripens: 210,
+  spoils: 280,
   early: Scene {
     omen: :help,
     verse: ["The date lies where she left it, in the shade,", "as tough as any sandal ever made."],

@@ -25,8 +25,8 @@ const topple = Deed {
     "She saws the stem. It groans. It starts to lean.",
     "The loudest thing the gully's ever seen.",
   ],
-  ripens: 380,
-  spoils: 520,
+  ripens: 420,
+  spoils: 530,
   early: Scene {
     omen: :trouble,
     verse: ["The fallen thistle has not settled yet.", "It bucks the way a beast does in a net."],
@@ -113,8 +113,8 @@ const borrow = Deed {
     "“Lend me your last white child to shade my head.”",
     "“Until the wind comes,” the old thistle said.",
   ],
-  ripens: 400,
-  spoils: 490,
+  ripens: 410,
+  spoils: 500,
   early: Scene {
     omen: :trouble,
     verse: [
@@ -201,8 +201,8 @@ const promise = Deed {
     "A lost young sister shows a hidden stair.",
     "“I'll bring you home,” she tells her. “Wait right there.”",
   ],
-  ripens: 400,
-  spoils: 485,
+  ripens: 430,
+  spoils: 505,
   early: Scene {
     omen: :help,
     verse: ["Her sister waits, still bright and unafraid,", "exactly in the middle of the shade."],

@@ -69,8 +69,12 @@ pub data Place { landmark: Landmark, name: Text, verse: Couplet, deeds: List<Dee
 
 pub data Burden { label: Text, seconds: Seconds, crumbs: Crumbs, verse: Couplet } where crumbs > 0
 
-pub data Desert { places: List<Place>, burdens: List<Burden> }
-  where places.size < 99 and burdens.size > 0
+pub data Desert {
+  places: List<Place>,
+  burdens: List<Burden>,
+  road_seconds: Seconds,   // This is the run from one stop to the next, unladen and in the shade.
+  crumb_seconds: Seconds,  // Each crumb that she carries adds this to a road.
+} where places.size < 99 and burdens.size > 0
 
 pub fn Desert.far_end(self) -> Stop { @places.size + 1 }
 

@@ -2,9 +2,7 @@
 import ./desert { Burden, Deed, Desert, Gift, Reply, Scene, Season, Shortcut }
 import ./sun { noon }
 
-const road_seconds = 14
 const dew_saving = 4
-const seconds_a_crumb = 2
 const shedding_seconds = 1
 
 // At each stop she plays a scene and then takes a road, until she's home or noon has caught her.
@@ -188,7 +186,7 @@ fn Journey.cost(self, choice: Choice) -> Int {
     :lift(burden) => if @holds(:blade) { burden.seconds.ceil_div(2) } else { burden.seconds }
     :reply(reply) => reply.seconds
     :wait(seconds) => seconds
-    :run => @pace(road_seconds).total()
+    :run => @pace(@desert.road_seconds).total()
     :cut(way) => @pace(way.seconds).total()
     :shed => shedding_seconds
   }
@@ -199,8 +197,8 @@ pub data Pace { running: Int, glare: Int, load: Int }
 
 pub fn Pace.total(self) -> Int { @running + @glare + @load }
 
-pub fn Journey.pace(self, length: Int = road_seconds) -> Pace {
-  weight = @load * seconds_a_crumb
+pub fn Journey.pace(self, length: Int) -> Pace {
+  weight = @load * @desert.crumb_seconds
   Pace {
     running: if @holds(:dew) { max(length - dew_saving, 1) } else { length },
     glare: if @holds(:parasol) { 0 } else { sun.glare(@now) },

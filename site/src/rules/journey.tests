@@ -28,7 +28,7 @@ test "the way home is the way out, backward" {
 
 test "a road home costs running, glare and load" {
   journey = played(plain + [0])
-  expect journey.pace() == Pace { running: 14, glare: 1, load: 4 }
+  expect journey.pace(14) == Pace { running: 14, glare: 1, load: 4 }
   expect costs(journey) == [19, 1]
 }
 
@@ -58,7 +58,7 @@ fn asks_for_food(offer: Offer) -> Bool { offer.choice is :reply(reply) and reply
 
 test "a borrowed thing helps until it's given back" {
   expect costs(played(with_gifts)) == [5, 15]
-  expect played(with_gifts + [1]).pace().load == 45
+  expect played(with_gifts + [1]).pace(14).load == 45
   expect played(with_gifts + [1, 0, 1, 0, 1]).holds(:sling)
   expect not played(with_gifts + [1, 0, 1, 0, 0]).holds(:sling)
 }

@@ -32,6 +32,8 @@ pub fn toy_desert() -> Desert {
       place("second", [toy_deed(:promise), Deed { ..toy_deed(:borrow), gift: :sling }]),
       place("third", [toy_deed(:leave), Deed { ..toy_deed(:borrow), gift: :blade }]),
     ],
+    road_seconds: 14,
+    crumb_seconds: 2,
     burdens: [
       Burden { label: "light", seconds: 10, crumbs: 2, verse: sung("light") },
       Burden { label: "heavy", seconds: 30, crumbs: 45, verse: sung("heavy") },

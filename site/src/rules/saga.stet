@@ -1,0 +1,86 @@
+// What's made of a finished journey: its facing verses, and the name that she earns.
+import ./desert { Couplet, Omen }
+import ./journey { Journey, Mark, Visit }
+
+// An outward deed, and its homecoming if she came back to it.
+pub data Facing { stop: Int, mark: Mark, visit: Visit? }
+
+pub fn facings(trip: Journey) -> List<Facing> {
+  claim result.size == trip.marks.size
+  claim every i, facing in result {
+    facing.stop == i + 1 and facing.mark == trip.marks[i] and match facing.visit {
+      some(visit) => visit.stop == i + 1 and trip.visits.has(visit)
+      none => every visit in trip.visits { visit.stop != i + 1 }
+    }
+  }
+
+  List.filled_by(trip.marks.size, i => Facing {
+    stop: i + 1,
+    mark: trip.marks[i],
+    visit: trip.visit_to(i + 1),
+  })
+}
+
+pub fn Facing.omen(self) -> Omen? {
+  visit = try @visit
+  @mark.deed.scene(@mark.season_at(visit.met_at)).omen
+}
+
+pub fn Facing.homeward_verse(self) -> List<Couplet> {
+  visit = @visit else return [@mark.deed.unmet]
+  scene = @mark.deed.scene(@mark.season_at(visit.met_at))
+  reply = visit.reply else return [scene.verse]
+  [scene.verse, reply.verse]
+}
+
+// How many loans and promises she took on, and how many of them she settled.
+pub data Debts { made: Int, kept: Int }
+
+pub fn debts(trip: Journey) -> Debts {
+  var made = 0, kept = 0
+  for i, mark in trip.marks {
+    if not mark.deed.verb.is_debt { continue }
+    made += 1
+    if trip.has_kept_word(i + 1) { kept += 1 }
+  }
+
+  Debts { made, kept }
+}
+
+type Word = kept | never_given | broken
+
+fn Debts.word(self) -> Word {
+  if @made == 0 { :never_given } else if @kept == @made { :kept } else { :broken }
+}
+
+pub table Name        | title: Str                | how: Str                           | first_line: Str                                    | second_line: Str {
+  poor_but_true       | "the Poor but True"       | "Under 6 crumbs, word kept"        | "She brought back little but her word, unbroken,"  | "and where that's prized, her name is often spoken."
+  light_footed        | "the Light-Footed"        | "Under 6 crumbs, no debts made"    | "She asked for nothing, and she brought a bite,"   | "and no one ever saw a step so light."
+  empty_worded        | "the Empty-Worded"        | "Under 6 crumbs, word broken"      | "She sold her word, and did not get a lot."        | "The desert has a memory. She has not."
+  well_remembered     | "the Well-Remembered"     | "6 to 11 crumbs, word kept"        | "She fed her own, and paid each stranger's due,"   | "and all along the road they bless her too."
+  unbeholden          | "the Unbeholden"          | "6 to 11 crumbs, no debts made"    | "She begged no favor, and she swore no vow."       | "They eat her bread, and do not ask her how."
+  slippery            | "the Slippery"            | "6 to 11 crumbs, word broken"      | "The nest dines well. It might be best, they say," | "if next time she goes out some other way."
+  shade_of_her_people | "the Shade of Her People" | "12 crumbs or more, word kept"     | "A feast brought home, and every promise paid:"    | "ten thousand daughters flourish in her shade."
+  mountain_mover      | "the Mountain-Mover"      | "12 crumbs or more, no debts made" | "She moved the world, and owed it not a grain."    | "They had to dig the gate, and dig again."
+  magnificent_thief   | "the Magnificent Thief"   | "12 crumbs or more, word broken"   | "Oh, what a feast! And oh, how it was got!"        | "The nest will sing of her. The road will not."
+  sun_taken           | "the Sun-Taken"           | "Still out at noon"                | "Her sisters leave a gap in every line,"           | "and say, when something glitters, “See her shine.”"
+}
+
+// The name for a journey that's over.
+pub fn name_earned(trip: Journey) -> Name {
+  claim (result == :sun_taken) == (trip.phase != :home)
+
+  if trip.phase == :home { name_for(trip.load, debts(trip).word()) } else { :sun_taken }
+}
+
+table name_for(crumbs: Int, word: Word) -> Name {
+  ..6   | :kept        => :poor_but_true
+  ..6   | :never_given => :light_footed
+  ..6   | :broken      => :empty_worded
+  6..12 | :kept        => :well_remembered
+  6..12 | :never_given => :unbeholden
+  6..12 | :broken      => :slippery
+  _     | :kept        => :shade_of_her_people
+  _     | :never_given => :mountain_mover
+  _     | :broken      => :magnificent_thief
+}
