@@ -1,0 +1,47 @@
+// The journey that's being played, and the pause in which each choice is acted out.
+import ./places/sahara
+import ./rules/journey { Choice, Journey, Offer }
+
+pub var trip = Journey(sahara.whole)
+
+// The journey as it was before the latest choice, and how much of that choice has been acted out.
+pub var before = Journey(sahara.whole)
+pub var progress = 1.0
+
+pub live is_moving = @progress < 1.0
+
+// The seconds that the page shows as gone, which catch up with the journey's as she moves.
+pub live elapsed = F64(@before.now) + F64(@trip.now - @before.now) * @progress
+
+// Nothing can be chosen while she moves, so a double click can't buy a choice whose cost is unread.
+pub action choose(offer: Offer) {
+  skip if running
+
+  previous = @trip
+  @trip.choose(offer) catch _ { return }
+  @before = previous
+  @progress = 0.0
+  await act_out(milliseconds_for(offer.choice))
+}
+
+fn act_out(milliseconds: F64) {
+  var last_frame = await Window.next_frame()
+  while @progress < 1.0 {
+    frame = await Window.next_frame()
+    @progress = min(@progress + (frame - last_frame) / milliseconds, 1.0)
+    last_frame = frame
+  }
+}
+
+table milliseconds_for(choice: Choice) -> F64 {
+  :run or :cut(_) => 2000.0
+  :shed           => 600.0
+  else            => 1400.0
+}
+
+pub fn start_over() {
+  choose.stop()
+  @trip = Journey(sahara.whole)
+  @before = @trip
+  @progress = 1.0
+}

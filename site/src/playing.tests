@@ -1,0 +1,24 @@
+// What the page tests share.
+import test_tabs { BrowserTab, css, open_blank_tab, wait }
+
+// Few frames are drawn, so that a whole journey is quick to play.
+pub fn open_game(address: Str = "/") -> BrowserTab {
+  tab = open_blank_tab()
+  tab.set_frame_rate(2)
+  tab.visit(address)
+  tab
+}
+
+// Each digit is the number on a card.
+pub fn play(tab: BrowserTab, cards: Str) {
+  for number in cards.chars {
+    tab.click(css(".choice:nth-child({number})"))
+    wait(3s)
+  }
+}
+
+pub fn clock(tab: BrowserTab) -> Text { tab.texts(css(".clock strong")).join("") }
+
+// She promises at the thistle and the pit, borrows the dew and the sling, tips the cairn, and
+// leaves the grub. The deeds end at 26, 50, 84, 115, 161 and 187 s, and she's at the locust at 206.
+pub const to_the_locust = "1312121111131"

@@ -1,0 +1,22 @@
+// The figures that lie over the picture: the time that's left, and what she carries.
+import ../game
+import ../rules/desert { Gift }
+import ../rules/sun { noon }
+
+pub view Gauges() {
+  live seconds_left = noon - game.elapsed.round().to_int_clamped(0, noon)
+
+  <div class="gauges">
+    <p class="clock" class.urgent={@seconds_left <= 90} role="timer">
+      <strong>"{@seconds_left} s"</strong>" to noon"
+    </p>
+    <ul aria-label="What she carries">
+      if game.trip.load > 0 {
+        <li class="load">{game.trip.load.with_noun("crumb", "crumbs")}</li>
+      }
+      for gift in Gift.all {
+        if game.trip.holds(gift) { <li>"{gift.label}: {gift.effect.lower_ascii()}"</li> }
+      }
+    </ul>
+  </div>
+}

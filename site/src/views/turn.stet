@@ -1,0 +1,72 @@
+// The turn in hand: where she is, what she finds, and what she can do about it.
+import ../game
+import ../places/sahara
+import ../rules/desert { Couplet }
+import ../rules/journey { Journey, Offer }
+import ./verse { Verse }
+import ./wording
+
+pub view Turn() {
+  <section class="turn" tabindex="-1" aria-label="This turn">
+    <div aria-live="polite"><Story trip={game.trip} key={game.trip.steps.size}/></div>
+    <div class="cards" key={game.trip.steps.size}>
+      for i, offer in game.trip.offers() key i { <Card offer={offer} number={i + 1}/> }
+    </div>
+  </section>
+}
+
+view Story(trip: Journey) {
+  <div class="story">
+    <header>
+      <p class="eyebrow">{chapter(trip)}</p>
+      <h2>{sahara.name_of(trip.stop)}</h2>
+      if trip.return_scene() is some(scene) {
+        mark = trip.marks[trip.stop - 1]
+        <p class="cause">
+          <strong class="omen {scene.omen.name}">{scene.omen.name}</strong>
+          <span>"{trip.now - mark.left_at} s ago: {mark.deed.label}"</span>
+        </p>
+      }
+    </header>
+    <Verse couplets={lines(trip)}/>
+  </div>
+}
+
+fn chapter(trip: Journey) -> Text {
+  if trip.stop == 0 { return "Ten minutes to noon" }
+  if trip.stop == trip.desert.far_end() { return "The turning" }
+  way = if trip.is_homeward() { "home" } else { "out" }
+  "The way {way} · place {trip.stop} of {trip.desert.places.size}"
+}
+
+// The scene that she faces, or else what she has just done about it.
+fn lines(trip: Journey) -> List<Couplet> {
+  if trip.stop == 0 { return sahara.setting_out }
+  if trip.return_scene() is some(scene) { return [scene.verse] }
+  if trip.stop == trip.desert.far_end() { return [trip.burden?.verse else sahara.far_end] }
+  if trip.phase == :scene { return [trip.desert.places[trip.stop - 1].verse] }
+  reply = trip.visits.last()?.reply else return [trip.marks[trip.stop - 1].deed.verse]
+  [reply.verse]
+}
+
+view Card(offer: Offer, number: Int) {
+  live card = wording.card(game.trip, offer)
+
+  <button
+    class="plain choice"
+    data-kind={@card.kind}
+    disabled={game.is_moving}
+    autofocus={offer.choice is :run and not game.is_moving}
+    on.click={game.choose(offer)}
+  >
+    <span class="kind"><kbd aria-hidden="true">"{number}"</kbd>{@card.kind}</span>
+    <span class="cost">"{offer.seconds} s"</span>
+    <span class="label">{@card.label}</span>
+    if not @card.hint.is_empty() { <span class="hint">{@card.hint}</span> }
+    <span class="notes">
+      for i, note in @card.notes key i {
+        <span class="note {note.tone.name}-note">{note.text}</span>
+      }
+    </span>
+  </button>
+}

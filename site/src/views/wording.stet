@@ -1,0 +1,121 @@
+// What a choice's card says. Every figure on it is read from the rules.
+import ../places/sahara
+import ../rules/desert { Deed, Reply, Seconds, Shortcut }
+import ../rules/journey { Journey, Offer }
+
+pub type Tone = plain | good | bad
+pub data Note { text: Text, tone: Tone = :plain }
+pub data Card { kind: Text, label: Text, hint: Text = "", notes: List<Note> = [] }
+
+pub fn card(trip: Journey, offer: Offer) -> Card {
+  var card = describe(trip, offer)
+  var after = copy trip
+  after.choose(offer) catch _ { panic("a card is only made for an offer") }
+  if after.phase == :caught {
+    card.notes = [Note { text: "Noon will catch her", tone: :bad }]
+  } else if after.stop != trip.stop and after.return_scene() is some(scene) {
+    tone: Tone = if scene.omen == :help { :good } else { :bad }
+    card.notes.insert(0, Note { text: "She'll find {scene.omen.name} there", tone })
+  }
+
+  card
+}
+
+fn describe(trip: Journey, offer: Offer) -> Card {
+  match offer.choice {
+    :act(deed) => Card {
+      kind: deed.verb.label,
+      label: deed.label,
+      hint: deed.hint,
+      notes: deed_notes(deed),
+    }
+    :lift(burden) => Card {
+      kind: "Carry",
+      label: burden.label,
+      hint: "Each crumb adds {trip.desert.crumb_seconds} s to every road home.",
+      notes: [crumb_note(burden.crumbs)],
+    }
+    :reply(reply) => Card { kind: "Act", label: reply.label, notes: reply_notes(trip, reply) }
+    :wait(_) => Card {
+      kind: "Wait",
+      label: "Crouch in what shade is left",
+      notes: [Note { text: "Until this ripens", tone: :good }],
+    }
+    :run => Card {
+      kind: "Road",
+      label: "Run to {sahara.the(trip.destination(:run))}",
+      hint: pace_hint(trip, trip.desert.road_seconds),
+    }
+    :cut(way) => Card {
+      kind: "Shortcut",
+      label: "Take {way.name} to {sahara.the(way.to)}",
+      hint: pace_hint(trip, way.seconds),
+      notes: shortcut_notes(trip, way),
+    }
+    :shed => Card { kind: "Lighten", label: "Drop a crumb", notes: [crumb_note(-1)] }
+  }
+}
+
+fn deed_notes(deed: Deed) -> List<Note> {
+  window = if deed.early.omen == :help {
+    "up to {deed.spoils - 1}"
+  } else {
+    "{deed.ripens}–{deed.spoils - 1}"
+  }
+
+  var notes: List<Note> = [Note { text: "Help if she's back {window} s later", tone: :good }]
+  if deed.gift is some(gift) { notes.push(Note { text: gift.effect }) }
+  if deed.shortcut is some(way) {
+    notes.push(Note { text: "Shortcut from {sahara.the(way.from)} to {sahara.the(way.to)}" })
+  }
+
+  notes
+}
+
+fn reply_notes(trip: Journey, reply: Reply) -> List<Note> {
+  deed = trip.marks[trip.stop - 1].deed
+  var notes = List<Note>()
+  if reply.crumbs != 0 { notes.push(crumb_note(reply.crumbs)) }
+  if reply.keeps_word {
+    notes.push(Note { text: "Keeps her word", tone: :good })
+    if deed.gift is some(gift) {
+      notes.push(Note { text: "Gives up the {gift.label.lower_ascii()}" })
+    }
+  } else if deed.verb.is_debt {
+    notes.push(Note { text: "Breaks her word", tone: :bad })
+  }
+
+  notes
+}
+
+fn shortcut_notes(trip: Journey, way: Shortcut) -> List<Note> {
+  var notes = List<Note>()
+  for stop in reverse way.to + 1..way.from {
+    notes.push(
+      if trip.marks[stop - 1].deed.verb.is_debt {
+        Note { text: "Skips {sahara.the(stop)}, and breaks her word", tone: :bad }
+      } else {
+        Note { text: "Skips {sahara.the(stop)}" }
+      }
+    )
+  }
+
+  notes
+}
+
+fn crumb_note(crumbs: Int) -> Note {
+  amount = crumbs.abs().with_noun("crumb", "crumbs")
+  if crumbs > 0 {
+    Note { text: "+{amount}", tone: :good }
+  } else {
+    Note { text: "−{amount}", tone: :bad }
+  }
+}
+
+fn pace_hint(trip: Journey, length: Seconds) -> Text {
+  pace = trip.pace(length)
+  var hint = "{pace.running} s of running"
+  if pace.glare > 0 { hint.add(" + {pace.glare} s of glare") }
+  if pace.load > 0 { hint.add(" + {pace.load} s of load") }
+  hint
+}
