@@ -1,10 +1,12 @@
 import ./game
 import ./views/gauges { Gauges }
+import ./views/stage { Picture }
 import ./views/turn { Turn }
 
 view Page() {
   <main class="light">
     <div class="stage" id="top">
+      <Picture/>
       <h1>"There and Back by Noon"</h1>
       <Gauges/>
     </div>

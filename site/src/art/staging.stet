@@ -1,0 +1,99 @@
+// Works out where everything stands in the picture, partway from one state of a journey to the
+// next.
+import ../rules/desert { Burden, Gift, Season, Verb }
+import ../rules/journey { Journey }
+import ../rules/sun { noon }
+import ./brush { ease, mix }
+
+pub const stop_spacing = 1100.0
+
+// How a place looks, which follows from the deed that was done there and how it has ripened.
+pub data Look {
+  verb: Verb? = none,
+  done: F64 = 1.0,  // This rises from 0 to 1 while the deed is being done.
+  season: Season = :early,
+  is_gathered: Bool = false,
+  is_settled: Bool = false,
+}
+
+pub fn Look.is_in(self, verb: Verb, season: Season) -> Bool { @verb == verb and @season == season }
+
+pub fn Look.amount(self, verb: Verb) -> F64 {
+  if @verb == verb { @done } else { 0.0 }
+}
+
+pub fn Look.is_owed(self, verb: Verb) -> Bool { @verb == verb and not @is_settled }
+
+pub data Ant {
+  x: F64,
+  facing: F64 = 1.0,
+  opacity: F64 = 1.0,
+  burden: Burden? = none,
+  load: Int = 0,
+  gifts: List<Gift> = [],
+}
+
+pub data Shot { camera: F64, seconds: F64, looks: List<Look>, ant: Ant, blaze: F64 = 0.0 }
+
+pub fn shot(before: Journey, after: Journey, progress: F64) -> Shot {
+  seconds = min(mix(F64(before.now), F64(after.now), progress), F64(noon))
+  shown = if progress < 0.5 { before } else { after }
+  (camera, x) = goal(before, after)
+  is_cutting = after.steps.last()?.offer.choice is some(:cut(_))
+  Shot {
+    camera: mix(center(before.stop), camera, ease(progress)),
+    seconds,
+    looks: List.filled_by(after.desert.places.size, i => Look {
+      ..look(shown, after, i + 1, seconds.to_int_clamped(0, noon)),
+      done: if i < before.marks.size { 1.0 } else { ease(progress) },
+    }),
+    ant: Ant {
+      x: mix(standing(before), x, ease(progress)),
+      facing: if shown.is_homeward() { -1.0 } else { 1.0 },
+      opacity: if is_cutting { ease((progress - 0.5).abs() * 8.0 - 2.5) } else { 1.0 },
+      burden: shown.burden,
+      load: shown.load,
+      gifts: Gift.all.filter(gift => shown.holds(gift)),
+    },
+    blaze: if after.phase == :caught { progress } else { 0.0 },
+  }
+}
+
+// Once she has met a place on the way home, it stays as she found it.
+fn look(shown: Journey, after: Journey, stop: Int, now: Int) -> Look {
+  mark = after.marks.get(stop - 1) else return Look {}
+  visit = shown.visit_to(stop)
+  Look {
+    verb: mark.deed.verb,
+    season: mark.season_at(visit?.met_at else now),
+    is_gathered: (visit?.reply?.crumbs else 0) > 0,
+    is_settled: shown.has_kept_word(stop),
+  }
+}
+
+pub fn center(stop: Int) -> F64 { F64(stop) * stop_spacing }
+
+// Where the camera and the ant end up. If noon catches her on a road, that's partway along it.
+fn goal(before: Journey, after: Journey) -> (F64, F64) {
+  if after.phase != :caught { return (center(after.stop), standing(after)) }
+  step = after.steps[after.steps.size - 1]
+  destination = before.destination(step.offer.choice)
+  if destination == before.stop { return (center(before.stop), standing(before)) }
+  share = F64(noon - step.began) / F64(step.offer.seconds)
+  x = mix(standing(before), center(destination) + 240.0, share)
+  (x, x)
+}
+
+fn standing(trip: Journey) -> F64 {
+  offset = if trip.stop == 0 {
+    130.0
+  } else if trip.stop == trip.desert.far_end() {
+    if trip.phase == :scene { -250.0 } else { -200.0 }
+  } else if trip.is_homeward() {
+    if trip.phase == :scene { 240.0 } else { -240.0 }
+  } else {
+    if trip.phase == :scene { -250.0 } else { -185.0 }
+  }
+
+  center(trip.stop) + offset
+}

@@ -1,0 +1,59 @@
+// Paints one shot of the desert on a canvas.
+import browser
+import ../rules/sun { noon }
+import ./ant
+import ./backdrop { Lens }
+import ./brush { Brush }
+import ./staging { Shot }
+
+// The picture is scaled to show at least this much, whatever its shape.
+const least_width = 660.0
+const least_height = 380.0
+
+// She runs a little in front of the landmarks.
+const lane = 22.0
+
+// `time` is in seconds, and only moves things that sway or flicker.
+pub fn paint(canvas: HTMLCanvasElement, shot: Shot, time: F64) {
+  pen = canvas.get_context("2d") else return
+  fit(canvas)
+  (width, height) = (F64(canvas.width), F64(canvas.height))
+  scale = min(width / least_width, height / least_height)
+  ground = height - 84.0 * scale
+  lens = Lens {
+    camera: shot.camera,
+    half_width: width / scale / 2.0,
+    top: -ground / scale,
+    bottom: 84.0,
+    heat: shot.seconds / F64(noon),
+    time,
+  }
+
+  paints = Brush { pen }
+  pen.set_transform(scale, 0, 0, scale, width / 2.0, ground)
+  backdrop.paint(paints, lens)
+  paints.at(-shot.camera, 0.0, () => heroine(paints, shot, lens))
+  pen.reset_transform()
+  pen.fill_style = "rgb(255 252 240 / {shot.blaze * 0.6})"
+  pen.fill_rect(0, 0, width, height)
+}
+
+// Gives the canvas a pixel for each of the screen's, up to two for a CSS pixel.
+fn fit(canvas: HTMLCanvasElement) {
+  density = min(window.device_pixel_ratio, 2.0)
+  width = (F64(canvas.client_width) * density).to_int_clamped(1, 8192)
+  height = (F64(canvas.client_height) * density).to_int_clamped(1, 8192)
+  if canvas.width != width { canvas.width = width }
+  if canvas.height != height { canvas.height = height }
+}
+
+fn heroine(paints: Brush, shot: Shot, lens: Lens) {
+  her = shot.ant
+  paints.faded(her.opacity, () => paints.at(her.x, lane, () => {
+    paints.cast_shadow(
+      1.0 - lens.heat,
+      shadow => shadow.at(0.0, 0.0, () => ant.heroine(shadow, her, lens.time), facing: her.facing),
+    )
+    paints.at(0.0, 0.0, () => ant.heroine(paints, her, lens.time), facing: her.facing)
+  }))
+}
