@@ -6,6 +6,10 @@ import ./staging { Ant }
 pub const silver = "#dfe6f0"
 
 pub fn heroine(paints: Brush, ant: Ant, time: F64) {
+  paints.at(0.0, 0.0, () => laden(paints, ant, time), facing: ant.facing)
+}
+
+fn laden(paints: Brush, ant: Ant, time: F64) {
   if ant.gifts.has(:parasol) {
     paints.at(24.0, -38.0, () => thistledown(paints), turn: 0.45)
   }

@@ -4,6 +4,7 @@ import ../rules/sun { noon }
 import ./ant
 import ./backdrop { Lens }
 import ./brush { Brush }
+import ./scenery
 import ./staging { Shot }
 
 // The picture is scaled to show at least this much, whatever its shape.
@@ -32,6 +33,7 @@ pub fn paint(canvas: HTMLCanvasElement, shot: Shot, time: F64) {
   paints = Brush { pen }
   pen.set_transform(scale, 0, 0, scale, width / 2.0, ground)
   backdrop.paint(paints, lens)
+  stops(paints, shot, lens)
   paints.at(-shot.camera, 0.0, () => heroine(paints, shot, lens))
   pen.reset_transform()
   pen.fill_style = "rgb(255 252 240 / {shot.blaze * 0.6})"
@@ -47,13 +49,23 @@ fn fit(canvas: HTMLCanvasElement) {
   if canvas.height != height { canvas.height = height }
 }
 
+fn stops(paints: Brush, shot: Shot, lens: Lens) {
+  for stop in 0..=shot.looks.size + 1 {
+    x = staging.center(stop) - shot.camera
+    if x.abs() > lens.half_width + staging.stop_spacing / 2.0 { continue }
+    paints.at(x, 0.0, () => scenery.paint(paints, shot, stop, 1.0 - lens.heat, lens.time))
+  }
+}
+
 fn heroine(paints: Brush, shot: Shot, lens: Lens) {
-  her = shot.ant
-  paints.faded(her.opacity, () => paints.at(her.x, lane, () => {
-    paints.cast_shadow(
-      1.0 - lens.heat,
-      shadow => shadow.at(0.0, 0.0, () => ant.heroine(shadow, her, lens.time), facing: her.facing),
-    )
-    paints.at(0.0, 0.0, () => ant.heroine(paints, her, lens.time), facing: her.facing)
-  }))
+  (behind, ahead) =
+    (scenery.footing(shot, shot.ant.x - 25.0), scenery.footing(shot, shot.ant.x + 25.0))
+  slope = ((ahead - behind) / 50.0).atan()
+  paints.faded(
+    shot.ant.opacity,
+    () => paints.at(shot.ant.x, lane + (behind + ahead) / 2.0, () => {
+      paints.cast_shadow(1.0 - lens.heat, shadow => ant.heroine(shadow, shot.ant, lens.time))
+      ant.heroine(paints, shot.ant, lens.time)
+    }, turn: slope),
+  )
 }
