@@ -1,4 +1,4 @@
-import test_tabs { css, wait }
+import test_tabs { BrowserTab, css, wait }
 import ./playing { clock, open_game, play, to_the_locust }
 
 with test_tabs
@@ -61,4 +61,18 @@ test "a shortcut names the places and the debts that it skips" {
   ]
   play(tab, "2")
   expect tab.texts(css("h2")) == ["The Antlion's Pit"]
+}
+
+test "the skull's shadow is long on the way out, and has shrunk on the way home" {
+  tab = open_game()
+  tab.resize(1280, 800)
+  play(tab, "1312121")
+  expect tab.texts(css("h2")) == ["The Camel's Skull"] and is_shaded(tab, 840.0, 335.0)
+  play(tab, "111131311111")
+  expect tab.texts(css("h2")) == ["The Camel's Skull"] and not is_shaded(tab, 840.0, 335.0)
+  expect is_shaded(tab, 720.0, 305.0)
+}
+
+fn is_shaded(tab: BrowserTab, x: F64, y: F64) -> Bool {
+  tab.color_at(css(".stage canvas"), x, y).r < 215
 }

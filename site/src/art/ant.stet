@@ -1,9 +1,17 @@
 // The silver ant, and all that she can carry. She's drawn facing right.
 import math { pi }
+import ../rules/desert { Burden }
 import ./brush { Brush, ink, scatter }
 import ./staging { Ant }
 
 pub const silver = "#dfe6f0"
+
+// The piece of the locust that stands for a burden.
+pub type Cut = wing | haunch | head
+
+pub fn cut_of(burden: Burden) -> Cut {
+  if burden.crumbs < 4 { :wing } else if burden.crumbs < 8 { :haunch } else { :head }
+}
 
 pub fn heroine(paints: Brush, ant: Ant, time: F64) {
   paints.at(0.0, 0.0, () => laden(paints, ant, time), facing: ant.facing)
@@ -73,10 +81,10 @@ fn cargo(paints: Brush, ant: Ant) {
   paints.at(
     0.0,
     0.0,
-    () => match burden.crumbs {
-      ..4 => wing(paints)
-      4..8 => haunch(paints)
-      else => head(paints)
+    () => match cut_of(burden) {
+      :wing => wing(paints)
+      :haunch => haunch(paints)
+      :head => head(paints)
     },
     size: size,
   )
@@ -107,8 +115,8 @@ pub fn head(paints: Brush) {
   paints.line(ink, 2.0, "M12 -54 q10 -30 40 -32 M4 -56 q2 -30 26 -42")
   paints.shape("#b3b552", "M-28 -4 Q-36 -50 -4 -58 Q26 -60 30 -24 Q34 0 16 2 Q-10 6 -28 -4Z")
   paints.line("#77803a", 1.5, "M-20 -44 q-6 18 0 38 M8 -12 q10 4 20 -2 M10 -5 q8 3 15 -1")
-  paints.bead("#8c4a2c", 8.0, -37.0, 9.0, 13.0, turn: -0.2)
-  paints.oval("#f3cf94", 5.0, -43.0, 2.5, 4.0)
+  paints.bead("#8f9444", 8.0, -37.0, 10.0, 13.0, turn: -0.2)
+  paints.line(ink, 1.8, "M-1 -35 q10 8 19 -3")
 }
 
 pub fn thistledown(paints: Brush) {

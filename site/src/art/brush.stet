@@ -83,6 +83,7 @@ pub fn Brush.faded(self, opacity: F64, draw: fn()) {
 // noon.
 pub fn Brush.cast_shadow(self, length: F64, draw: fn(Brush)) {
   @pen.save()
+  @pen.global_composite_operation = :darken
   @pen.transform(1, 0, -1.25 * length, -0.04 - 0.3 * length, 0, 0)
   draw(Brush { pen: @pen, is_shadow: true })
   @pen.restore()

@@ -1,9 +1,14 @@
 // Chooses the drawing for each stop.
 import ../places/sahara
+import ./ant
 import ./brush { Brush }
+import ./landmarks/bottle
+import ./landmarks/cairn
 import ./landmarks/dune
+import ./landmarks/locust
 import ./landmarks/nest
 import ./landmarks/pit
+import ./landmarks/skull
 import ./landmarks/thistle
 import ./staging { Look, Shot }
 
@@ -13,6 +18,7 @@ pub fn paint(paints: Brush, shot: Shot, stop: Int, shadow_length: F64, time: F64
   match sahara.whole.places.get(stop - 1)?.landmark {
     some(:thistle) => thistle.ground(paints)
     some(:pit) => pit.ground(paints, shot.looks[stop - 1])
+    some(:bottle) => bottle.ground(paints, time)
     else => {}
   }
 
@@ -22,12 +28,14 @@ pub fn paint(paints: Brush, shot: Shot, stop: Int, shadow_length: F64, time: F64
 
 fn draw(paints: Brush, shot: Shot, stop: Int, time: F64) {
   if stop == 0 { return nest.draw(paints, time) }
-  look = shot.looks.get(stop - 1) else return
+  look = shot.looks.get(stop - 1) else return locust.draw(paints, shot.ant.burden.map(ant.cut_of))
   match sahara.whole.places[stop - 1].landmark {
     :thistle => thistle.draw(paints, look, time)
     :pit => pit.draw(paints, look, time)
     :dune => dune.draw(paints, look, time)
-    else => {}
+    :skull => skull.draw(paints, look, time)
+    :cairn => cairn.draw(paints, look, time)
+    :bottle => bottle.draw(paints, look, time)
   }
 }
 

@@ -5,13 +5,22 @@ import ../staging { Look }
 pub fn ground(paints: Brush) {
   paints.fill(
     "#b9754a",
-    "M-8 -52 L-26 -34 L-22 -20 L-52 0 L-58 30 L-84 52 L-92 90 H84 L72 58 L76 34 L50 10 L44 -16 L20 -32 L10 -52Z",
+    "M330 -52 L210 -46 L150 -36 L60 -34 L-4 -22 L-22 -8 L-66 4 L-72 28 L-118 44 L-130 66 L-190 90 H10 L38 70 L34 52 L76 34 L70 10 L96 -6 L104 -20 L176 -28 L226 -42Z",
   )
   paints.fill(
-    "#7c4536",
-    "M-1 -52 L-10 -28 L-6 -12 L-26 14 L-28 44 L-48 90 H52 L40 56 L44 36 L24 14 L22 -12 L8 -30 L4 -52Z",
+    "#4a2a2e",
+    "M176 -28 L104 -22 L60 -14 L6 4 L-6 22 L-46 40 L-52 62 L-96 90 H10 L38 70 L34 52 L76 34 L70 10 L96 -6 L104 -20Z",
   )
-  paints.fill("#4a2a2e", "M2 -36 L-2 4 L-8 46 L-18 90 H22 L16 44 L8 4Z")
+  paints.line(
+    "#8c553c",
+    1.5,
+    "M60 -34 v19 M-4 -22 v30 M-22 -8 v37 M-66 4 v20 M-72 28 v44 M-118 44 v40 M110 -35 v11",
+  )
+  paints.line(
+    "#fbdfa6",
+    2.5,
+    "M10 90 L38 70 L34 52 L76 34 L70 10 L96 -6 L104 -20 L176 -28 L226 -42",
+  )
 }
 
 // She walks over a fallen thistle, flies with its seed, and otherwise has to climb down and up.
@@ -26,7 +35,7 @@ pub fn draw(paints: Brush, look: Look, time: F64) {
   has_seed = not look.is_owed(:borrow)
   if look.is_in(:topple, :late) {
     paints.shape("#a08a4c", "M-104 0 l2 -16 l5 5 l5 -8 l3 19Z")
-    paints.at(8.0, 120.0, () => stalk(paints, has_seed), turn: 0.2, size: 0.6)
+    paints.at(-70.0, 100.0, () => stalk(paints, has_seed), turn: 0.75, size: 0.6)
     return
   }
 
@@ -72,16 +81,16 @@ fn stalk(paints: Brush, has_seed: Bool) {
 
 fn sister(paints: Brush, look: Look, time: F64) {
   if look.season == :late {
-    paints.at(130.0, -26.0, () => ant.body(paints, "#f3d6cf", 0.0, 0.0), turn: 3.0, size: 0.6)
+    paints.at(140.0, -20.0, () => ant.body(paints, "#f3d6cf", 0.0, 0.0), turn: 3.0, size: 0.6)
     return
   }
 
   paints.faded(
     look.done,
-    () => paints.at(130.0, 0.0, () => ant.body(paints, ant.silver, 0.0, time), size: 0.6),
+    () => paints.at(140.0, 4.0, () => ant.body(paints, ant.silver, 0.0, time), size: 0.6),
   )
   if look.season == :ripe {
-    ant.crumb(paints, 168.0, -6.0)
-    ant.crumb(paints, 183.0, -4.0)
+    ant.crumb(paints, 176.0, -2.0)
+    ant.crumb(paints, 190.0, 0.0)
   }
 }
