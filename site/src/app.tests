@@ -37,8 +37,7 @@ test "nothing can be chosen until the last choice has been acted out" {
 }
 
 test "the road home says what it costs, and what she'll find" {
-  tab = open_game()
-  play(tab, to_the_locust)
+  tab = open_game(after: to_the_locust)
   expect clock(tab) == "394 s"
   play(tab, "3")
   expect tab.texts(css(".hint")) == ["16 s of running + 4 s of glare + 13 s of load"]
@@ -51,8 +50,7 @@ test "the road home says what it costs, and what she'll find" {
 }
 
 test "a shortcut names the places and the debts that it skips" {
-  tab = open_game()
-  play(tab, "{to_the_locust}11211")
+  tab = open_game(after: "{to_the_locust}11211")
   expect tab.texts(css(".label"))[1] == "Take the jerboa's tunnel to the Antlion's Pit"
   expect tab.texts(css("[data-kind=Shortcut] .note")) == [
     "She'll find trouble there",
@@ -64,15 +62,50 @@ test "a shortcut names the places and the debts that it skips" {
 }
 
 test "the skull's shadow is long on the way out, and has shrunk on the way home" {
-  tab = open_game()
+  tab = open_game(after: "1312121")
   tab.resize(1280, 800)
-  play(tab, "1312121")
+  wait(1s)
   expect tab.texts(css("h2")) == ["The Camel's Skull"] and is_shaded(tab, 840.0, 335.0)
-  play(tab, "111131311111")
+  tab.store(:local, "trail", "\"{to_the_locust}311111\"")
+  tab.reload()
+  wait(1s)
   expect tab.texts(css("h2")) == ["The Camel's Skull"] and not is_shaded(tab, 840.0, 335.0)
   expect is_shaded(tab, 720.0, 305.0)
 }
 
 fn is_shaded(tab: BrowserTab, x: F64, y: F64) -> Bool {
   tab.color_at(css(".stage canvas"), x, y).r < 215
+}
+
+test "a reload carries on from the same turn, even while she's moving" {
+  tab = open_game()
+  play(tab, "13")
+  tab.click(css(".choice"))
+  tab.reload()
+  expect clock(tab) == "554 s" and tab.texts(css("h2")) == ["The Antlion's Pit"]
+}
+
+test "a saved trail that breaks the rules is dropped" {
+  expect clock(open_game(after: "19")) == "600 s"
+}
+
+test "she goes on when nothing can be saved" {
+  tab = open_game()
+  tab.set_storage_full(true)
+  play(tab, "13")
+  expect clock(tab) == "574 s"
+}
+
+test "a number key plays its card, but not if it's pressed twice or held" {
+  tab = open_game(after: "1")
+  tab.press("4")
+  tab.press("2")
+  tab.press("1")
+  wait(3s)
+  expect clock(tab) == "562 s"
+  tab.key_down("1")
+  wait(3s)
+  tab.key_repeat("1")
+  wait(3s)
+  expect clock(tab) == "542 s"
 }

@@ -1,11 +1,16 @@
 // The journey that's being played, and the pause in which each choice is acted out.
+import storage
 import ./places/sahara
 import ./rules/journey { Choice, Journey, Offer }
+import ./trail
 
-pub var trip = Journey(sahara.whole)
+// Only the choices are saved. The rules play them again, so saved text can't bend a journey.
+live saved_trail = storage.slot("trail", "")
+
+pub var trip = trail.follow(@saved_trail.value) else Journey(sahara.whole)
 
 // The journey as it was before the latest choice, and how much of that choice has been acted out.
-pub var before = Journey(sahara.whole)
+pub var before = trail.step_back(@trip)
 pub var progress = 1.0
 
 pub live is_moving = @progress < 1.0
@@ -21,6 +26,7 @@ pub action choose(offer: Offer) {
   @trip.choose(offer) catch _ { return }
   @before = previous
   @progress = 0.0
+  @saved_trail.set(trail.of(@trip))
   await act_out(milliseconds_for(offer.choice))
 }
 
@@ -44,4 +50,5 @@ pub fn start_over() {
   @trip = Journey(sahara.whole)
   @before = @trip
   @progress = 1.0
+  @saved_trail.set("")
 }

@@ -2,8 +2,10 @@
 import test_tabs { BrowserTab, css, open_blank_tab, wait }
 
 // Few frames are drawn, so that a whole journey is quick to play.
-pub fn open_game(address: Str = "/") -> BrowserTab {
+// The game opens as if the cards in `after` had been played on an earlier visit.
+pub fn open_game(after: Str = "", address: Str = "/") -> BrowserTab {
   tab = open_blank_tab()
+  tab.store(:local, "trail", "\"{after}\"")
   tab.set_frame_rate(2)
   tab.visit(address)
   tab

@@ -12,8 +12,8 @@ pub type Choice = act(Deed) | lift(Burden) | reply(Reply) | wait(Int) | run | cu
 
 pub data Offer { choice: Choice, seconds: Int }
 
-// A choice that she made, and where and when she made it.
-pub data Step { offer: Offer, stop: Int, began: Int }
+// A choice that she made, its position among that turn's offers, and where and when she made it.
+pub data Step { offer: Offer, pick: Int, stop: Int, began: Int }
 
 // What she left at a place, and when.
 pub data Mark { deed: Deed, left_at: Int }
@@ -228,10 +228,10 @@ pub fn Journey.choose(edit self, offer: Offer) {
 
   claim if @stop < old @stop - 1 { offer.choice is :cut(_) }
 
-  if not @offers().has(offer) { fail NotOffered {} }
+  pick = @offers().find(offer) else fail NotOffered {}
   prove @permits(offer.choice)
   destination = @destination(offer.choice)
-  @steps.push(Step { offer, stop: @stop, began: @now })
+  @steps.push(Step { offer, pick, stop: @stop, began: @now })
   @now += offer.seconds
   if @now > noon {
     @phase = :caught

@@ -1,0 +1,20 @@
+// A trail is a journey written down, as the number on each card that was played.
+import ./places/sahara
+import ./rules/journey { Journey }
+
+pub fn of(trip: Journey) -> Text { trip.steps.map(step => "{step.pick + 1}").join("") }
+
+// This is none unless every card was really on offer.
+pub fn follow(trail: Str) -> Journey? {
+  journey.replay(sahara.whole, trail.bytes.map(digit => Int(digit) - Int('1')))
+}
+
+// The journey as it was before its latest choice.
+pub fn step_back(trip: Journey) -> Journey {
+  picks = trip.steps[..max(trip.steps.size - 1, 0)].map(step => step.pick)
+  journey.replay(sahara.whole, picks) else panic("the start of a journey is a journey")
+}
+
+expect follow("1312").map(of) == "1312"
+expect follow("1312").map(trip => of(step_back(trip))) == "131"
+expect ["2", "14", "10", "1x", "1é"].all(trail => follow(trail) is none)
