@@ -12,10 +12,11 @@
   --help: #17706a;
   --trouble: #ac3524;
   --serif: "Iowan Old Style", "Palatino Linotype", Palatino, Georgia, "Liberation Serif", serif;
-  --font-heading: var(--serif);
 }
 
-body { margin: 0; background: var(--paper); color: var(--ink) }
+body { margin: 0; background: var(--paper) }
+main { min-height: 100svh; background: var(--paper); color: var(--ink); outline: none }
+h1, h2, h3 { font-family: var(--serif); color: var(--ink) }
 h1, h2, h3, p { margin: 0 }
 
 .stage { position: relative; height: clamp(230px, 47svh, 560px); overflow: hidden; background: #56aeb6 }
@@ -25,13 +26,18 @@ h1, h2, h3, p { margin: 0 }
 }
 
 .table {
-  display: grid; gap: 20px 36px;
+  display: grid; grid-template-columns: minmax(0, 1fr) minmax(340px, 32%); gap: 20px 32px;
   max-width: 1360px; margin: 0 auto; padding: 20px 24px;
 }
 
 .eyebrow {
   font-size: .72rem; font-weight: 700; letter-spacing: .12em; text-transform: uppercase;
   color: var(--rust);
+}
+
+@media (max-width: 960px) {
+  .table { grid-template-columns: minmax(0, 1fr) }
+  .table figure { width: 100%; max-width: 520px; justify-self: center }
 }
 
 @media (max-width: 640px) {

@@ -109,3 +109,27 @@ test "a number key plays its card, but not if it's pressed twice or held" {
   wait(3s)
   expect clock(tab) == "542 s"
 }
+
+test "the chart shows her thread, and when each deed is help" {
+  tab = open_game(after: "1312")
+  expect tab.attribute(css(".actual polyline"), "points") == "0,0 20,42 26,42 46,84 50,84"
+
+  // The antlion was promised at 50 s, and is help from 345 s to 430 s after that.
+  band = css(".actual rect.help[y='74']")
+  expect (tab.attribute(band, "x"), tab.attribute(band, "width")) == (some("395"), some("85"))
+}
+
+test "a card under the pointer is previewed on the chart, and costs nothing" {
+  tab = open_game(after: "1")
+  expect tab.count(css(".preview")) == 0
+  tab.hover(css(".choice:nth-child(1)"))
+  expect tab.attribute(css(".preview rect.help"), "x") == "464" and clock(tab) == "580 s"
+  tab.hover(css("h2"))
+  expect tab.count(css(".preview")) == 0
+}
+
+test "the chart adds up the roads home" {
+  // Seven roads of 29 s, from 242 s, and glare of 4, 4, 5, 5, 6, 6 and 7 s.
+  tab = open_game(after: "{to_the_locust}3")
+  expect tab.texts(css(".forecast")) == ["With this load, the roads home take 240 s"]
+}

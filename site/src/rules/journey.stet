@@ -197,11 +197,13 @@ pub data Pace { running: Int, glare: Int, load: Int }
 
 pub fn Pace.total(self) -> Int { @running + @glare + @load }
 
-pub fn Journey.pace(self, length: Int) -> Pace {
+pub fn Journey.pace(self, length: Int) -> Pace { @pace_at(@now, length) }
+
+pub fn Journey.pace_at(self, now: Int, length: Int) -> Pace {
   weight = @load * @desert.crumb_seconds
   Pace {
     running: if @holds(:dew) { max(length - dew_saving, 1) } else { length },
-    glare: if @holds(:parasol) { 0 } else { sun.glare(@now) },
+    glare: if @holds(:parasol) { 0 } else { sun.glare(now) },
     load: if @holds(:sling) { weight / 2 } else { weight },
   }
 }
@@ -262,6 +264,13 @@ pub fn Journey.choose(edit self, offer: Offer) {
       if @burden is not none { @visits.push(Visit { stop: @stop, shortcut, met_at: @now }) }
     }
   }
+}
+
+// The journey as it would be if she took an offer.
+pub fn Journey.after(self, offer: Offer) -> Journey? {
+  var next = copy self
+  next.choose(offer) catch _ { return none }
+  next
 }
 
 // Plays a journey from the start, where each number is a position among the offers of its turn.

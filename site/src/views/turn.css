@@ -33,6 +33,8 @@ h2 { font-size: 1.85rem; line-height: 1.15 }
 .choice[data-kind="Leave for later"], .choice[data-kind="Carry"] { --accent: #8a6206 }
 .choice[data-kind="Wait"] { --accent: var(--help) }
 
+.briefing { grid-column: 2 / -1; align-self: center; padding-left: 12px; font-size: .92rem; line-height: 1.5 }
+
 .kind {
   display: flex; gap: 7px; align-items: center; color: var(--accent);
   font-size: .7rem; font-weight: 700; letter-spacing: .1em; text-transform: uppercase;
@@ -52,5 +54,7 @@ kbd { letter-spacing: 0 }
 @media (max-width: 640px) {
   .story { --verse-size: 1.05rem }
   h2 { font-size: 1.5rem }
+  .cards { grid-template-columns: 1fr }
+  .briefing { grid-column: 1; order: -1; padding: 0 }
 }
 @media (hover: none) { kbd { display: none } }

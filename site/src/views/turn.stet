@@ -3,16 +3,32 @@ import ../game
 import ../places/sahara
 import ../rules/desert { Couplet }
 import ../rules/journey { Journey, Offer }
+import ./chart { Chart }
 import ./verse { Verse }
 import ./wording
+
+// The offer whose card is under the pointer or has the focus, which the chart previews.
+var considered: Offer? = none
+
+live preview = if @considered is some(offer) { game.trip.after(offer) } else { none }
 
 pub view Turn() {
   <section class="turn" tabindex="-1" aria-label="This turn">
     <div aria-live="polite"><Story trip={game.trip} key={game.trip.steps.size}/></div>
     <div class="cards" key={game.trip.steps.size}>
       for i, offer in game.trip.offers() key i { <Card offer={offer} number={i + 1}/> }
+      if game.trip.steps.is_empty() { <Briefing/> }
     </div>
   </section>
+  <Chart trip={game.trip} preview={@preview}/>
+}
+
+view Briefing() {
+  <p class="briefing">
+    <strong>"Find food, and be home by noon. "</strong>
+    "On the way out you'll topple, borrow, promise and leave things for later. Then you'll meet the same six places in reverse, laden, and each deed will have ripened into help or trouble. "
+    "The clock moves only when you choose."
+  </p>
 }
 
 view Story(trip: Journey) {
@@ -58,6 +74,10 @@ view Card(offer: Offer, number: Int) {
     disabled={game.is_moving}
     autofocus={offer.choice is :run and not game.is_moving}
     on.click={game.choose(offer)}
+    on.pointermove={@considered = offer}
+    on.pointerleave={@considered = none}
+    on.focus={@considered = offer}
+    on.blur={@considered = none}
   >
     <span class="kind"><kbd aria-hidden="true">"{number}"</kbd>{@card.kind}</span>
     <span class="cost">"{offer.seconds} s"</span>

@@ -9,8 +9,7 @@ pub data Card { kind: Text, label: Text, hint: Text = "", notes: List<Note> = []
 
 pub fn card(trip: Journey, offer: Offer) -> Card {
   var card = describe(trip, offer)
-  var after = copy trip
-  after.choose(offer) catch _ { panic("a card is only made for an offer") }
+  after = trip.after(offer) else panic("a card is only made for an offer")
   if after.phase == :caught {
     card.notes = [Note { text: "Noon will catch her", tone: :bad }]
   } else if after.stop != trip.stop and after.return_scene() is some(scene) {
