@@ -19,7 +19,7 @@ main { min-height: 100svh; background: var(--paper); color: var(--ink); outline:
 h1, h2, h3 { font-family: var(--serif); color: var(--ink) }
 h1, h2, h3, p { margin: 0 }
 
-.stage { position: relative; height: clamp(230px, 47svh, 560px); overflow: hidden; background: #56aeb6 }
+.stage { position: relative; height: clamp(260px, 100svh - 350px, 640px); overflow: hidden; background: #56aeb6 }
 .stage h1 {
   position: absolute; top: 16px; left: 24px;
   font-size: 1.5rem; font-weight: 600; font-style: italic;

@@ -1,5 +1,6 @@
 import widgets/shortcuts
 import ./game
+import ./views/book { Book }
 import ./views/gauges { Gauges }
 import ./views/stage { Picture }
 import ./views/turn { Turn }
@@ -27,10 +28,12 @@ view Page() {
       <h1>"There and Back by Noon"</h1>
       <Gauges/>
     </div>
-    if game.trip.is_over() {
-      <button on.click={game.start_over()}>"Send out another ant"</button>
-    } else {
+    if not game.trip.is_over() {
       <div class="table"><Turn/></div>
+    } else if not game.is_moving {
+      <Book trip={game.trip}>
+        <button class="primary" on.click={game.start_over()}>"Send out another ant"</button>
+      </Book>
     }
   </main>
 }

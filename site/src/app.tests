@@ -65,12 +65,12 @@ test "the skull's shadow is long on the way out, and has shrunk on the way home"
   tab = open_game(after: "1312121")
   tab.resize(1280, 800)
   wait(1s)
-  expect tab.texts(css("h2")) == ["The Camel's Skull"] and is_shaded(tab, 840.0, 335.0)
+  expect tab.texts(css("h2")) == ["The Camel's Skull"] and is_shaded(tab, 879.0, 401.0)
   tab.store(:local, "trail", "\"{to_the_locust}311111\"")
   tab.reload()
   wait(1s)
-  expect tab.texts(css("h2")) == ["The Camel's Skull"] and not is_shaded(tab, 840.0, 335.0)
-  expect is_shaded(tab, 720.0, 305.0)
+  expect tab.texts(css("h2")) == ["The Camel's Skull"] and not is_shaded(tab, 879.0, 401.0)
+  expect is_shaded(tab, 736.0, 365.0)
 }
 
 fn is_shaded(tab: BrowserTab, x: F64, y: F64) -> Bool {

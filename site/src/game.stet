@@ -10,7 +10,7 @@ live saved_trail = storage.slot("trail", "")
 pub var trip = trail.follow(@saved_trail.value) else Journey(sahara.whole)
 
 // The journey as it was before the latest choice, and how much of that choice has been acted out.
-pub var before = trail.step_back(@trip)
+pub var before = trail.rewind(@trip, @trip.steps.size - 1)
 pub var progress = 1.0
 
 pub live is_moving = @progress < 1.0

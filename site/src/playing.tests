@@ -24,3 +24,7 @@ pub fn clock(tab: BrowserTab) -> Text { tab.texts(css(".clock strong")).join("")
 // She promises at the thistle and the pit, borrows the dew and the sling, tips the cairn, and
 // leaves the grub. The deeds end at 26, 50, 84, 115, 161 and 187 s, and she's at the locust at 206.
 pub const to_the_locust = "1312121111131"
+
+// She keeps five debts, takes the slip face past the pit, and is one road from home at 521 s, with
+// 16 crumbs. That road takes 76 s.
+pub const nearly_home = "131313111212131111111121"

@@ -9,12 +9,12 @@ pub fn follow(trail: Str) -> Journey? {
   journey.replay(sahara.whole, trail.bytes.map(digit => Int(digit) - Int('1')))
 }
 
-// The journey as it was before its latest choice.
-pub fn step_back(trip: Journey) -> Journey {
-  picks = trip.steps[..max(trip.steps.size - 1, 0)].map(step => step.pick)
+// The journey as it was after its first few steps.
+pub fn rewind(trip: Journey, steps: Int) -> Journey {
+  picks = trip.steps[..max(steps, 0)].map(step => step.pick)
   journey.replay(sahara.whole, picks) else panic("the start of a journey is a journey")
 }
 
 expect follow("1312").map(of) == "1312"
-expect follow("1312").map(trip => of(step_back(trip))) == "131"
+expect follow("1312").map(trip => of(rewind(trip, 3))) == "131"
 expect ["2", "14", "10", "1x", "1é"].all(trail => follow(trail) is none)

@@ -86,7 +86,7 @@ fn goal(before: Journey, after: Journey) -> (F64, F64) {
 
 fn standing(trip: Journey) -> F64 {
   offset = if trip.stop == 0 {
-    130.0
+    if trip.phase == :home { 90.0 } else { 190.0 }
   } else if trip.stop == trip.desert.far_end() {
     if trip.phase == :scene { -250.0 } else { -200.0 }
   } else if trip.is_homeward() {

@@ -11,7 +11,7 @@ fn shot_of(picks: [Int], progress: F64) -> Shot {
 
 test "the camera, the clock and the ant cross a road together" {
   halfway = shot_of([0], 0.5)
-  expect (halfway.camera, halfway.seconds, halfway.ant.x) == (550.0, 7.0, 490.0)
+  expect (halfway.camera, halfway.seconds, halfway.ant.x) == (550.0, 7.0, 520.0)
 }
 
 test "each place is drawn in the season that she met it in" {

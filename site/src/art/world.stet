@@ -17,7 +17,6 @@ const lane = 22.0
 // `time` is in seconds, and only moves things that sway or flicker.
 pub fn paint(canvas: HTMLCanvasElement, shot: Shot, time: F64) {
   pen = canvas.get_context("2d") else return
-  fit(canvas)
   (width, height) = (F64(canvas.width), F64(canvas.height))
   scale = min(width / least_width, height / least_height)
   ground = height - 84.0 * scale
@@ -38,15 +37,6 @@ pub fn paint(canvas: HTMLCanvasElement, shot: Shot, time: F64) {
   pen.reset_transform()
   pen.fill_style = "rgb(255 252 240 / {shot.blaze * 0.6})"
   pen.fill_rect(0, 0, width, height)
-}
-
-// Gives the canvas a pixel for each of the screen's, up to two for a CSS pixel.
-fn fit(canvas: HTMLCanvasElement) {
-  density = min(window.device_pixel_ratio, 2.0)
-  width = (F64(canvas.client_width) * density).to_int_clamped(1, 8192)
-  height = (F64(canvas.client_height) * density).to_int_clamped(1, 8192)
-  if canvas.width != width { canvas.width = width }
-  if canvas.height != height { canvas.height = height }
 }
 
 fn stops(paints: Brush, shot: Shot, lens: Lens) {

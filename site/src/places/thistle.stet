@@ -199,7 +199,7 @@ const promise = Deed {
   seconds: 6,
   verse: [
     "A lost young sister shows a hidden stair.",
-    "“I'll bring you home,” she tells her. “Wait right there.”",
+    "“I'll bring you home. You wait for me right there.”",
   ],
   ripens: 430,
   spoils: 505,
