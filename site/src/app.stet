@@ -1,6 +1,13 @@
+import router
 import widgets/shortcuts
+import ./art/plates
+import ./art/staging
 import ./game
+import ./rules/journey { Journey }
+import ./trail
+import ./views/afterword
 import ./views/book { Book }
+import ./views/chart { Chart }
 import ./views/gauges { Gauges }
 import ./views/stage { Picture }
 import ./views/turn { Turn }
@@ -21,19 +28,36 @@ fn press(event: KeyEvent) {
   game.choose(game.trip.offers()[pick])
 }
 
+// A link can carry someone else's finished saga. Reading it leaves this browser's own game alone.
+live shared = trail.follow_to_end(router.query("saga") else "")
+
 view Page() {
-  <main class="light" on.keydown={press(event)}>
-    <div class="stage" id="top">
-      <Picture/>
-      <h1>"There and Back by Noon"</h1>
-      <Gauges/>
-    </div>
-    if not game.trip.is_over() {
-      <div class="table"><Turn/></div>
-    } else if not game.is_moving {
-      <Book trip={game.trip}>
-        <button class="primary" on.click={game.start_over()}>"Send out another ant"</button>
-      </Book>
-    }
+  <main class="light" on.keydown={if @shared is none { press(event) }}>
+    if @shared is some(trip) { <SharedSaga trip={trip} key={trail.of(trip)}/> } else { <Game/> }
   </main>
+}
+
+view Game() {
+  <div class="stage" id="top">
+    <Picture shot={staging.shot(game.before, game.trip, game.progress)} stop={game.trip.stop}/>
+    <h1>"There and Back by Noon"</h1>
+    <Gauges/>
+  </div>
+  if router.query("saga") is not none {
+    <p class="alert warning">"That link doesn't lead to a whole saga, so here is your own ant."</p>
+  }
+  if not game.trip.is_over() {
+    <div class="table"><Turn/></div>
+  } else if not game.is_moving {
+    <Book trip={game.trip}><afterword.Buttons/></Book>
+    <div class="table"><afterword.Names/><Chart trip={game.trip}/></div>
+  }
+}
+
+view SharedSaga(trip: Journey) {
+  <div class="stage">
+    <Picture shot={plates.ending(trip)} stop={trip.stop}/>
+    <h1>"There and Back by Noon"</h1>
+  </div>
+  <Book trip={trip}><a class="button primary" href="?">"Lead an ant of your own"</a></Book>
 }

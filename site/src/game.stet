@@ -2,10 +2,16 @@
 import storage
 import ./places/sahara
 import ./rules/journey { Choice, Journey, Offer }
+import ./rules/saga { Name }
 import ./trail
 
 // Only the choices are saved. The rules play them again, so saved text can't bend a journey.
 live saved_trail = storage.slot("trail", "")
+
+live saved_names = storage.slot("names", List<Text>())
+
+// The names that her sagas have earned in this browser.
+pub live names = @saved_names.value.filter_map(word => Name.from_name(word))
 
 pub var trip = trail.follow(@saved_trail.value) else Journey(sahara.whole)
 
@@ -27,7 +33,12 @@ pub action choose(offer: Offer) {
   @before = previous
   @progress = 0.0
   @saved_trail.set(trail.of(@trip))
+  if @trip.is_over() { remember(saga.name_earned(@trip)) }
   await act_out(milliseconds_for(offer.choice))
+}
+
+fn remember(name: Name) {
+  @saved_names.change(earned => if not earned.has(name.name) { earned.push(name.name) })
 }
 
 fn act_out(milliseconds: F64) {

@@ -9,6 +9,11 @@ pub fn follow(trail: Str) -> Journey? {
   journey.replay(sahara.whole, trail.bytes.map(digit => Int(digit) - Int('1')))
 }
 
+pub fn follow_to_end(trail: Str) -> Journey? {
+  trip = try follow(trail)
+  if trip.is_over() { trip } else { none }
+}
+
 // The journey as it was after its first few steps.
 pub fn rewind(trip: Journey, steps: Int) -> Journey {
   picks = trip.steps[..max(steps, 0)].map(step => step.pick)

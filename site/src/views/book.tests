@@ -6,7 +6,7 @@ with test_tabs
 test "the saga sets each deed beside its homecoming" {
   tab = open_game(after: nearly_home)
   play(tab, "1")
-  expect tab.texts(css("h2")) == ["Argenta the Shade of Her People"]
+  expect tab.texts(css(".book h2")) == ["Argenta the Shade of Her People"]
   expect tab.is_visible("Home with 16 crumbs and 3 s to spare. She kept her word 5 of 5 times.")
   expect tab.texts(css(".there .rubric"))
     == ["Promise", "Leave for later", "Promise", "Borrow", "Promise", "Borrow"]
@@ -42,7 +42,7 @@ test "a card warns that noon will catch her, and the saga is then an elegy" {
   tab = open_game(after: "131313111212131111111111")
   expect tab.is_visible("Noon will catch her")
   play(tab, "1")
-  expect clock(tab) == "0 s" and tab.texts(css("h2")) == ["Argenta the Sun-Taken"]
+  expect clock(tab) == "0 s" and tab.texts(css(".book h2")) == ["Argenta the Sun-Taken"]
   expect tab.is_visible("Noon caught her near the Antlion's Pit, under a load of 17 crumbs.")
   expect tab.texts(css(".back .rubric"))[0] == "Never reached · word broken"
   expect tab.is_visible("The sun stands still. The last thin shadow goes.")

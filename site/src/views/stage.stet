@@ -2,26 +2,28 @@
 import browser
 import ../art/staging { Shot }
 import ../art/world
-import ../game
 import ../places/sahara
 
-live shot = staging.shot(game.before, game.trip, game.progress)
+pub view Picture(shot: Shot, stop: Int) {
+  live latest = shot
 
-pub view Picture() {
+  fn animate(canvas: HTMLCanvasElement) {
+    loop {
+      milliseconds = await Window.next_frame()
+
+      // For someone who has asked for less motion, nothing sways or flickers.
+      is_calm = Window.matches_media("(prefers-reduced-motion: reduce)")
+      fit(canvas)
+      world.paint(canvas, @latest, if is_calm { 0.0 } else { milliseconds / 1000.0 })
+    }
+  }
+
   <canvas
     class="picture"
     role="img"
-    aria-label="A silver ant at {sahara.the(game.trip.stop)}"
+    aria-label="A silver ant at {sahara.the(stop)}"
     on.mount={await animate(element)}
   ></canvas>
-}
-
-fn animate(canvas: HTMLCanvasElement) {
-  loop {
-    milliseconds = await Window.next_frame()
-    fit(canvas)
-    world.paint(canvas, @shot, milliseconds / 1000.0)
-  }
 }
 
 // The verse beside a plate says what it shows.

@@ -1,0 +1,42 @@
+// What there is to do once a saga is sung: play again, pass it on, and see the names still to earn.
+import browser
+import ../game
+import ../rules/saga { Name }
+import ../trail
+
+pub view Buttons() {
+  var notice = ""
+
+  <div class="row">
+    <button class="primary" on.click={game.start_over()}>"Send out another ant"</button>
+    <button on.click={@notice = await share()}>"Copy a link to this saga"</button>
+  </div>
+  <p role="status">{@notice}</p>
+}
+
+fn share() -> Text {
+  link = "{window.location.origin}{window.location.pathname}?saga={trail.of(game.trip)}"
+  if await Clipboard.write(link) {
+    "The link is copied."
+  } else {
+    "This browser wouldn't copy it. The link is {link}"
+  }
+}
+
+pub view Names() {
+  live count = Name.all.count(name => game.names.has(name))
+
+  <section class="names">
+    <h2>"Names earned: {@count} of {Name.all.size}"</h2>
+    <ul>
+      for name in Name.all key name.name {
+        <li class.earned={game.names.has(name)}>
+          <strong>
+            if game.names.has(name) { {name.title} } else { "not yet sung" }
+          </strong>
+          <span>{name.how}</span>
+        </li>
+      }
+    </ul>
+  </section>
+}

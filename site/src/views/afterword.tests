@@ -1,0 +1,43 @@
+import test_tabs { css, wait }
+import ../playing { clock, nearly_home, open_game, play }
+
+with test_tabs
+
+test "a name is earned once, and is kept for the next ant" {
+  tab = open_game(after: nearly_home)
+  for _ in 0..2 {
+    play(tab, "1")
+    expect tab.is_visible("Names earned: 1 of 10")
+    expect tab.texts(css(".earned strong")) == ["the Shade of Her People"]
+    tab.store(:local, "trail", "\"{nearly_home}\"")
+    tab.reload()
+  }
+
+  // With two crumbs fewer, and the sister left behind, it's another story.
+  tab.store(:local, "trail", "\"131313111212131111111122\"")
+  tab.reload()
+  play(tab, "1")
+  expect tab.texts(css(".earned strong")) == ["the Shade of Her People", "the Magnificent Thief"]
+}
+
+test "the copied link names the whole journey" {
+  tab = open_game(after: "{nearly_home}1")
+  tab.click("Copy a link to this saga")
+  expect tab.is_visible("The link is copied.")
+  expect (tab.copied() else "").ends_with("/?saga={nearly_home}1")
+}
+
+test "a friend's saga can be read without losing one's own journey" {
+  tab = open_game(after: "13", address: "/?saga={nearly_home}1")
+  expect tab.texts(css("h2")) == ["Argenta the Shade of Her People"]
+  tab.press("1")
+  wait(3s)
+  tab.click("Lead an ant of your own")
+  expect clock(tab) == "574 s" and tab.stored(:local, "names") is none
+}
+
+test "a link that's been cut short says so" {
+  tab = open_game(address: "/?saga=1313")
+  expect tab.is_visible("That link doesn't lead to a whole saga, so here is your own ant.")
+  expect clock(tab) == "600 s"
+}
