@@ -35,6 +35,8 @@ h1, h2, h3, p { margin: 0 }
   color: var(--rust);
 }
 
+.alert { max-width: 40rem; margin: 14px auto 0 }
+
 @media (max-width: 960px) {
   .table { grid-template-columns: minmax(0, 1fr) }
   .table figure { width: 100%; max-width: 520px; justify-self: center }

@@ -1,4 +1,5 @@
 import router
+import widgets/dialog
 import widgets/shortcuts
 import ./art/plates
 import ./art/staging
@@ -23,7 +24,11 @@ var listener = shortcuts.Listener()
 
 fn press(event: KeyEvent) {
   // A key that's held down would go on to take choices that haven't been read.
-  if event.repeat { return }
+  if event.repeat {
+    if event.key == "Enter" { event.prevent_default() }
+    return
+  }
+
   pick = @listener.press(event, @commands) else return
   game.choose(game.trip.offers()[pick])
 }
@@ -34,12 +39,23 @@ live shared = trail.follow_to_end(router.query("saga") else "")
 view Page() {
   <main class="light" on.keydown={if @shared is none { press(event) }}>
     if @shared is some(trip) { <SharedSaga trip={trip} key={trail.of(trip)}/> } else { <Game/> }
+    <dialog.ConfirmDialog/>
   </main>
 }
 
 view Game() {
+  // On a small screen the cards are below the fold, and each choice plays out above them.
+  task show_the_picture {
+    restart on game.trip.steps.size
+
+    Window.scroll_to("top")
+  }
+
   <div class="stage" id="top">
-    <Picture shot={staging.shot(game.before, game.trip, game.progress)} stop={game.trip.stop}/>
+    <Picture
+      shot={staging.shot(game.before, game.trip, if game.is_calm { 1.0 } else { game.progress })}
+      stop={game.trip.stop}
+    />
     <h1>"There and Back by Noon"</h1>
     <Gauges/>
   </div>

@@ -133,3 +133,48 @@ test "the chart adds up the roads home" {
   tab = open_game(after: "{to_the_locust}3")
   expect tab.texts(css(".forecast")) == ["With this load, the roads home take 240 s"]
 }
+
+test "starting over asks first, and can interrupt a run" {
+  tab = open_game(after: "13")
+  tab.click("Start over")
+  tab.press("1")
+  tab.click("Keep going")
+  expect clock(tab) == "574 s"
+  tab.click(css(".choice"))
+  tab.click("Start over")
+  tab.click("Send out another ant")
+  wait(3s)
+  expect clock(tab) == "600 s"
+  play(tab, "1")
+  expect clock(tab) == "580 s"
+}
+
+test "Enter goes on dropping crumbs, and doesn't set her running" {
+  tab = open_game(after: "{to_the_locust}3")
+  tab.press_in(css("[data-kind=Lighten]"), "enter")
+  wait(2s)
+  tab.press("enter")
+  wait(2s)
+  expect tab.texts(css(".load")) == ["7 crumbs"] and clock(tab) == "356 s"
+}
+
+test "on a phone, a choice brings the picture back into view" {
+  tab = open_game(after: "1")
+  tab.resize(360, 560)
+  play(tab, "3")
+  expect tab.bounding_box(css(".stage")).y == 0.0 and not tab.overflows_horizontally(css("html"))
+}
+
+test "with less motion, a road is over in a moment" {
+  tab = open_game()
+  tab.set_reduced_motion(true)
+  tab.reload()
+  tab.click(css(".choice"))
+  wait(1200ms)
+  expect clock(tab) == "580 s" and tab.count(css(".choice:disabled")) == 0
+}
+
+test "random clicks and keys don't break the page" {
+  set_time_limit(120s)
+  open_game(after: each("", to_the_locust)).run_random_steps(30)
+}

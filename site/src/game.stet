@@ -19,6 +19,10 @@ pub var trip = trail.follow(@saved_trail.value) else Journey(sahara.whole)
 pub var before = trail.rewind(@trip, @trip.steps.size - 1)
 pub var progress = 1.0
 
+// For someone who has asked for less motion, the picture cuts from scene to scene, and nothing
+// sways.
+pub var is_calm = Window.matches_media("(prefers-reduced-motion: reduce)")
+
 pub live is_moving = @progress < 1.0
 
 // The seconds that the page shows as gone, which catch up with the journey's as she moves.
@@ -34,7 +38,7 @@ pub action choose(offer: Offer) {
   @progress = 0.0
   @saved_trail.set(trail.of(@trip))
   if @trip.is_over() { remember(saga.name_earned(@trip)) }
-  await act_out(milliseconds_for(offer.choice))
+  await act_out(if @is_calm { 500.0 } else { milliseconds_for(offer.choice) })
 }
 
 fn remember(name: Name) {

@@ -4,7 +4,7 @@ h2 { font-size: clamp(1.7rem, 4.5vw, 2.9rem); line-height: 1.1; outline: none }
 .summary { font: 1.15rem var(--serif); color: var(--faded) }
 
 .pages {
-  --verse-size: 1.04rem;
+  --verse-size: 1.02rem;
   padding: 26px 28px 36px; border: 1px solid var(--rule); border-radius: 10px;
   background: linear-gradient(90deg, #0000 45%, #a8733a18 50%, #0000 55%), var(--page);
   box-shadow: 0 12px 36px #7a4a1a24;
@@ -22,9 +22,9 @@ h3::before, h3::after { content: ""; flex: 1; border-top: 1px solid var(--rule) 
   display: grid; grid-template-columns: 1fr 70px 1fr; gap: 10px 12px; align-items: center;
   margin-top: 18px; break-inside: avoid;
 }
-.there, .back { display: grid; gap: 18px; align-items: center }
-.there { grid-template-columns: 190px 1fr }
-.back { grid-template-columns: 1fr 190px }
+.there, .back { display: grid; gap: 16px; align-items: center }
+.there { grid-template-columns: 165px 1fr }
+.back { grid-template-columns: 1fr 165px }
 .back div { order: -1 }
 .unmet { font-style: italic; color: var(--faded) }
 .gutter { text-align: center; font: 600 1rem/1.1 var(--serif) }

@@ -15,7 +15,9 @@ pub view Gauges() {
         <li class="load">{game.trip.load.with_noun("crumb", "crumbs")}</li>
       }
       for gift in Gift.all {
-        if game.trip.holds(gift) { <li>"{gift.label}: {gift.effect.lower_ascii()}"</li> }
+        if game.trip.holds(gift) {
+          <li>{gift.label}<span class="wide-only">": {gift.effect.lower_ascii()}"</span></li>
+        }
       }
     </ul>
   </div>

@@ -2,6 +2,7 @@
 import browser
 import ../art/staging { Shot }
 import ../art/world
+import ../game
 import ../places/sahara
 
 pub view Picture(shot: Shot, stop: Int) {
@@ -10,11 +11,8 @@ pub view Picture(shot: Shot, stop: Int) {
   fn animate(canvas: HTMLCanvasElement) {
     loop {
       milliseconds = await Window.next_frame()
-
-      // For someone who has asked for less motion, nothing sways or flickers.
-      is_calm = Window.matches_media("(prefers-reduced-motion: reduce)")
       fit(canvas)
-      world.paint(canvas, @latest, if is_calm { 0.0 } else { milliseconds / 1000.0 })
+      world.paint(canvas, @latest, if game.is_calm { 0.0 } else { milliseconds / 1000.0 })
     }
   }
 

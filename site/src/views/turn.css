@@ -1,5 +1,8 @@
 .turn { display: grid; gap: 16px; align-content: start; outline: none }
 
+aside { display: grid; gap: 6px; align-content: start; justify-self: center; width: 100%; max-width: 520px }
+aside button { justify-self: center }
+
 .story {
   display: flex; flex-wrap: wrap; gap: 8px 32px; align-items: center; justify-content: space-between;
   min-height: 84px; animation: appear .9s both;

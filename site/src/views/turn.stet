@@ -1,8 +1,9 @@
 // The turn in hand: where she is, what she finds, and what she can do about it.
+import widgets/dialog
 import ../game
 import ../places/sahara
 import ../rules/desert { Couplet }
-import ../rules/journey { Journey, Offer }
+import ../rules/journey { Choice, Journey, Offer }
 import ./chart { Chart }
 import ./verse { Verse }
 import ./wording
@@ -20,7 +21,29 @@ pub view Turn() {
       if game.trip.steps.is_empty() { <Briefing/> }
     </div>
   </section>
-  <Chart trip={game.trip} preview={@preview}/>
+  <aside>
+    <Chart trip={game.trip} preview={@preview}/>
+    if not game.trip.steps.is_empty() {
+      <button class="link small" on.click={await give_up()}>"Start over"</button>
+    }
+  </aside>
+}
+
+fn give_up() {
+  if await dialog.confirm(
+    "Start over?",
+    detail: "This ant's saga will never be sung.",
+    accept: "Send out another ant",
+    decline: "Keep going",
+  ) {
+    game.start_over()
+  }
+}
+
+// On a road, Enter runs on. But after she has dropped a crumb, a second Enter drops another.
+fn is_default(choice: Choice) -> Bool {
+  is_shedding = game.trip.steps.last()?.offer.choice is some(:shed) and game.trip.load > 1
+  if is_shedding { choice is :shed } else { choice is :run }
 }
 
 view Briefing() {
@@ -72,7 +95,7 @@ view Card(offer: Offer, number: Int) {
     class="plain choice"
     data-kind={@card.kind}
     disabled={game.is_moving}
-    autofocus={offer.choice is :run and not game.is_moving}
+    autofocus={is_default(offer.choice) and not game.is_moving}
     on.click={game.choose(offer)}
     on.pointermove={@considered = offer}
     on.pointerleave={@considered = none}

@@ -43,7 +43,7 @@ pub fn draw(paints: Brush, look: Look, time: F64) {
   bow = if look.is_in(:borrow, :ripe) { 0.35 } else { 0.0 }
   turn = fall * 1.56 + rocking + bow + (1.0 - fall) * time.sin() * 0.015
   paints.at(-96.0, fall * 16.0, () => stalk(paints, has_seed), turn: turn)
-  if look.is_owed(:promise) { sister(paints, look, time) }
+  if look.verb is none or look.is_owed(:promise) { sister(paints, look, time) }
 }
 
 fn stalk(paints: Brush, has_seed: Bool) {
@@ -85,10 +85,7 @@ fn sister(paints: Brush, look: Look, time: F64) {
     return
   }
 
-  paints.faded(
-    look.done,
-    () => paints.at(140.0, 4.0, () => ant.body(paints, ant.silver, 0.0, time), size: 0.6),
-  )
+  paints.at(140.0, 4.0, () => ant.body(paints, ant.silver, 0.0, time), size: 0.6)
   if look.season == :ripe {
     ant.crumb(paints, 176.0, -2.0)
     ant.crumb(paints, 190.0, 0.0)
