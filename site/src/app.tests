@@ -178,3 +178,23 @@ test "random clicks and keys don't break the page" {
   set_time_limit(120s)
   open_game(after: each("", to_the_locust)).run_random_steps(30)
 }
+
+test "a reply says what it does to her load, her word and her gifts" {
+  tab = open_game(after: "{to_the_locust}311111")
+  expect tab.texts(css(".cause span")) == ["267 s ago: Borrow a sling of silk"]
+  expect tab.texts(css(".omen")) == ["trouble"]
+  expect tab.texts(css(".note"))
+    == ["−2 crumbs", "Keeps her word", "Gives up the silk sling", "Breaks her word"]
+  play(tab, "1")
+  expect tab.texts(css(".gauges li")) == ["13 crumbs", "Dewdrop: every road is 4 s quicker"]
+  expect tab.is_visible("She pays the loan, and then she pays the fee.")
+}
+
+test "waiting lets a deed ripen, and changes the scene" {
+  // With the wing she's back at the grub in 49 s, and it's done in 65.
+  tab = open_game(after: "{to_the_locust}11")
+  expect tab.texts(css(".omen")) == ["trouble"]
+  expect tab.texts(css("[data-kind=Wait] .cost")) == ["16 s"]
+  play(tab, "3")
+  expect tab.texts(css(".omen")) == ["help"] and tab.is_visible("Take the roast")
+}

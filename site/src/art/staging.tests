@@ -1,9 +1,4 @@
-import ../rules/journey { replay }
-import ../rules/toy { toy_desert }
-
-fn played(picks: [Int]) -> Journey {
-  replay(toy_desert(), picks) else panic("a pick isn't offered")
-}
+import ../rules/toy { played }
 
 fn shot_of(picks: [Int], progress: F64) -> Shot {
   shot(played(picks[..picks.size - 1]), played(picks), progress)

@@ -79,3 +79,10 @@ test "every return scene can be reached" {
 
   expect met.size == 6 * 3 * 3
 }
+
+// A card gives one window of help, which ends when the deed spoils.
+test "every deed is help when it's ripe, and trouble when it's late" {
+  for deed in all_deeds() {
+    expect deed.ripe.omen == :help and deed.late.omen == :trouble
+  }
+}

@@ -125,7 +125,7 @@ pub fn Journey.offers(self) -> List<Offer> {
   @choices().map(choice => Offer { choice, seconds: @cost(choice) })
 }
 
-// When each kind of choice may be offered.
+// When each kind of choice may be offered. A wait is never what kills her.
 spec fn Journey.permits(self, choice: Choice) -> Bool {
   is_out = @burden is none
   match choice {
@@ -136,7 +136,7 @@ spec fn Journey.permits(self, choice: Choice) -> Bool {
     :lift(_) => @phase == :scene and is_out and @stop == @desert.far_end()
     :reply(reply) =>
       @load + reply.crumbs > 0 and @return_scene() is some(scene) and scene.replies.has(reply)
-    :wait(seconds) => @phase == :scene and not is_out and seconds >= 1
+    :wait(seconds) => @phase == :scene and not is_out and 1 <= seconds <= noon - @now
     :run => @phase == :road
     :cut(way) => @phase == :road and not is_out and way.from == @stop and is_known(way, @marks)
     :shed => @phase == :road and @load > 1

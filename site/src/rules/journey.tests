@@ -1,8 +1,4 @@
-import ./toy { toy_desert }
-
-fn played(picks: [Int]) -> Journey {
-  replay(toy_desert(), picks) else panic("a pick isn't offered")
-}
+import ./toy { played, toy_deed, toy_desert }
 
 fn costs(journey: Journey) -> List<Int> { journey.offers().map(offer => offer.seconds) }
 
@@ -77,4 +73,13 @@ test "an offer that's out of date, or cut in price, is refused" {
   expect journey.choose(run) fails NotOffered {}
   expect journey.now == 14
   expect replay(toy_desert(), [0, 7]) is none
+}
+
+test "she can't wait for longer than the shade will last" {
+  slow = Deed { ..toy_deed(:leave), ripens: 300, spoils: 400 }
+  var desert = toy_desert()
+  desert.places[2].deeds = [slow]
+
+  // It ripens 256 s after she's back at 116 s, and the shade has 160 s left.
+  expect replay(desert, plain + [0, 0]).map(costs) == [20]
 }

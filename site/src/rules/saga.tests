@@ -1,9 +1,4 @@
-import ./journey { replay }
-import ./toy { toy_desert }
-
-fn played(picks: [Int]) -> Journey {
-  replay(toy_desert(), picks) else panic("a pick isn't offered")
-}
+import ./toy { played }
 
 fn first_lines(trip: Journey) -> List<List<Text>> {
   facings(trip).map(facing => facing.homeward_verse().map(couplet => couplet[0]))

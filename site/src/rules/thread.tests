@@ -1,9 +1,4 @@
-import ./journey { replay }
-import ./toy { toy_desert }
-
-fn played(picks: [Int]) -> Journey {
-  replay(toy_desert(), picks) else panic("a pick isn't offered")
-}
+import ./toy { played }
 
 test "a band's omen is the one that she meets" (turns: List<u8>) {
   var trip = played([0, 0, 0, 0, 0, 0, 0])

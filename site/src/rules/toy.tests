@@ -1,5 +1,6 @@
 // A desert of three places, with round numbers that can be added up by hand.
 import ./desert { Burden, Couplet, Deed, Desert, Place, Reply, Scene, Shortcut, Verb }
+import ./journey { Journey, replay }
 
 fn sung(words: Str) -> Couplet { ["{words} 1", "{words} 2"] }
 
@@ -43,4 +44,8 @@ pub fn toy_desert() -> Desert {
 
 fn place(name: Str, deeds: List<Deed>) -> Place {
   Place { landmark: :thistle, name, verse: sung(name), deeds }
+}
+
+pub fn played(picks: [Int]) -> Journey {
+  replay(toy_desert(), picks) else panic("a pick isn't offered")
 }
