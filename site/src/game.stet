@@ -1,4 +1,5 @@
 // The journey that's being played, and the pause in which each choice is acted out.
+import json { Json }
 import storage
 import ./places/sahara
 import ./rules/journey { Choice, Journey, Offer }
@@ -8,10 +9,13 @@ import ./trail
 // Only the choices are saved. The rules play them again, so saved text can't bend a journey.
 live saved_trail = storage.slot("trail", "")
 
-live saved_names = storage.slot("names", List<Text>())
+data Earned { names: List<Text> = [] }
+Earned is Json
+
+live saved_names = storage.slot("names", Earned {})
 
 // The names that her sagas have earned in this browser.
-pub live names = @saved_names.value.filter_map(word => Name.from_name(word))
+pub live names = @saved_names.value.names.filter_map(word => Name.from_name(word))
 
 pub var trip = trail.follow(@saved_trail.value) else Journey(sahara.whole)
 
@@ -42,7 +46,7 @@ pub action choose(offer: Offer) {
 }
 
 fn remember(name: Name) {
-  @saved_names.change(earned => if not earned.has(name.name) { earned.push(name.name) })
+  @saved_names.change(earned => if not earned.names.has(name.name) { earned.names.push(name.name) })
 }
 
 fn act_out(milliseconds: F64) {

@@ -85,6 +85,9 @@ pub fn Brush.cast_shadow(self, length: F64, draw: fn(Brush)) {
   @pen.save()
   @pen.global_composite_operation = :darken
   @pen.transform(1, 0, -1.25 * length, -0.04 - 0.3 * length, 0, 0)
+
+  // What lies in front of the ground line would otherwise throw its shadow toward the sun.
+  @pen.clip(Path2D("M-999 0 V-999 H999 V0Z"), :nonzero)
   draw(Brush { pen: @pen, is_shadow: true })
   @pen.restore()
 }

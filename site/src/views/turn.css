@@ -17,7 +17,7 @@ h2 { font-size: 1.85rem; line-height: 1.15 }
 .help { background: var(--help) }
 .trouble { background: var(--trouble) }
 
-.cards { display: grid; grid-template-columns: repeat(auto-fill, minmax(220px, 1fr)); gap: 12px }
+.cards { display: grid; grid-template-columns: repeat(auto-fill, minmax(max(180px, 26%), 1fr)); gap: 12px }
 
 .choice {
   --accent: #5b4a52;

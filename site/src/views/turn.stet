@@ -24,12 +24,14 @@ pub view Turn() {
   <aside>
     <Chart trip={game.trip} preview={@preview}/>
     if not game.trip.steps.is_empty() {
-      <button class="link small" on.click={await give_up()}>"Start over"</button>
+      <button class="link small" on.click={give_up()}>"Start over"</button>
     }
   </aside>
 }
 
-fn give_up() {
+action give_up() {
+  skip if running
+
   if await dialog.confirm(
     "Start over?",
     detail: "This ant's saga will never be sung.",
