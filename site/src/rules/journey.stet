@@ -231,7 +231,6 @@ pub fn Journey.choose(edit self, offer: Offer) {
   claim if @stop < old @stop - 1 { offer.choice is :cut(_) }
 
   pick = @offers().find(offer) else fail NotOffered {}
-  prove @permits(offer.choice)
   destination = @destination(offer.choice)
   @steps.push(Step { offer, pick, stop: @stop, began: @now })
   @now += offer.seconds
