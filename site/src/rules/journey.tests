@@ -83,3 +83,22 @@ test "she can't wait for longer than the shade will last" {
   // It ripens 256 s after she's back at 116 s, and the shade has 160 s left.
   expect replay(desert, plain + [0, 0]).map(costs) == [20]
 }
+
+test "thistledown takes the glare off a road, and dew takes 4 s" {
+  (gift, pace) = each(
+    (Gift.parasol, Pace { running: 14, glare: 0, load: 4 }),
+    (Gift.dew, Pace { running: 10, glare: 1, load: 4 }),
+  )
+  var desert = toy_desert()
+  desert.places[0].deeds = [Deed { ..toy_deed(:borrow), gift }]
+  expect replay(desert, plain + [0]).map(journey => journey.pace(14)) == pace
+}
+
+test "home at exactly noon is home, and a second later isn't" {
+  // There are two roads of 14 s, the second with 9 s of glare and 2 s of load.
+  for (seconds, phase) in [(561, Phase.home), (562, Phase.caught)] {
+    burden = Burden { label: "", seconds, crumbs: 1, verse: ["", ""] }
+    desert = Desert { ..toy_desert(), places: [], burdens: [burden] }
+    expect replay(desert, [0, 0, 0]).map(journey => journey.phase) == phase
+  }
+}

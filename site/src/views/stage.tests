@@ -1,0 +1,32 @@
+import test_tabs { css, wait }
+import ../playing { open_game, to_the_locust }
+
+with test_tabs
+
+// The color at a point of the drawing, whose origin is on the ground in the middle of the picture.
+fn color_after(cards: Str, x: F64, y: F64) -> Text {
+  tab = open_game(after: cards)
+  tab.resize(1280, 730)  // The picture is then 380 pixels high, so a pixel is one unit.
+  wait(1s)
+  color = tab.color_at(css(".picture"), 640.0 + x, 296.0 + y)
+  tab.close()
+  "#{color.r.hex(2)}{color.g.hex(2)}{color.b.hex(2)}"
+}
+
+test "each stop is drawn as itself" {
+  set_time_limit(120s)
+  expect color_after("1", -96.0, -210.0) == "#9a5aa8"             // The thistle's flower.
+  expect color_after("111", -120.0, -52.0) == "#9a8c98"           // The pebble by the pit.
+  expect color_after("11111", -40.0, 0.0) == "#e9a95e"            // The dune's sunny side.
+  expect color_after("1111111", 140.0, -140.0) == "#fbf3e0"       // Bone.
+  expect color_after("111111111", -90.0, -30.0) == "#b9705a"      // The cairn's lowest stone.
+  expect color_after("11111111111", 0.0, -70.0) == "#3f8fd8"      // Glass.
+  expect color_after("1111111111111", -28.0, -60.0) == "#9aa548"  // The locust's chest.
+}
+
+test "the grub is drawn raw, roasted or burnt, by how long she was away" {
+  set_time_limit(120s)
+  expect color_after("{to_the_locust}11", 142.0, -2.0) == "#fdf4e0"
+  expect color_after("{to_the_locust}31", 142.0, -2.0) == "#cf8434"
+  expect color_after("111111111113131", 142.0, -2.0) == "#3a2a2a"
+}
