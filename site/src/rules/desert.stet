@@ -93,8 +93,21 @@ pub fn Deed.scene(self, season: Season) -> read Scene {
   }
 }
 
+// Whether the deed's next season begins in just `wait` seconds, and is help.
+pub spec fn Deed.next_turns_to_help(self, age: Int, wait: Int) -> Bool {
+  if age < @ripens {
+    age + wait == @ripens and @ripe.omen == :help
+  } else {
+    age < @spoils and age + wait == @spoils and @late.omen == :help
+  }
+}
+
 // How long until the deed next turns, if it turns into help.
 pub fn Deed.seconds_until_help(self, age: Size) -> Seconds? {
+  claim every wait: Int {
+    (result is some(seconds) and seconds == wait) == @next_turns_to_help(age, wait)
+  }
+
   claim if result is some(wait) {
     @scene(@season(age + wait)).omen == :help and @season(age + wait - 1) != @season(age + wait)
   }

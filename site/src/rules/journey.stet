@@ -120,12 +120,17 @@ pub fn Journey.offers(self) -> List<Offer> {
   // She's never stuck, and no choice is free or turns the clock back.
   claim result.is_empty() == @is_over()
   claim every offer in result { offer.seconds >= 1 }
+
+  // She's offered only what the rules permit, and all that they permit.
   claim every offer in result { @permits(offer.choice) }
+  claim every choice: Choice {
+    if @permits(choice) { result.any(offer => offer.choice == choice) }
+  }
 
   @choices().map(choice => Offer { choice, seconds: @cost(choice) })
 }
 
-// When each kind of choice may be offered. A wait is never what kills her.
+// When each kind of choice is offered. A wait is never what kills her.
 spec fn Journey.permits(self, choice: Choice) -> Bool {
   is_out = @burden is none
   match choice {
@@ -133,10 +138,15 @@ spec fn Journey.permits(self, choice: Choice) -> Bool {
       and is_out
       and @stop < @desert.far_end()
       and @desert.places[@stop - 1].deeds.has(deed)
-    :lift(_) => @phase == :scene and is_out and @stop == @desert.far_end()
+    :lift(burden) =>
+      @phase == :scene and is_out and @stop == @desert.far_end() and @desert.burdens.has(burden)
     :reply(reply) =>
       @load + reply.crumbs > 0 and @return_scene() is some(scene) and scene.replies.has(reply)
-    :wait(seconds) => @phase == :scene and not is_out and 1 <= seconds <= noon - @now
+    :wait(seconds) => @phase == :scene
+      and not is_out
+      and 1 <= seconds <= noon - @now
+      and seconds <= sun.longest_wait(@now)
+      and @marks[@stop - 1].deed.next_turns_to_help(@now - @marks[@stop - 1].left_at, seconds)
     :run => @phase == :road
     :cut(way) => @phase == :road and not is_out and way.from == @stop and is_known(way, @marks)
     :shed => @phase == :road and @load > 1
@@ -144,6 +154,10 @@ spec fn Journey.permits(self, choice: Choice) -> Bool {
 }
 
 fn Journey.choices(self) -> List<Choice> {
+  claim every choice: Choice {
+    if @permits(choice) { result.has(choice) }
+  }
+
   match @phase {
     :home | :caught => []
     :road => @roads()
@@ -155,11 +169,17 @@ fn Journey.choices(self) -> List<Choice> {
 
 fn Journey.roads(self) -> List<Choice> {
   proved require @phase == :road
+  claim every choice: Choice {
+    if @permits(choice) { result.has(choice) }
+  }
 
   var choices: List<Choice> = [:run]
   if not @is_homeward() { return choices }
-  for mark in @marks {
-    invariant choices.size > 0 and every choice in choices { @permits(choice) }
+  for at, mark in @marks {
+    invariant choices.has(:run) and every choice in choices { @permits(choice) }
+    invariant every earlier in @marks[..at] {
+      if earlier.deed.shortcut is some(way) and way.from == @stop { choices.has(:cut(way)) }
+    }
 
     if mark.deed.shortcut is some(way) and way.from == @stop { choices.push(:cut(way)) }
   }
@@ -169,6 +189,11 @@ fn Journey.roads(self) -> List<Choice> {
 }
 
 fn Journey.replies(self) -> List<Choice> {
+  proved require @phase == :scene and @is_homeward()
+  claim every choice: Choice {
+    if @permits(choice) { result.has(choice) }
+  }
+
   mark = @marks[@stop - 1]
   var choices = List<Choice>()
   for reply in mark.deed.scene(mark.season_at(@now)).replies {
