@@ -15,6 +15,20 @@ pub data Offer { choice: Choice, seconds: Int }
 // A choice that she made, its position among that turn's offers, and where and when she made it.
 pub data Step { offer: Offer, pick: Int, stop: Int, began: Int }
 
+// Nothing comes of a step that noon cuts short.
+pub spec fn Step.is_finished(self) -> Bool { @began + @offer.seconds <= noon }
+
+// What the step added to her load.
+pub spec fn Step.crumbs(self) -> Int {
+  if not @is_finished() { return 0 }
+  match @offer.choice {
+    :lift(burden) => burden.crumbs
+    :reply(reply) => reply.crumbs
+    :shed => -1
+    :act(_) | :wait(_) | :run | :cut(_) => 0
+  }
+}
+
 // What she left at a place, and when.
 pub data Mark { deed: Deed, left_at: Int }
 
@@ -51,6 +65,8 @@ pub type Journey {
   claim @now == @steps.sum(step => step.offer.seconds) and @now >= 0
   claim (@phase == :caught) == (@now > noon)
   claim every mark in @marks { 0 <= mark.left_at <= @now }
+  // Her load is what she has lifted and gathered, less what she has paid and dropped.
+  claim @load == @steps.sum(step => step.crumbs())
   // She turns back only when she has left a mark everywhere, and always carries something home.
   claim if @burden is none {
     @load == 0 and @visits.is_empty() and match @phase {
@@ -247,6 +263,17 @@ pub fn Journey.choose(edit self, offer: Offer) {
   claim succeeds == (old @offers()).has(offer)
   claim if fails { identical(self, old self) } else { @now == old @now + offer.seconds }
 
+  // The steps are a true record of what she chose, and where and when.
+  claim if succeeds {
+    (old @offers()).find(offer) is some(position)
+      and @steps == old @steps + [Step { offer, pick: position, stop: old @stop, began: old @now }]
+  }
+
+  // If noon catches her, nothing comes of the choice.
+  claim if succeeds and @now > noon {
+    identical(self, Journey { ..old self, now: @now, steps: @steps, phase: :caught })
+  }
+
   // What she has left is never changed, and she takes a shortcut only by choosing it.
   claim every i, mark in old @marks { @marks[i] == mark }
   claim if @marks.size > old @marks.size {
@@ -254,6 +281,19 @@ pub fn Journey.choose(edit self, offer: Offer) {
   }
 
   claim if @stop < old @stop - 1 { offer.choice is :cut(_) }
+
+  // A road takes her to its end, where she has to face the scene. Nothing else moves her.
+  claim if succeeds and @now <= noon {
+    match offer.choice {
+      :run => @stop == old @stop + (if @burden is none { 1 } else { -1 }) and @phase != :road
+      :cut(way) => @stop == way.to and @phase != :road
+      :wait(_) => @stop == old @stop and @return_scene() is some(scene) and scene.omen == :help
+      :lift(burden) => @stop == old @stop and @phase == :road and @burden == burden
+      :act(_) | :reply(_) | :shed => @stop == old @stop and @phase == :road
+    }
+  }
+
+  claim if old @burden is not none { @burden == old @burden }
 
   pick = @offers().find(offer) else fail NotOffered {}
   destination = @destination(offer.choice)
