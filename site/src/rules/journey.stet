@@ -34,8 +34,28 @@ pub data Mark { deed: Deed, left_at: Int }
 
 pub fn Mark.season_at(self, now: Int) -> Season { @deed.season(now - @left_at) }
 
+// The rule for scenes, which shares no code with `season` and `scene`, so that it can judge them.
+pub spec fn Mark.scene_at(self, now: Int) -> Scene {
+  age = now - @left_at
+  if age < @deed.ripens {
+    @deed.early
+  } else if age < @deed.spoils {
+    @deed.ripe
+  } else {
+    @deed.late
+  }
+}
+
 // A stop on the way home. `met_at` is when she arrived there, or when she finished waiting.
 pub data Visit { stop: Int, shortcut: Shortcut?, met_at: Int, reply: Reply? = none }
+
+// Whether this is the visit at which the step gave its reply, with the time and reply unaltered.
+pub spec fn Visit.records(self, step: Step) -> Bool {
+  step.offer.choice is :reply(reply)
+    and @stop == step.stop
+    and @met_at == step.began
+    and (if step.is_finished() { @reply == reply } else { @reply is none })
+}
 
 pub type NotOffered {}
 
@@ -58,6 +78,21 @@ pub type Journey {
       some(way) => way.from == from and way.to == visit.stop and is_known(way, @marks)
     }
   }
+  // Each reply that she chose stays in its visit, with the second that she chose it, whatever she
+  // does later. No visit has a reply that she didn't choose.
+  claim every step in @steps {
+    if step.offer.choice is :reply(_) {
+      any visit in @visits { visit.records(step) }
+    }
+  }
+  claim every i, visit in @visits {
+    if i == @visits.size - 1 and @phase is :scene | :home {
+      visit.reply is none
+    } else {
+      any step in @steps { visit.records(step) }
+    }
+  }
+  claim every step in @steps { step.began + step.offer.seconds <= @now }
   // Each mark is one of its own place's deeds.
   claim @marks.size <= @desert.places.size
   claim every i, mark in @marks { @desert.places[i].deeds.has(mark.deed) }
@@ -113,18 +148,7 @@ pub fn Journey.holds(self, gift: Gift) -> Bool {
 // The return scene that she's facing, if she's facing one.
 pub fn Journey.return_scene(self) -> read Scene? {
   claim (result is not none) == (@phase == :scene and @burden is not none)
-  claim if result is some(scene) {
-    deed = @marks[@stop - 1].deed
-    age = @now - @marks[@stop - 1].left_at
-    scene
-      == (if age < deed.ripens {
-        deed.early
-      } else if age < deed.spoils {
-        deed.ripe
-      } else {
-        deed.late
-      })
-  }
+  claim if result is some(scene) { scene == @marks[@stop - 1].scene_at(@now) }
 
   if @phase != :scene or not @is_homeward() { return none }
   mark = @marks[@stop - 1]
@@ -280,6 +304,11 @@ pub fn Journey.choose(edit self, offer: Offer) {
     offer.choice is :act(deed) and @marks == old @marks + [Mark { deed, left_at: @now }]
   }
 
+  // Only a reply or a wait changes a visit, and then only the one that she hasn't yet answered.
+  claim every i, visit in old @visits {
+    @visits[i] == visit or (visit.reply is none and offer.choice is :reply(_) | :wait(_))
+  }
+
   claim if @stop < old @stop - 1 { offer.choice is :cut(_) }
 
   // A road takes her to its end, where she has to face the scene. Nothing else moves her.
@@ -354,4 +383,17 @@ pub proof fn never_doubles_back(journey: Journey, earlier: Int, later: Int) {
   claim journey.visits[later].stop < journey.visits[earlier].stop
 
   if earlier < later - 1 { never_doubles_back(journey, earlier, later - 1) }
+}
+
+// So a stop is enough to find a visit by.
+pub proof fn visits_differ(journey: Journey) {
+  claim every i, one in journey.visits {
+    every j, other in journey.visits { i == j or one.stop != other.stop }
+  }
+
+  prove every later in 0..journey.visits.size {
+    every earlier in 0..later { journey.visits[later].stop < journey.visits[earlier].stop }
+  } by {
+    never_doubles_back(journey, earlier, later)
+  }
 }

@@ -1,6 +1,6 @@
 // What's made of a finished journey: its facing verses, and the name that she earns.
-import ./desert { Couplet, Omen }
-import ./journey { Journey, Mark, Visit }
+import ./desert { Couplet, Omen, Reply }
+import ./journey { Journey, Mark, Step, Visit, visits_differ }
 
 // An outward deed, and its homecoming if she came back to it.
 pub data Facing { stop: Int, mark: Mark, visit: Visit? }
@@ -31,6 +31,34 @@ pub fn Facing.homeward_verse(self) -> List<Couplet> {
   scene = @mark.deed.scene(@mark.season_at(visit.met_at))
   reply = visit.reply else return [scene.verse]
   [scene.verse, reply.verse]
+}
+
+// Whatever she did afterward, the saga sings the scene of the second at which she chose her reply,
+// and then that reply, unless noon cut it short.
+pub proof fn sings_what_she_faced(trip: Journey, step: Step, reply: Reply, facing: Facing) {
+  require trip.steps.has(step) and step.offer.choice == :reply(reply)
+  require facings(trip).has(facing) and facing.stop == step.stop
+
+  spec scene = trip.marks[step.stop - 1].scene_at(step.began)
+  claim facing.omen() == scene.omen
+  claim if step.is_finished() {
+    facing.homeward_verse() == [scene.verse, reply.verse]
+  } else {
+    facing.homeward_verse() == [scene.verse]
+  }
+
+  visits_differ(trip)
+}
+
+// A finished saga invents no meeting: where she chose no reply, it has the verse for a deed unmet.
+pub proof fn sings_nothing_else(trip: Journey, facing: Facing) {
+  require trip.is_over() and facings(trip).has(facing)
+  require every step in trip.steps {
+    step.stop != facing.stop or step.offer.choice is not :reply(_)
+  }
+
+  claim facing.omen() is none
+    and facing.homeward_verse() == [trip.marks[facing.stop - 1].deed.unmet]
 }
 
 // How many loans and promises she took on, and how many of them she settled.
