@@ -137,12 +137,26 @@ pub fn Journey.visit_to(self, stop: Int) -> read Visit? {
 }
 
 pub fn Journey.has_kept_word(self, stop: Int) -> Bool {
+  // It's kept just when she chose a reply there that keeps it, and finished before noon caught her.
+  claim result == any step in @steps {
+    step.stop == stop
+      and step.is_finished()
+      and step.offer.choice is :reply(reply)
+      and reply.keeps_word
+  }
+
   @visits.any(visit => visit.stop == stop and visit.reply is some(reply) and reply.keeps_word)
 }
 
 pub fn Journey.holds(self, gift: Gift) -> Bool {
-  index = @marks.find_where(mark => mark.deed.gift == gift) else return false
-  not @has_kept_word(index + 1)
+  // A borrowed thing is hers until she has given it back.
+  claim result == any i, mark in @marks { mark.deed.gift == gift and not @has_kept_word(i + 1) }
+
+  for i, mark in @marks {
+    if mark.deed.gift == gift and not @has_kept_word(i + 1) { return true }
+  }
+
+  false
 }
 
 // The return scene that she's facing, if she's facing one.
@@ -390,6 +404,18 @@ pub proof fn visits_differ(journey: Journey) {
   claim every i, one in journey.visits {
     every j, other in journey.visits { i == j or one.stop != other.stop }
   }
+
+  prove every later in 0..journey.visits.size {
+    every earlier in 0..later { journey.visits[later].stop < journey.visits[earlier].stop }
+  } by {
+    never_doubles_back(journey, earlier, later)
+  }
+}
+
+pub proof fn a_shortcut_settles_nothing(journey: Journey, arrival: Int, stop: Int) {
+  require 0 <= arrival < journey.visits.size
+  require journey.visits[arrival].shortcut is some(way) and way.to < stop < way.from
+  claim not journey.has_kept_word(stop)
 
   prove every later in 0..journey.visits.size {
     every earlier in 0..later { journey.visits[later].stop < journey.visits[earlier].stop }

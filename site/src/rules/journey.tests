@@ -102,3 +102,11 @@ test "home at exactly noon is home, and a second later isn't" {
     expect replay(desert, [0, 0, 0]).map(journey => journey.phase) == phase
   }
 }
+
+test "if two places lend her a sling, giving one back leaves her the other" {
+  var desert = toy_desert()
+  desert.places[0].deeds = [Deed { ..toy_deed(:borrow), gift: :sling }]
+  journey = replay(desert, with_gifts + [0, 0, 0, 0, 0, 0, 0]) else panic("a pick isn't offered")
+  expect journey.has_kept_word(1) and not journey.has_kept_word(2)
+  expect journey.holds(:sling)
+}

@@ -61,10 +61,16 @@ pub proof fn sings_nothing_else(trip: Journey, facing: Facing) {
     and facing.homeward_verse() == [trip.marks[facing.stop - 1].deed.unmet]
 }
 
+spec fn is_debt(mark: Mark) -> Bool { mark.deed.verb is :borrow | :promise }
+
 // How many loans and promises she took on, and how many of them she settled.
 pub data Debts { made: Int, kept: Int }
 
 pub fn debts(trip: Journey) -> Debts {
+  claim result.made == trip.marks.count(mark => is_debt(mark))
+  claim result.kept == range_list(0, trip.marks.size)
+    .count(i => is_debt(trip.marks[i]) and trip.has_kept_word(i + 1))
+
   var made = 0, kept = 0
   for i, mark in trip.marks {
     if not mark.deed.verb.is_debt { continue }
@@ -97,6 +103,23 @@ pub table Name        | title: Str                | how: Str                    
 // The name for a journey that's over.
 pub fn name_earned(trip: Journey) -> Name {
   claim (result == :sun_taken) == (trip.phase != :home)
+
+  // Her load picks three of the other nine names, and her word picks one of the three.
+  claim if trip.phase == :home {
+    (result is :poor_but_true | :light_footed | :empty_worded) == (trip.load < 6)
+      and (result is :shade_of_her_people | :mountain_mover | :magnificent_thief)
+        == (trip.load >= 12)
+  }
+
+  claim if trip.phase == :home {
+    (result is :light_footed | :unbeholden | :mountain_mover)
+      == every mark in trip.marks { not is_debt(mark) }
+  }
+
+  claim if trip.phase == :home {
+    (result is :empty_worded | :slippery | :magnificent_thief)
+      == any i, mark in trip.marks { is_debt(mark) and not trip.has_kept_word(i + 1) }
+  }
 
   if trip.phase == :home { name_for(trip.load, debts(trip).word()) } else { :sun_taken }
 }
