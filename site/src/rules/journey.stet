@@ -102,6 +102,8 @@ pub type Journey {
   claim every mark in @marks { 0 <= mark.left_at <= @now }
   // Her load is what she has lifted and gathered, less what she has paid and dropped.
   claim @load == @steps.sum(step => step.crumbs())
+  // No second gains her more than 99 crumbs, so a road's cost can't overflow.
+  claim @load <= 99 * min(@now, noon)
   // She turns back only when she has left a mark everywhere, and always carries something home.
   claim if @burden is none {
     @load == 0 and @visits.is_empty() and match @phase {
@@ -172,6 +174,8 @@ pub fn Journey.return_scene(self) -> read Scene? {
 // All that she can do now, each with its cost.
 pub fn Journey.offers(self) -> List<Offer> {
   // She's never stuck, and no choice is free or turns the clock back.
+  claim never panics
+  claim terminates
   claim result.is_empty() == @is_over()
   claim every offer in result { offer.seconds >= 1 }
 
@@ -298,6 +302,8 @@ pub fn Journey.destination(self, choice: Choice) -> Int {
 
 // Takes one of `offers`. If noon comes before it's done, then nothing comes of it.
 pub fn Journey.choose(edit self, offer: Offer) {
+  claim never panics
+  claim terminates
   claim succeeds == (old @offers()).has(offer)
   claim if fails { identical(self, old self) } else { @now == old @now + offer.seconds }
 

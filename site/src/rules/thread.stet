@@ -6,7 +6,27 @@ import ./sun { noon }
 // From `from` until just before `to`, she'd find this omen at this stop.
 pub data Band { stop: Int, from: Int, to: Int, omen: Omen }
 
+spec fn covers(band: Band, stop: Int, second: Int) -> Bool {
+  band.stop == stop and band.from <= second < band.to
+}
+
+spec fn is_true(band: Band, trip: Journey) -> Bool {
+  trip.marks.get(band.stop - 1) is some(mark)
+    and mark.left_at <= band.from < band.to <= noon
+    and every second in band.from..band.to { mark.scene_at(second).omen == band.omen }
+}
+
 pub fn bands(trip: Journey) -> List<Band> {
+  // At each of its seconds, a band has the omen that she'd meet then.
+  claim every band in result { is_true(band, trip) }
+
+  // The bands leave no gap between a deed and noon.
+  claim every i, mark in trip.marks {
+    every second in mark.left_at..noon {
+      any band in result { covers(band, i + 1, second) }
+    }
+  }
+
   var found = List<Band>()
   for i, mark in trip.marks {
     ages: List<Int> = [0, mark.deed.ripens, mark.deed.spoils, noon]
