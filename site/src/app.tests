@@ -198,3 +198,16 @@ test "waiting lets a deed ripen, and changes the scene" {
   play(tab, "3")
   expect tab.texts(css(".omen")) == ["help"] and tab.is_visible("Take the roast")
 }
+
+test "two tabs each play their own journey, and a reload brings back the one that moved last" {
+  one = open_game(after: "1")
+  other = open_game(after: "1")
+  one.press("1")
+  other.press("3")
+  wait(3s)
+  expect (clock(one), clock(other)) == ("556 s", "574 s")
+  play(one, "1")
+  expect (clock(one), clock(other)) == ("536 s", "574 s")
+  other.reload()
+  expect clock(other) == "536 s"
+}

@@ -2,12 +2,21 @@
 import ./places/sahara
 import ./rules/journey { Journey }
 
-pub fn of(trip: Journey) -> Text { trip.steps.map(step => "{step.pick + 1}").join("") }
+// So no turn has a tenth card, whose number would take two digits.
+claim sahara.whole.fits_turns_of(9)
+
+pub fn of(trip: Journey) -> Text {
+  claim if trip.desert.fits_turns_of(9) { picks_in(result) == trip.picks() }
+
+  var trail = ""
+  for step in trip.steps { trail.add("{step.pick + 1}") }
+  trail
+}
+
+fn picks_in(trail: Str) -> List<Int> { trail.bytes.map(digit => Int(digit) - Int('1')) }
 
 // This is none unless every card was really on offer.
-pub fn follow(trail: Str) -> Journey? {
-  journey.replay(sahara.whole, trail.bytes.map(digit => Int(digit) - Int('1')))
-}
+pub fn follow(trail: Str) -> Journey? { journey.replay(sahara.whole, picks_in(trail)) }
 
 pub fn follow_to_end(trail: Str) -> Journey? {
   trip = try follow(trail)

@@ -78,6 +78,20 @@ pub data Desert {
 
 pub fn Desert.far_end(self) -> Stop { @places.size + 1 }
 
+// Whether the desert is too small for a turn to have more than `most` choices. A scene adds a wait
+// to its replies, and a road adds the plain run and a dropped crumb to a shortcut from each place.
+pub fn Desert.fits_turns_of(self, most: Int) -> Bool {
+  @burdens.size <= most
+    and @places.size + 2 <= most
+    and @places.all(
+      place => place.deeds.size <= most and place.deeds.all(deed => deed.most_replies() < most)
+    )
+}
+
+fn Deed.most_replies(self) -> Int {
+  max(@early.replies.size, max(@ripe.replies.size, @late.replies.size))
+}
+
 pub fn Deed.season(self, age: Int) -> Season {
   claim (result == :early) == (age < @ripens)
   claim (result == :late) == (age >= @spoils)

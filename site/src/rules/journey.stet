@@ -93,6 +93,9 @@ pub type Journey {
     }
   }
   claim every step in @steps { step.began + step.offer.seconds <= @now }
+  claim if @desert.fits_turns_of(9) {
+    every step in @steps { 0 <= step.pick < 9 }
+  }
   // Each mark is one of its own place's deeds.
   claim @marks.size <= @desert.places.size
   claim every i, mark in @marks { @desert.places[i].deeds.has(mark.deed) }
@@ -179,6 +182,9 @@ pub fn Journey.offers(self) -> List<Offer> {
   claim result.is_empty() == @is_over()
   claim every offer in result { offer.seconds >= 1 }
 
+  // A trail has one digit for each choice, and relies on this.
+  claim if @desert.fits_turns_of(9) { result.size <= 9 }
+
   // She's offered only what the rules permit, and all that they permit.
   claim every offer in result { @permits(offer.choice) }
   claim every choice: Choice {
@@ -234,6 +240,7 @@ fn Journey.roads(self) -> List<Choice> {
   var choices: List<Choice> = [:run]
   if not @is_homeward() { return choices }
   for at, mark in @marks {
+    invariant choices.size <= at + 1
     invariant choices.has(:run) and every choice in choices { @permits(choice) }
     invariant every earlier in @marks[..at] {
       if earlier.deed.shortcut is some(way) and way.from == @stop { choices.has(:cut(way)) }
@@ -388,13 +395,42 @@ pub fn Journey.after(self, offer: Offer) -> Journey? {
 
 // Plays a journey from the start, where each number is a position among the offers of its turn.
 pub fn replay(desert: Desert, picks: [Int]) -> Journey? {
+  claim identical(result, replayed(desert, picks))
+
   var journey = Journey(desert)
-  for pick in picks {
+  for at, pick in picks {
+    invariant identical(replayed(desert, picks[..at]), some(journey))
+
+    proof stays_refused(desert, picks, at + 1)
     offers = journey.offers()
     journey.choose(try offers.get(pick)) catch _ { return none }
   }
 
   journey
+}
+
+spec fn replayed(desert: Desert, picks: [Int]) -> Journey? {
+  pick = picks.last() else return Journey(desert)
+  before = try replayed(desert, picks[..picks.size - 1])
+  before.after(try before.offers().get(pick))
+}
+
+proof fn stays_refused(desert: Desert, picks: [Int], count: Int) {
+  require 0 <= count <= picks.size
+  claim if replayed(desert, picks[..count]) is none { replayed(desert, picks) is none }
+
+  if count < picks.size { stays_refused(desert, picks[..picks.size - 1], count) }
+}
+
+pub spec fn Journey.picks(self) -> [Int] { @steps.map(step => step.pick) }
+
+// A new journey comes back the same from its picks, and no choice changes that. So every one does.
+pub proof fn comes_back_the_same(desert: Desert, before: Journey, offer: Offer) {
+  claim identical(replayed(desert, Journey(desert).picks()), some(Journey(desert)))
+  claim if identical(replayed(desert, before.picks()), some(before))
+      and before.after(offer) is some(next) {
+    identical(replayed(desert, next.picks()), some(next))
+  }
 }
 
 // No shortcut, however it's laid out, can send her back outward or to the same place twice.

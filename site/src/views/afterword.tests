@@ -41,3 +41,15 @@ test "a link that's been cut short says so" {
   expect tab.is_visible("That link doesn't lead to a whole saga, so here is your own ant.")
   expect clock(tab) == "600 s"
 }
+
+test "two tabs that finish together keep both names" {
+  one = open_game(after: nearly_home)
+  other = open_game(after: "131313111212131111111122")
+  one.press("1")
+  other.press("1")
+  wait(3s)
+  one.reload()
+  for tab in [one, other] {
+    expect tab.texts(css(".earned strong")) == ["the Shade of Her People", "the Magnificent Thief"]
+  }
+}

@@ -1,0 +1,17 @@
+// Journeys through the Sahara by random choices, for tests that need many.
+import random
+import ./places/sahara
+import ./rules/journey { Journey }
+
+// A whole journey, as it stood at the start and after each choice.
+pub fn moments(seed: u64) -> List<Journey> {
+  var rng = random.new(seed), trip = Journey(sahara.whole)
+  var found: List<Journey> = [trip]
+  while not trip.is_over() {
+    offers = trip.offers()
+    trip.choose(offers[rng.below(offers.size)]) catch _ { panic("an offer was refused") }
+    found.push(trip)
+  }
+
+  found
+}
