@@ -1,0 +1,179 @@
+// Each card is read as a player reads it, from its words, and compared with what then happens.
+import ../rules/desert { Gift }
+import ../wandering
+
+fn notes_of(trip: Journey, offer: Offer) -> List<Text> {
+  card(trip, offer).notes.map(note => note.text)
+}
+
+fn taken(trip: Journey, offer: Offer) -> Journey {
+  var next = copy trip
+  next.choose(offer) catch _ { panic("an offer was refused") }
+  next
+}
+
+// The first and last ages at which a deed's card promises help.
+fn promised_ages(notes: [Text]) -> (Int, Int)? {
+  window = try (try notes[0].strip_prefix("Help if she's back ")).strip_suffix(" s later")
+  if window.strip_prefix("up to ") is some(last) { return (0, try last.to_int()) }
+  (first, last) = window.cut_text("–")
+  (try first.to_int(), try (try last).to_int())
+}
+
+test "a deed's card promises help for just the seconds that it's help" {
+  for place in sahara.whole.places {
+    for deed in place.deeds {
+      (first, last) = promised_ages(deed_notes(deed).map(note => note.text)) else panic("no window")
+      for age in 0..=600 {
+        expect (deed.scene(deed.season(age)).omen == :help) == (first <= age <= last)
+      }
+    }
+  }
+}
+
+test "that promise is kept when she comes back, even on the second that it begins or ends" {
+  set_time_limit(120s)
+  var edges = Set<Text>()
+  for seed in 0..400 {
+    moments = wandering.moments(u64(seed))
+    steps = moments[moments.size - 1].steps
+    var promises = List<(Int, Int)>()
+    for turn, step in steps {
+      if step.offer.choice is :act(_) {
+        promises.push(promised_ages(notes_of(moments[turn], step.offer)) else panic("no window"))
+      }
+
+      trip = moments[turn + 1]
+      scene = trip.return_scene() else continue
+      (first, last) = promises[trip.stop - 1]
+
+      // Each place takes a road and a deed, so this is when she finished the deed here.
+      age = trip.now - moments[2 * trip.stop].now
+      expect (scene.omen == :help) == (first <= age <= last)
+      if step.offer.choice is :wait(_) { continue }
+      expect notes_of(moments[turn], step.offer)[0] == "She'll find {scene.omen.name} there"
+      if age == first - 1 { edges.add("a second early") }
+      if age == first { edges.add("the first second") }
+      if age == last { edges.add("the last second") }
+      if age == last + 1 { edges.add("a second late") }
+    }
+  }
+
+  expect edges.size == 4
+}
+
+// The notes that a card should have had, worked out from what changed when it was played.
+fn hindsight(before: Journey, after: Journey) -> List<Note> {
+  if after.now > 600 { return [Note { text: "Noon will catch her", tone: :bad }] }
+  if after.stop != before.stop { return hindsight_of_road(before, after) }
+  if after.return_scene()?.omen == :help {
+    return [Note { text: "Until this ripens", tone: :good }]
+  }
+
+  var notes = List<Note>()
+  crumbs = (after.load - before.load).abs().with_noun("crumb", "crumbs")
+  if after.load > before.load { notes.push(Note { text: "+{crumbs}", tone: :good }) }
+  if after.load < before.load { notes.push(Note { text: "−{crumbs}", tone: :bad }) }
+  if before.return_scene() is not none and is_owed(before, before.stop) {
+    notes.push(
+      if is_owed(after, before.stop) {
+        Note { text: "Breaks her word", tone: :bad }
+      } else {
+        Note { text: "Keeps her word", tone: :good }
+      }
+    )
+  }
+
+  for gift in Gift.all {
+    if after.holds(gift) and not before.holds(gift) { notes.push(Note { text: gift.effect }) }
+    if before.holds(gift) and not after.holds(gift) {
+      notes.push(Note { text: "Gives up the {gift.label.lower_ascii()}" })
+    }
+  }
+
+  if after.marks.get(before.marks.size)?.deed.shortcut is some(way) {
+    notes.push(Note { text: "Shortcut from {sahara.the(way.from)} to {sahara.the(way.to)}" })
+  }
+
+  notes
+}
+
+fn hindsight_of_road(before: Journey, after: Journey) -> List<Note> {
+  var notes: List<Note> = match after.return_scene()?.omen {
+    some(:help) => [Note { text: "She'll find help there", tone: :good }]
+    some(:trouble) => [Note { text: "She'll find trouble there", tone: :bad }]
+    none => []
+  }
+
+  for stop in reverse 1..=6 {
+    if not (after.stop < stop < before.stop) { continue }
+    notes.push(
+      if is_owed(after, stop) {
+        Note { text: "Skips {sahara.the(stop)}, and breaks her word", tone: :bad }
+      } else {
+        Note { text: "Skips {sahara.the(stop)}" }
+      }
+    )
+  }
+
+  notes
+}
+
+fn is_owed(trip: Journey, stop: Int) -> Bool {
+  trip.marks[stop - 1].deed.verb is :borrow | :promise and not trip.has_kept_word(stop)
+}
+
+test "every card's notes are what happens if it's played" (seed: u64) {
+  set_time_limit(120s)
+  for trip in wandering.moments(seed) {
+    for offer in trip.offers() {
+      // A deed's first note is its promise of help, which is tested above.
+      notes = card(trip, offer).notes[if offer.choice is :act(_) { 1 } else { 0 }..]
+      expect notes == hindsight(trip, taken(trip, offer))
+    }
+  }
+}
+
+// A road's running, glare and load, by the figures in README.md and on the gifts' cards.
+fn road_parts(trip: Journey, length: Int) -> [Int; 3] {
+  shadow = (600 - trip.now) / 6
+  [
+    if trip.holds(:dew) { length - 4 } else { length },
+    if trip.holds(:parasol) { 0 } else { (100 - shadow) / 10 },
+    if trip.holds(:sling) { trip.load * 3 / 2 } else { trip.load * 3 },
+  ]
+}
+
+fn price(trip: Journey, offer: Offer) -> Int {
+  match offer.choice {
+    :act(deed) => deed.seconds
+    :lift(burden) => if trip.holds(:blade) { (burden.seconds + 1) / 2 } else { burden.seconds }
+    :reply(reply) => reply.seconds
+    :wait(seconds) => seconds
+    :run => road_parts(trip, 20).sum()
+    :cut(way) => road_parts(trip, way.seconds).sum()
+    :shed => 1
+  }
+}
+
+test "every card has the right price, and a road's says where it leads and why it costs that" (
+  seed: u64,
+) {
+  set_time_limit(120s)
+  for trip in wandering.moments(seed) {
+    for offer in trip.offers() {
+      expect offer.seconds == price(trip, offer)
+      if offer.choice is not :run | :cut(_) { continue }
+      shown = card(trip, offer)
+      parts = road_parts(trip, if offer.choice is :cut(way) { way.seconds } else { 20 })
+      var causes = List<Text>()
+      for i, cause in ["running", "glare", "load"] {
+        if parts[i] > 0 { causes.push("{parts[i]} s of {cause}") }
+      }
+
+      expect shown.hint == causes.join(" + ")
+      after = taken(trip, offer)
+      expect after.phase == :caught or shown.label.ends_with(" to {sahara.the(after.stop)}")
+    }
+  }
+}
