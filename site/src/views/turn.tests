@@ -1,0 +1,125 @@
+// The page is held to its own word: what it shows before a choice, against what it shows after.
+import random
+import test_tabs { BrowserTab, css }
+import ../playing { clock, open_game, play }
+
+with test_tabs
+
+fn text(tab: BrowserTab, selector: Str) -> Text { tab.texts(css(selector)).join(" / ") }
+
+fn leading_number(words: Str) -> Int { words.cut(' ').0.to_int() else panic("no number") }
+
+fn figure(tab: BrowserTab, selector: Str, name: Str) -> Int {
+  leading_number(tab.attribute(css(selector), name) else panic("no such attribute"))
+}
+
+// The omens of the chart's bands that lie under the end of her thread.
+fn bands_under_her(tab: BrowserTab) -> List<Text> {
+  (x, y) = (figure(tab, ".actual circle", "cx"), figure(tab, ".actual circle", "cy"))
+  var found = List<Text>()
+  for omen in ["help", "trouble"] {
+    row = "rect.{omen}[y='{y - 10}']"
+    for nth in 1..=tab.count(css(".actual rect")) {
+      band = ".actual {row}:nth-of-type({nth})"
+      if tab.count(css(band)) == 0 { continue }
+      from = figure(tab, band, "x")
+      if from <= x < from + figure(tab, band, "width") { found.push(omen) }
+    }
+  }
+
+  found
+}
+
+test "the card, the chart and the scene all turn on the very second" {
+  set_time_limit(120s)
+
+  // Each of these topples the pane, which is help from 55 to 89 s later, and is one road from it.
+  (cards, age, omen) = each(
+    ("12121312121111", 54, "trouble"),
+    ("131213111211112", 55, "help"),
+    ("121311111211132", 89, "help"),
+    ("13111212111113222222", 90, "trouble"),
+  )
+  tab = open_game(after: cards)
+  expect text(tab, "[data-kind=Road] .note") == "She'll find {omen} there"
+  play(tab, "1")
+  expect leading_number(text(tab, ".cause span")) == age
+  expect text(tab, ".omen") == omen and bands_under_her(tab) == [omen]
+}
+
+test "a road that ends on the stroke of noon has no warning, and brings her home" {
+  tab = open_game(after: "1311121312131211111212212213222")
+  expect clock(tab) == "40 s" and text(tab, "[data-kind=Road] .cost") == "40 s"
+  expect text(tab, "[data-kind=Road] .note") == "" and tab.count(css(".too-far")) == 0
+  play(tab, "1")
+  expect tab.has_text(css(".summary"), " and 0 s to spare.")
+}
+
+test "a road that ends a second later has a warning, and noon catches her" {
+  tab = open_game(after: "13131311111313212123122222112222")
+  expect clock(tab) == "29 s" and text(tab, "[data-kind=Road] .cost") == "30 s"
+  expect text(tab, "[data-kind=Road] .note") == "Noon will catch her"
+    and tab.count(css(".too-far")) == 1
+  play(tab, "1")
+  expect text(tab, ".book h2") == "Argenta the Sun-Taken"
+}
+
+// Plays a card, and checks the clock, her load and the chart against what the card said.
+fn play_as_promised(tab: BrowserTab, number: Int) {
+  card = ".choice:nth-child({number})"
+  notes = tab.texts(css("{card} .note"))
+  left = leading_number(clock(tab)) - leading_number(text(tab, "{card} .cost"))
+  gains = notes.filter_map(note => note.replace("−", "-").cut_text(" crumb").0.to_int())
+  load = tab.texts(css(".load")).sum(words => leading_number(words)) + gains.sum()
+
+  play(tab, "{number}")
+  expect clock(tab) == "{max(left, 0)} s"
+  expect tab.texts(css(".load")).sum(words => leading_number(words)) == load
+  expect notes.has("Noon will catch her") == tab.is_visible("Argenta the Sun-Taken")
+  omen = tab.texts(css(".omen")).first() else return
+  expect notes.has("She'll find {omen} there")
+    or (notes == ["Until this ripens"] and omen == "help")
+
+  // The chart ends at noon, so that second has no band.
+  expect left == 0 or bands_under_her(tab) == [omen]
+}
+
+// What the page showed of a place on the way home.
+data Seen { omen: Text, age: Int, verse: Text }
+
+test "a journey goes as its cards said, and its saga sings what the page showed" {
+  set_time_limit(180s)
+  var rng = random.new(each(u64(1), 2, 3, 4))
+  var outward = Map<Text, Text>(), homeward = Map<Text, Seen>()
+  tab = open_game()
+  while tab.count(css(".choice")) > 0 {
+    (place, verse, omen) = (text(tab, "h2"), text(tab, ".story .verse span"), text(tab, ".omen"))
+    cause = text(tab, ".cause span")
+    number = 1 + rng.below(tab.count(css(".choice")))
+    kind = tab.attribute(css(".choice:nth-child({number})"), "data-kind")
+    play_as_promised(tab, number)
+    if kind is some("Road" | "Shortcut" | "Lighten" | "Wait") { continue }
+
+    // If noon has caught her, there's no story to add.
+    sung = ([verse] + tab.texts(css(".story .verse span"))).join(" / ")
+    if omen.is_empty() {
+      outward[place] = sung
+    } else {
+      homeward[place] = Seen { omen, age: leading_number(cause), verse: sung }
+    }
+  }
+
+  expect outward.get("The Fallen Locust") == text(tab, ".turning .verse span")
+  for stop in 1..=6 {
+    spread = ".spread:nth-of-type({stop + 1})"
+    place = text(tab, "{spread} h3")
+    expect outward.get(place) == text(tab, "{spread} .there .verse span")
+    expect tab.attribute(css("{spread} .back .rubric"), "data-omen") == homeward.get(place)?.omen
+    if homeward.get(place) is some(seen) {
+      expect text(tab, "{spread} .back .verse span") == seen.verse
+      expect text(tab, "{spread} .gutter b") == "{seen.age} s"
+    } else {
+      expect text(tab, "{spread} .gutter b") == "never"
+    }
+  }
+}
