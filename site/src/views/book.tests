@@ -1,4 +1,4 @@
-import test_tabs { css }
+import test_tabs { BrowserTab, css, wait }
 import ../playing { clock, nearly_home, open_game, play }
 
 with test_tabs
@@ -63,4 +63,46 @@ test "a reply that noon cuts short isn't sung, and doesn't keep her word" {
   play(tab, "2")
   expect scene.size == 2 and tab.texts(css(".spread:nth-of-type(2) .back .verse span")) == scene
   expect tab.texts(css(".back .rubric"))[0] == "Trouble · word broken"
+}
+
+// The color at a point of a plate, which is 660 units wide and has its origin 312 below the top.
+fn color_in(tab: BrowserTab, plate: Str, x: F64, y: F64) -> Text {
+  canvas = css("{plate} canvas")
+  scale = tab.bounding_box(canvas).width / 660.0
+  color = tab.color_at(canvas, (330.0 + x) * scale, (312.0 + y) * scale)
+  "#{color.r.hex(2)}{color.g.hex(2)}{color.b.hex(2)}"
+}
+
+// A plate tells the time by how far the sun has climbed.
+fn has_sun_of(tab: BrowserTab, plate: Str, seconds: Int) -> Bool {
+  angle = F64(600 - seconds) / 480.0
+  color_in(tab, plate, -264.0 * angle.sin(), -105.0 - 181.0 * angle.cos()) == "#fffdf0"
+}
+
+test "each of the saga's pictures is of its own place, under the sun of its own moment" {
+  set_time_limit(120s)
+  tab = open_game(after: "{nearly_home}1")
+  tab.resize(1100, 900)
+  wait(2s)
+
+  // Each row has a stop, when she left it and met it again, and a point of its landmark.
+  for (stop, left, met, x, y, color) in [
+    (0, 0, 597, -62.0, -2.0, "#3a2228"),
+    (1, 26, 503, -96.0, -210.0, "#9a5aa8"),
+    (3, 87, 410, -40.0, 0.0, "#e9a95e"),
+    (4, 122, 347, 140.0, -140.0, "#fbf3e0"),
+    (5, 148, 299, -90.0, -30.0, "#b9705a"),
+    (6, 176, 253, 0.0, -70.0, "#3f8fd8"),
+  ] {
+    for (side, seconds, other) in [("there", left, met), ("back", met, left)] {
+      plate = ".spread:nth-of-type({stop + 1}) .{side}"
+      expect color_in(tab, plate, x, y) == color
+      expect has_sun_of(tab, plate, seconds) and not has_sun_of(tab, plate, other)
+    }
+  }
+
+  // She passed the pit by, so on the way back its pebble is bleached.
+  expect color_in(tab, ".spread:nth-of-type(3) .there", -120.0, -52.0) == "#9a8c98"
+  expect color_in(tab, ".spread:nth-of-type(3) .back", -120.0, -52.0) == "#c4bbbd"
+  expect color_in(tab, ".turning", -28.0, -60.0) == "#9aa548" and has_sun_of(tab, ".turning", 217)
 }
