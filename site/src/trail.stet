@@ -23,6 +23,12 @@ pub fn follow_to_end(trail: Str) -> Journey? {
   if trip.is_over() { trip } else { none }
 }
 
+// With `comes_back_the_same`, this covers every journey through the Sahara.
+pub proof fn reads_back(trip: Journey) {
+  require trip.desert.fits_turns_of(9)
+  claim identical(follow(of(trip)), journey.replayed(sahara.whole, trip.picks()))
+}
+
 // The journey as it was after its first few steps.
 pub fn rewind(trip: Journey, steps: Int) -> Journey {
   picks = trip.steps[..max(steps, 0)].map(step => step.pick)

@@ -320,6 +320,9 @@ pub fn Journey.choose(edit self, offer: Offer) {
       and @steps == old @steps + [Step { offer, pick: position, stop: old @stop, began: old @now }]
   }
 
+  // Whatever a wait is priced at, it's never what kills her.
+  claim if succeeds and offer.choice is :wait(_) { @now <= noon }
+
   // If noon catches her, nothing comes of the choice.
   claim if succeeds and @now > noon {
     identical(self, Journey { ..old self, now: @now, steps: @steps, phase: :caught })
@@ -409,7 +412,8 @@ pub fn replay(desert: Desert, picks: [Int]) -> Journey? {
   journey
 }
 
-spec fn replayed(desert: Desert, picks: [Int]) -> Journey? {
+// `replay`, in the form that an induction needs: the last pick, after all the others.
+pub spec fn replayed(desert: Desert, picks: [Int]) -> Journey? {
   pick = picks.last() else return Journey(desert)
   before = try replayed(desert, picks[..picks.size - 1])
   before.after(try before.offers().get(pick))

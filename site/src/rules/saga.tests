@@ -24,3 +24,19 @@ test "the names change at 6 crumbs and at 12" {
   names = [5, 6, 11, 12].map(crumbs => name_for(crumbs, :kept))
   expect names == [:poor_but_true, :well_remembered, :well_remembered, :shade_of_her_people]
 }
+
+test "each name's hint says how it's really earned" {
+  for crumbs in 1..30 {
+    load = if crumbs < 6 {
+      "Under 6 crumbs"
+    } else if crumbs < 12 {
+      "6 to 11 crumbs"
+    } else {
+      "12 crumbs or more"
+    }
+
+    expect name_for(crumbs, :kept).how == "{load}, word kept"
+    expect name_for(crumbs, :never_given).how == "{load}, no debts made"
+    expect name_for(crumbs, :broken).how == "{load}, word broken"
+  }
+}

@@ -26,6 +26,15 @@ test "the saga sets each deed beside its homecoming" {
     == "presents her with a nicely wrapped-up gnat."
 }
 
+test "the summary counts a broken word, or says that she gave none" {
+  (cards, name, word) = each(
+    ("1313131112121311111111221", "the Magnificent Thief", "She kept her word 4 of 5 times."),
+    ("11111113111312121121111", "the Unbeholden", "She owed nothing to anyone."),
+  )
+  tab = open_game(after: cards)
+  expect tab.texts(css(".book h2")) == ["Argenta {name}"] and tab.has_text(css(".summary"), word)
+}
+
 test "the verses face each other on a wide screen and on a phone" {
   tab = open_game(after: "{nearly_home}1")
   tab.resize(each(1280, 360), 800)
