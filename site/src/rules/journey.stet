@@ -445,16 +445,10 @@ pub proof fn never_doubles_back(journey: Journey, earlier: Int, later: Int) {
   if earlier < later - 1 { never_doubles_back(journey, earlier, later - 1) }
 }
 
-// So a stop is enough to find a visit by.
-pub proof fn visits_differ(journey: Journey) {
-  claim every i, one in journey.visits {
-    every j, other in journey.visits { i == j or one.stop != other.stop }
-  }
-
-  prove every later in 0..journey.visits.size {
+// The same for every pair of visits at once. So a stop is enough to find a visit by.
+pub proof fn visits_descend(journey: Journey) {
+  claim every later in 0..journey.visits.size {
     every earlier in 0..later { journey.visits[later].stop < journey.visits[earlier].stop }
-  } by {
-    never_doubles_back(journey, earlier, later)
   }
 }
 
@@ -463,9 +457,6 @@ pub proof fn a_shortcut_settles_nothing(journey: Journey, arrival: Int, stop: In
   require journey.visits[arrival].shortcut is some(way) and way.to < stop < way.from
   claim not journey.has_kept_word(stop)
 
-  prove every later in 0..journey.visits.size {
-    every earlier in 0..later { journey.visits[later].stop < journey.visits[earlier].stop }
-  } by {
-    never_doubles_back(journey, earlier, later)
-  }
+  // Earlier visits are at its start or beyond, and later ones are at its end or nearer home.
+  visits_descend(journey)
 }

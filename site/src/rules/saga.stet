@@ -1,6 +1,6 @@
 // What's made of a finished journey: its facing verses, and the name that she earns.
 import ./desert { Couplet, Omen, Reply }
-import ./journey { Journey, Mark, Step, Visit, visits_differ }
+import ./journey { Journey, Mark, Step, Visit, visits_descend }
 
 // An outward deed, and its homecoming if she came back to it.
 pub data Facing { stop: Int, mark: Mark, visit: Visit? }
@@ -47,7 +47,7 @@ pub proof fn sings_what_she_faced(trip: Journey, step: Step, reply: Reply, facin
     facing.homeward_verse() == [scene.verse]
   }
 
-  visits_differ(trip)
+  visits_descend(trip)
 }
 
 // A finished saga invents no meeting: where she chose no reply, it has the verse for a deed unmet.
