@@ -38,20 +38,54 @@ These are **proved**, for every journey through any desert (site/src/rules):
   deeds revealed. She never comes to a place twice on the way home.
 - **The scenes.** A return scene is the early, ripe or late scene of the deed that she did at that
   place, by the seconds since she finished it. That record is never changed.
+- **The offers.** She's offered all of these, each in its turn, and nothing else: every deed of the
+  place, every burden, every reply that leaves her a crumb, the plain road, every known shortcut from
+  here, dropping any crumb but her last, and a wait until the next season if that's help and the shade
+  will last. How long the shade lasts is only tested.
 - **The costs.** A choice is accepted just when it's on offer at that cost, and the clock then moves by
-  exactly that much. A refused choice changes nothing. She's caught just when the clock passes noon.
-- **No traps.** Until the journey is over there's always a choice, none is free, a wait never runs
-  past noon, and on the way home she always has at least one crumb.
-- **The saga.** Every deed is listed in order, paired with her visit to that same place if she made one.
+  exactly that much. A refused choice changes nothing. She's caught just when the clock passes noon,
+  and then nothing comes of the choice. How a cost is worked out is only tested.
+- **No traps.** Until the journey is over there's always a choice, and none is free. A wait ends in
+  help, and never after noon. On the way home she always has at least one crumb. The rules can't panic
+  or loop forever in listing the offers or taking one.
+- **Her load** is what she has lifted and gathered, less what she has paid and dropped.
+- **Her word** at a place is kept just when she finished a reply there that keeps it, so never where a
+  shortcut passed by. She holds a borrowed thing until then.
+- **Her name** follows from whether she got home, her load, and whether she settled every loan and
+  promise or made none.
+- **The saga.** Every deed is listed in order. Its homeward verse and omen are those of the scene that
+  she faced when she replied, followed by the reply that she chose, unless noon cut that short. Nothing
+  that she does later changes them. In a finished saga, a deed that she never came back to has its
+  verse for that, and no omen.
+- **The chart's bands** cover each second from a deed until just before noon, with the omen that she'd
+  meet then. The second of noon itself has no band.
+
+These are proved for the Sahara, the desert that the page plays in (site/src/trail.stet):
+
+- **The digits.** No turn has more than nine cards, and every journey comes back the same from its
+  digits. That's proved as an induction: it's true of a new journey, and every choice keeps it true. It
+  holds within one version of the game, since retuning the desert can change what old digits mean.
+
+The proofs stop at the values that the rules hand to the page. Apart from the offers and taking one,
+they say what a call gives if it returns, and not that it can't panic.
 
 These are **only tested**:
 
-- That the page shows what the rules say: the cost and notes on each card, the clock, the load, the
-  chart, and the saga's verses, side by side. Most of the drawing was only checked by eye.
-- How a cost is worked out, what the gifts do, that a known shortcut is offered, and which name is earned.
-- That each of the 729 ways out leaves a way home, and that all 54 return scenes and all ten names
-  can be reached.
-- Saving, shared links, the keys, and that a second press can't take a choice whose cost is unread.
+- Each card's price and notes, against what happens when it's played, over thousands of random journeys.
+  That includes what the gifts do. Each deed's "Help if she's back…" is tried at every second.
+- That the page shows what the rules say: the cards, the clock, the load, the chart, and the saga's
+  verses, side by side. Four random journeys are played through on the page, and chosen ones arrive a
+  second either side of a season's turn and of noon. Her thread and "the roads home" have a few examples.
+- That each of the saga's pictures is of the right place and moment. What's handed to the painter is
+  tested over random journeys, and the landmarks and suns are read from the pixels of one saga. Most of
+  the drawing was only checked by eye.
+- That each of the 729 ways out leaves a way home, that all 54 return scenes and all ten names can be
+  reached, and that each name's hint is true.
+- The browser's storage, two tabs at once, shared links, the keys, and that a second press can't take a
+  choice whose cost is unread.
+
+A saved journey or a link is **checked at run time**, by playing its digits through the rules. It's
+dropped if one of them isn't a card on offer.
 
 ## The code
 
