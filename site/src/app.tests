@@ -1,5 +1,5 @@
 import test_tabs { BrowserTab, css, wait }
-import ./playing { clock, open_game, play, to_the_locust }
+import ./playing { clock, nearly_home, open_game, play, to_the_locust }
 
 with test_tabs
 
@@ -210,4 +210,21 @@ test "two tabs each play their own journey, and a reload brings back the one tha
   expect (clock(one), clock(other)) == ("536 s", "574 s")
   other.reload()
   expect clock(other) == "536 s"
+}
+
+test "sending out another ant in one tab doesn't lose the journey in another" {
+  finished = open_game(after: "{nearly_home}1")
+  other = open_game(after: "1")
+  play(other, "3")
+  finished.click("Send out another ant")
+  other.reload()
+  expect clock(other) == "574 s"
+}
+
+test "a tab that was left on a friend's saga goes on from where her ant is now" {
+  other = open_game(after: "1")
+  reading = open_game(after: "1", address: "/?saga={nearly_home}1")
+  play(other, "3")
+  reading.click("Lead an ant of your own")
+  expect clock(reading) == "574 s"
 }
