@@ -26,7 +26,7 @@ places, and when each deed is help. Point at a card to preview it there.
 - A borrowed thing helps until it's given back. Three deeds reveal shortcuts, and a loan or a promise
   that a shortcut passes by is broken.
 - Her load and her word earn her one of ten names. The browser keeps those, and the journey in hand.
-  Two tabs each play their own journey, and a reload brings back the one that moved last.
+  Each tab keeps its own journey over a reload, and a new tab takes up the one that moved last.
 - A finished saga can be shared as a link.
 
 ## The rules, and how they're checked

@@ -44,6 +44,8 @@ view Page() {
 }
 
 view Game() {
+  task take_up { game.take_up_journey() }
+
   // On a small screen the cards are below the fold, and each choice plays out above them.
   task show_the_picture {
     restart on game.trip.steps.size

@@ -1,5 +1,5 @@
-import test_tabs { BrowserTab, css, wait }
-import ./playing { clock, nearly_home, open_game, play, to_the_locust }
+import test_tabs { BrowserTab, css, open_tab, wait }
+import ./playing { clock, nearly_home, open_game, play, reopen, to_the_locust }
 
 with test_tabs
 
@@ -66,8 +66,7 @@ test "the skull's shadow is long on the way out, and has shrunk on the way home"
   tab.resize(1280, 800)
   wait(1s)
   expect tab.texts(css("h2")) == ["The Camel's Skull"] and is_shaded(tab, 879.0, 401.0)
-  tab.store(:local, "trail", "\"{to_the_locust}311111\"")
-  tab.reload()
+  reopen(tab, "{to_the_locust}311111")
   wait(1s)
   expect tab.texts(css("h2")) == ["The Camel's Skull"] and not is_shaded(tab, 879.0, 401.0)
   expect is_shaded(tab, 736.0, 365.0)
@@ -93,6 +92,16 @@ test "she goes on when nothing can be saved" {
   tab = open_game()
   tab.set_storage_full(true)
   play(tab, "13")
+  expect clock(tab) == "574 s"
+}
+
+test "with nothing saved, going back to a friend's saga doesn't lose her own journey" {
+  tab = open_game(address: "/?saga={nearly_home}1")
+  tab.set_storage_full(true)
+  tab.click("Lead an ant of your own")
+  play(tab, "13")
+  tab.back()
+  tab.forward()
   expect clock(tab) == "574 s"
 }
 
@@ -199,7 +208,7 @@ test "waiting lets a deed ripen, and changes the scene" {
   expect tab.texts(css(".omen")) == ["help"] and tab.is_visible("Take the roast")
 }
 
-test "two tabs each play their own journey, and a reload brings back the one that moved last" {
+test "two tabs each play their own journey, and a reload brings back each one's own" {
   one = open_game(after: "1")
   other = open_game(after: "1")
   one.press("1")
@@ -209,7 +218,7 @@ test "two tabs each play their own journey, and a reload brings back the one tha
   play(one, "1")
   expect (clock(one), clock(other)) == ("536 s", "574 s")
   other.reload()
-  expect clock(other) == "536 s"
+  expect clock(other) == "574 s" and clock(open_tab("/")) == "536 s"
 }
 
 test "sending out another ant in one tab doesn't lose the journey in another" {
@@ -218,7 +227,7 @@ test "sending out another ant in one tab doesn't lose the journey in another" {
   play(other, "3")
   finished.click("Send out another ant")
   other.reload()
-  expect clock(other) == "574 s"
+  expect clock(other) == "574 s" and clock(open_tab("/")) == "574 s"
 }
 
 test "a tab that was left on a friend's saga goes on from where her ant is now" {

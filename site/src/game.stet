@@ -7,7 +7,13 @@ import ./rules/saga { Name }
 import ./trail
 
 // Only the choices are saved. The rules play them again, so saved text can't bend a journey.
-live saved_trail = storage.slot("trail", "")
+// Each tab has its own journey, and a new tab takes up the one that moved last.
+live own_trail = storage.slot("own_trail", "", area: :tab)
+live latest_trail = storage.slot("trail", "")
+
+fn saved_journey() -> Journey {
+  trail.follow(@own_trail.found else @latest_trail.value) else Journey(sahara.whole)
+}
 
 data Earned { names: List<Text> = [] }
 Earned is Json
@@ -17,7 +23,7 @@ live saved_names = storage.slot("names", Earned {})
 // The names that her sagas have earned in this browser.
 pub live names = @saved_names.value.names.filter_map(word => Name.from_name(word))
 
-pub var trip = trail.follow(@saved_trail.value) else Journey(sahara.whole)
+pub var trip = saved_journey()
 
 // The journey as it was before the latest choice, and how much of that choice has been acted out.
 pub var before = trail.rewind(@trip, @trip.steps.size - 1)
@@ -40,7 +46,8 @@ pub action choose(offer: Offer) {
   @trip.choose(offer) catch _ { return }
   @before = previous
   @progress = 0.0
-  @saved_trail.set(trail.of(@trip))
+  @own_trail.set(trail.of(@trip))
+  @latest_trail.set(trail.of(@trip))
   if @trip.is_over() { remember(saga.name_earned(@trip)) }
   await act_out(if @is_calm { 500.0 } else { milliseconds_for(offer.choice) })
 }
@@ -64,10 +71,23 @@ table milliseconds_for(choice: Choice) -> F64 {
   else            => 1400.0
 }
 
+// A tab has no journey of its own until it shows the game, which may be long after it opened a
+// link.
+pub fn take_up_journey() {
+  if @own_trail.found is none { begin(saved_journey()) }
+}
+
 pub fn start_over() {
+  // If the latest journey is another tab's, it isn't this one's to give up.
+  given_up = trail.of(@trip)
+  @latest_trail.change(latest => if latest == given_up { latest.clear() })
+  begin(Journey(sahara.whole))
+}
+
+fn begin(take next: Journey) {
   choose.stop()
-  @trip = Journey(sahara.whole)
-  @before = @trip
+  @trip = next
+  @before = trail.rewind(@trip, @trip.steps.size - 1)
   @progress = 1.0
-  @saved_trail.set("")
+  @own_trail.set(trail.of(@trip))
 }

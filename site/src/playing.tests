@@ -11,6 +11,12 @@ pub fn open_game(after: Str = "", address: Str = "/") -> BrowserTab {
   tab
 }
 
+// Reloads the game as if this tab had played the cards in `after`.
+pub fn reopen(tab: BrowserTab, after: Str) {
+  tab.store(:tab, "own_trail", "\"{after}\"")
+  tab.reload()
+}
+
 // Each digit is the number on a card.
 pub fn play(tab: BrowserTab, cards: Str) {
   for number in cards.chars {

@@ -1,5 +1,5 @@
 import test_tabs { css, wait }
-import ../playing { clock, nearly_home, open_game, play }
+import ../playing { clock, nearly_home, open_game, play, reopen }
 
 with test_tabs
 
@@ -9,13 +9,11 @@ test "a name is earned once, and is kept for the next ant" {
     play(tab, "1")
     expect tab.is_visible("Names earned: 1 of 10")
     expect tab.texts(css(".earned strong")) == ["the Shade of Her People"]
-    tab.store(:local, "trail", "\"{nearly_home}\"")
-    tab.reload()
+    reopen(tab, nearly_home)
   }
 
   // With two crumbs fewer, and the sister left behind, it's another story.
-  tab.store(:local, "trail", "\"131313111212131111111122\"")
-  tab.reload()
+  reopen(tab, "131313111212131111111122")
   play(tab, "1")
   expect tab.texts(css(".earned strong")) == ["the Shade of Her People", "the Magnificent Thief"]
 }
