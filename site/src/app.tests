@@ -237,3 +237,14 @@ test "a tab that was left on a friend's saga goes on from where her ant is now" 
   reading.click("Lead an ant of your own")
   expect clock(reading) == "574 s"
 }
+
+test "a wait for help that she's too poor to take says so" {
+  // With one crumb she can't pay the antlion in any season, so the wait changes none of her
+  // replies.
+  tab = open_game(after: "11121113111211122122")
+  expect tab.texts(css(".label")) == ["Run the rim without paying", "Crouch in what shade is left"]
+  expect tab.texts(css("[data-kind=Wait] .note"))
+    == ["Until this ripens", "Too few crumbs to keep her word"]
+  play(tab, "2")
+  expect tab.texts(css(".label")) == ["Run the rim without paying"]
+}
