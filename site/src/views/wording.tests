@@ -177,3 +177,28 @@ test "every card has the right price, and a road's says where it leads and why i
     }
   }
 }
+
+test "a card warns her if the help ahead, or keeping her word, will be beyond her means" {
+  set_time_limit(120s)
+  var lacks = Set<Text>()
+  for seed in 0..400 {
+    for trip in wandering.moments(u64(seed)) {
+      for offer in trip.offers() {
+        there = taken(trip, offer)
+        scene = there.return_scene() else continue
+        replies =
+          there.offers().filter_map(next => if next.choice is :reply(reply) { reply } else { none })
+
+        // A reply is no help if she'd have had it anyway, by coming too late.
+        too_late = there.marks[there.stop - 1].deed.late.replies
+        lacks_help = scene.omen == :help and replies.all(reply => too_late.has(reply))
+        lacks_means = is_owed(there, there.stop) and not replies.any(reply => reply.keeps_word)
+        is_warned = notes_of(trip, offer).any(note => note.starts_with("Too few crumbs"))
+        expect is_warned == (lacks_help or lacks_means)
+        if is_warned { lacks.add("{card(trip, offer).kind} to {scene.omen.name}") }
+      }
+    }
+  }
+
+  expect ["Wait to help", "Road to help", "Road to trouble"].all(kind => lacks.has(kind))
+}
