@@ -22,7 +22,8 @@ places, and when each deed is help. Point at a card to preview it there.
 - A deed has three seasons, counted from when it's finished, and each is a different return scene.
   If the next season is help, and the shade will last that long, she can wait for it.
 - A road costs 20 s, 3 s for each crumb, and up to 10 s of glare as the shadows shrink. She can drop
-  crumbs or pay with them, but never her last.
+  crumbs or pay with them, but never her last. A road or a wait warns her if that will leave her no
+  way to keep her word.
 - A borrowed thing helps until it's given back. Three deeds reveal shortcuts, and a loan or a promise
   that a shortcut passes by is broken.
 - Her load and her word earn her one of ten names. The browser keeps those, and the journey in hand.

@@ -17,7 +17,18 @@ pub fn card(trip: Journey, offer: Offer) -> Card {
     card.notes.insert(0, Note { text: "She'll find {scene.omen.name} there", tone })
   }
 
+  if is_too_poor_to_settle(after) {
+    card.notes.push(Note { text: "Too few crumbs to keep her word", tone: :bad })
+  }
+
   card
+}
+
+// A reply that would cost her last crumb isn't offered, and it may be the only honest one.
+fn is_too_poor_to_settle(trip: Journey) -> Bool {
+  trip.return_scene() is not none
+    and trip.marks[trip.stop - 1].deed.verb.is_debt
+    and not trip.offers().any(offer => offer.choice is :reply(reply) and reply.keeps_word)
 }
 
 fn describe(trip: Journey, offer: Offer) -> Card {

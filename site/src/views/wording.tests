@@ -65,9 +65,9 @@ test "that promise is kept when she comes back, even on the second that it begin
 // The notes that a card should have had, worked out from what changed when it was played.
 fn hindsight(before: Journey, after: Journey) -> List<Note> {
   if after.now > 600 { return [Note { text: "Noon will catch her", tone: :bad }] }
-  if after.stop != before.stop { return hindsight_of_road(before, after) }
+  if after.stop != before.stop { return hindsight_of_road(before, after) + poverty(after) }
   if after.return_scene()?.omen == :help {
-    return [Note { text: "Until this ripens", tone: :good }]
+    return [Note { text: "Until this ripens", tone: :good }] + poverty(after)
   }
 
   var notes = List<Note>()
@@ -117,6 +117,13 @@ fn hindsight_of_road(before: Journey, after: Journey) -> List<Note> {
   }
 
   notes
+}
+
+fn poverty(trip: Journey) -> List<Note> {
+  scene = trip.return_scene() else return []
+  honest = scene.replies.filter(reply => reply.keeps_word)
+  if honest.is_empty() or honest.any(reply => trip.load + reply.crumbs >= 1) { return [] }
+  [Note { text: "Too few crumbs to keep her word", tone: :bad }]
 }
 
 fn is_owed(trip: Journey, stop: Int) -> Bool {
