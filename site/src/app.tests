@@ -248,3 +248,11 @@ test "a wait for help that she's too poor to take says so" {
   play(tab, "2")
   expect tab.texts(css(".label")) == ["Run the rim without paying"]
 }
+
+test "with the sling, a burden's card gives the weight that she'll really feel" {
+  tab = open_game(after: to_the_locust)
+  expect tab.texts(css(".hint"))[2]
+    == "Each crumb adds 1.5 s to a road while she has the sling, and then 3 s."
+  play(tab, "3")
+  expect tab.has_text(css(".hint"), "13 s of load") and tab.texts(css(".load")) == ["9 crumbs"]
+}
