@@ -209,3 +209,31 @@ test "a card warns her if the help ahead, or keeping her word, will be beyond he
 
   expect ["Wait to help", "Road to help", "Road to trouble"].all(kind => lacks.has(kind))
 }
+
+fn figures_in(words: Str) -> List<F64> {
+  words.split(' ').list().filter_map(word => word.to_float())
+}
+
+test "the figures in a burden's hint are what its crumbs cost on each road home" (seed: u64) {
+  set_time_limit(120s)
+  moments = wandering.moments(seed)
+
+  // The first is for as long as she has the gifts that she has now, and the last is for no gifts.
+  turning = moments[2 * 7 - 1]
+  rates = figures_in(card(turning, turning.offers()[0]).hint)
+  for trip in moments {
+    for offer in trip.offers() {
+      hint = card(trip, offer).hint
+      match offer.choice {
+        :lift(_) => expect figures_in(hint) == rates
+        :run | :cut(_) => {
+          rate = if trip.holds(:sling) { rates[0] } else { rates[rates.size - 1] }
+          weight = if hint.ends_with(" of load") { figures_in(hint).last() } else { some(0.0) }
+          expect weight == (rate * F64(trip.load)).floor()
+        }
+        // A figure in any other hint would need a test of its own.
+        else => expect not hint.bytes.any(byte => byte.is_digit())
+      }
+    }
+  }
+}
