@@ -140,7 +140,21 @@ test "a card under the pointer is previewed on the chart, and costs nothing" {
 test "the chart adds up the roads home" {
   // Seven roads of 29 s, from 242 s, and glare of 4, 4, 5, 5, 6, 6 and 7 s.
   tab = open_game(after: "{to_the_locust}3")
-  expect tab.texts(css(".forecast")) == ["With this load, the roads home take 240 s"]
+  expect tab.texts(css(".forecast"))
+    == ["With this load, the roads home take 240 s if she keeps what she borrowed"]
+}
+
+test "the roads home say so when they count on something borrowed" {
+  set_time_limit(120s)
+  (cards, is_counted_on) = each(
+    ("11111113111111", false),  // She has borrowed nothing.
+    ("11111113111211", false),  // The blade.
+    ("12111113111111", true),   // The thistledown.
+    ("11111213111111", true),   // The dew.
+    ("11111111111111", true),   // The sling.
+  )
+  tab = open_game(after: cards)
+  expect tab.has_text(css(".forecast"), " s if she keeps what she borrowed") == is_counted_on
 }
 
 test "starting over asks first, and can interrupt a run" {

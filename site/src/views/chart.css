@@ -13,7 +13,7 @@ circle { fill: #eef2f8; stroke: var(--ink); stroke-width: 3.5 }
 
 figcaption {
   display: flex; flex-wrap: wrap; gap: 2px 14px; justify-content: center;
-  margin-top: 4px; font-size: .78rem; color: var(--faded);
+  margin-top: 4px; font-size: .78rem; text-align: center; color: var(--faded);
 }
 i { display: inline-block; width: 16px; height: 9px; margin-right: 5px; border-radius: 2px }
 .dashes { height: 4px; border-top: 2px dotted var(--ink); border-radius: 0 }

@@ -1,5 +1,6 @@
 // The chart of her thread. One unit across is one second, and each stop has a row.
 import ../places/sahara
+import ../rules/desert { Gift }
 import ../rules/journey { Journey }
 import ../rules/sun { noon }
 import ../rules/thread
@@ -29,12 +30,18 @@ pub view Chart(trip: Journey, preview: Journey? = none) {
       if @roads is some(seconds) {
         <span class="forecast" class.too-far={trip.now + seconds > noon}>
           <i class="dashes"></i>"With this load, the roads home take {seconds} s"
+          if has_help_on_the_road(trip) { " if she keeps what she borrowed" }
         </span>
       } else if not trip.is_over() {
         <span>"Each deed ripens along its row."</span>
       }
     </figcaption>
   </figure>
+}
+
+// The forecast counts on her gifts all the way home. Only the blade's work is done by then.
+fn has_help_on_the_road(trip: Journey) -> Bool {
+  Gift.all.any(gift => gift != :blade and trip.holds(gift))
 }
 
 view Grid() {

@@ -42,7 +42,7 @@ fn describe(trip: Journey, offer: Offer) -> Card {
     :lift(burden) => Card {
       kind: "Carry",
       label: burden.label,
-      hint: "Each crumb adds {trip.desert.crumb_seconds} s to every road home.",
+      hint: weight_hint(trip),
       notes: [crumb_note(burden.crumbs)],
     }
     :reply(reply) => Card { kind: "Act", label: reply.label, notes: reply_notes(trip, reply) }
@@ -120,6 +120,12 @@ fn crumb_note(crumbs: Int) -> Note {
   } else {
     Note { text: "−{amount}", tone: :bad }
   }
+}
+
+fn weight_hint(trip: Journey) -> Text {
+  seconds = trip.desert.crumb_seconds
+  if not trip.holds(:sling) { return "Each crumb adds {seconds} s to every road home." }
+  "Each crumb adds {F64(seconds) / 2.0} s to a road while she has the sling, and then {seconds} s."
 }
 
 fn pace_hint(trip: Journey, length: Seconds) -> Text {
