@@ -115,3 +115,10 @@ test "each of the saga's pictures is of its own place, under the sun of its own 
   expect color_in(tab, ".spread:nth-of-type(3) .back", -120.0, -52.0) == "#c4bbbd"
   expect color_in(tab, ".turning", -28.0, -60.0) == "#9aa548" and has_sun_of(tab, ".turning", 217)
 }
+
+test "an ant who's caught a second from the gate isn't said to be at the thistle" {
+  tab = open_game(after: "131313111113132121231222221122221")
+  expect tab.texts(css(".summary"))
+    == ["Noon caught her between the Thistle and the Nest, under a load of 1 crumb."]
+  expect tab.name_of(css(".picture")) == "A silver ant between the Thistle and the Nest"
+}
