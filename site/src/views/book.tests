@@ -1,5 +1,7 @@
 import test_tabs { BrowserTab, css, wait }
 import ../playing { clock, nearly_home, open_game, play }
+import ../rules/thread
+import ../wandering
 
 with test_tabs
 
@@ -121,4 +123,25 @@ test "an ant who's caught a second from the gate isn't said to be at the thistle
   expect tab.texts(css(".summary"))
     == ["Noon caught her between the Thistle and the Nest, under a load of 1 crumb."]
   expect tab.name_of(css(".picture")) == "A silver ant between the Thistle and the Nest"
+}
+
+test "the places that an elegy names are those between which her thread ends" {
+  set_time_limit(120s)
+  var counts = Set<Int>()
+  for seed in 0..400 {
+    moments = wandering.moments(u64(seed))
+    trip = moments[moments.size - 1]
+    if trip.phase != :caught { continue }
+    end = thread.knots(trip).last()?.stop else panic("a thread has an end")
+    named = List.filled_by(8, stop => stop).filter(stop => summary(trip).contains(sahara.the(stop)))
+    match named {
+      [place] => expect end == F64(place)
+      [nearer, further] => expect F64(nearer) < end < F64(further) and further == trip.stop
+      else => panic("an elegy names one place or two")
+    }
+
+    counts.add(named.size)
+  }
+
+  expect counts.size == 2
 }
