@@ -56,7 +56,7 @@ view Game() {
   <div class="stage" id="top">
     <Picture
       shot={staging.shot(game.before, game.trip, if game.is_calm { 1.0 } else { game.progress })}
-      stop={game.trip.stop}
+      trip={game.trip}
     />
     <h1>"There and Back by Noon"</h1>
     <Gauges/>
@@ -74,7 +74,7 @@ view Game() {
 
 view SharedSaga(trip: Journey) {
   <div class="stage">
-    <Picture shot={plates.ending(trip)} stop={trip.stop}/>
+    <Picture shot={plates.ending(trip)} trip={trip}/>
     <h1>"There and Back by Noon"</h1>
   </div>
   <Book trip={trip}><a class="button primary" href="?">"Lead an ant of your own"</a></Book>

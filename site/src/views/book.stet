@@ -7,6 +7,7 @@ import ../rules/saga { Facing }
 import ../rules/sun { noon }
 import ./stage { Plate }
 import ./verse { Verse }
+import ./wording
 
 // `children` go under the title.
 pub view Book(trip: Journey, children: view()) {
@@ -38,7 +39,7 @@ pub view Book(trip: Journey, children: view()) {
 fn summary(trip: Journey) -> Text {
   crumbs = trip.load.with_noun("crumb", "crumbs")
   if trip.phase == :caught {
-    return "Noon caught her near {sahara.the(trip.stop)}, under a load of {crumbs}."
+    return "Noon caught her {wording.whereabouts(trip)}, under a load of {crumbs}."
   }
 
   debts = saga.debts(trip)

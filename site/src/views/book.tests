@@ -54,7 +54,9 @@ test "a card warns that noon will catch her, and the saga is then an elegy" {
   expect tab.is_visible("Noon will catch her")
   play(tab, "1")
   expect clock(tab) == "0 s" and tab.texts(css(".book h2")) == ["Argenta the Sun-Taken"]
-  expect tab.is_visible("Noon caught her near the Antlion's Pit, under a load of 17 crumbs.")
+  expect tab.is_visible(
+    "Noon caught her between the Antlion's Pit and the Thistle, under a load of 17 crumbs."
+  )
   expect tab.texts(css(".back .rubric"))[0] == "Never reached · word broken"
   expect tab.is_visible("The sun stands still. The last thin shadow goes.")
 }

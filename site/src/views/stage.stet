@@ -3,9 +3,10 @@ import browser
 import ../art/staging { Shot }
 import ../art/world
 import ../game
-import ../places/sahara
+import ../rules/journey { Journey }
+import ./wording
 
-pub view Picture(shot: Shot, stop: Int) {
+pub view Picture(shot: Shot, trip: Journey) {
   live latest = shot
 
   fn animate(canvas: HTMLCanvasElement) {
@@ -19,7 +20,7 @@ pub view Picture(shot: Shot, stop: Int) {
   <canvas
     class="picture"
     role="img"
-    aria-label="A silver ant at {sahara.the(stop)}"
+    aria-label="A silver ant {wording.whereabouts(trip)}"
     on.mount={await animate(element)}
   ></canvas>
 }

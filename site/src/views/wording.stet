@@ -1,7 +1,8 @@
-// What a choice's card says. Every figure on it is read from the rules.
+// What a choice's card says, and where she's said to be. Every figure is read from the rules.
 import ../places/sahara
 import ../rules/desert { Deed, Reply, Seconds, Shortcut }
 import ../rules/journey { Journey, Offer }
+import ../rules/sun { noon }
 
 pub type Tone = plain | good | bad
 pub data Note { text: Text, tone: Tone = :plain }
@@ -134,4 +135,17 @@ fn pace_hint(trip: Journey, length: Seconds) -> Text {
   if pace.glare > 0 { hint.add(" + {pace.glare} s of glare") }
   if pace.load > 0 { hint.add(" + {pace.load} s of load") }
   hint
+}
+
+// She's at a stop, unless noon caught her after she'd set out on a road.
+pub fn whereabouts(trip: Journey) -> Text {
+  if trip.phase == :caught {
+    step = trip.steps[trip.steps.size - 1]
+    bound_for = trip.destination(step.offer.choice)
+    if bound_for != trip.stop and step.began < noon {
+      return "between {sahara.the(trip.stop)} and {sahara.the(bound_for)}"
+    }
+  }
+
+  "at {sahara.the(trip.stop)}"
 }
