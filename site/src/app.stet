@@ -13,6 +13,8 @@ import ./views/gauges { Gauges }
 import ./views/stage { Picture }
 import ./views/turn { Turn }
 
+with afterword.Copier = afterword.BrowserCopier {}
+
 // Each card has the number key that's printed on it.
 live commands = List.filled_by(game.trip.offers().size, pick => shortcuts.Command {
   id: pick,

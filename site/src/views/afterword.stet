@@ -4,6 +4,19 @@ import ../game
 import ../rules/saga { Name }
 import ../trail
 
+// The clipboard is behind a port so that a test can have it refuse.
+pub port Copier {
+  put(text: Str) within forever -> copied | refused
+}
+
+pub data BrowserCopier {}
+
+pub BrowserCopier is Copier {
+  fn put(self, text: Str) -> Copier.put {
+    if await Clipboard.write(text) { :copied } else { :refused }
+  }
+}
+
 pub view Buttons() {
   var notice = ""
 
@@ -16,7 +29,7 @@ pub view Buttons() {
 
 fn share() -> Text {
   link = "{window.location.origin}{window.location.pathname}?saga={trail.of(game.trip)}"
-  if await Clipboard.write(link) {
+  if await Copier.put(link) is :copied {
     "The link is copied."
   } else {
     "This browser wouldn't copy it. The link is {link}"

@@ -1,4 +1,4 @@
-import test_tabs { css, wait }
+import test_tabs { css, role, wait }
 import ../playing { clock, nearly_home, open_game, play, reopen }
 
 with test_tabs
@@ -50,4 +50,19 @@ test "two tabs that finish together keep both names" {
   for tab in [one, other] {
     expect tab.texts(css(".earned strong")) == ["the Shade of Her People", "the Magnificent Thief"]
   }
+}
+
+type NoClipboard {}
+
+NoClipboard is Copier {
+  fn put(self, _text: Str) -> Copier.put { :refused }
+}
+
+test "if the browser won't copy the link, the keyboard can reach it" with Copier = NoClipboard {} {
+  tab = open_game(after: "{nearly_home}1")
+  tab.press_in("Copy a link to this saga", "enter")
+  expect tab.has_text(role(:status), "This browser wouldn't copy it.")
+  tab.press("tab")
+  expect tab.count(css("input:focus")) == 1
+  expect tab.value(css("input:focus")).ends_with("/?saga={nearly_home}1")
 }
