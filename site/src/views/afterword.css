@@ -1,5 +1,6 @@
 .row { justify-content: center; margin-top: 6px }
-[role="status"] { font-size: .85rem; color: var(--faded); overflow-wrap: anywhere }
+[role="status"] { font-size: .85rem; color: var(--faded) }
+label { width: min(100%, 34rem) }
 
 h2 { margin-bottom: 10px; font-size: 1.3rem }
 ul { display: grid; grid-template-columns: repeat(3, 1fr); gap: 8px; margin: 0; padding: 0; list-style: none }

@@ -19,20 +19,22 @@ pub BrowserCopier is Copier {
 
 pub view Buttons() {
   var notice = ""
+  var uncopied: Text? = none
+
+  fn share() {
+    link = "{window.location.origin}{window.location.pathname}?saga={trail.of(game.trip)}"
+    is_copied = await Copier.put(link) is :copied
+    @notice = if is_copied { "The link is copied." } else { "This browser wouldn't copy it." }
+    @uncopied = if is_copied { none } else { link }
+  }
 
   <div class="row">
     <button class="primary" on.click={game.start_over()}>"Send out another ant"</button>
-    <button on.click={@notice = await share()}>"Copy a link to this saga"</button>
+    <button on.click={await share()}>"Copy a link to this saga"</button>
   </div>
   <p role="status">{@notice}</p>
-}
-
-fn share() -> Text {
-  link = "{window.location.origin}{window.location.pathname}?saga={trail.of(game.trip)}"
-  if await Copier.put(link) is :copied {
-    "The link is copied."
-  } else {
-    "This browser wouldn't copy it. The link is {link}"
+  if @uncopied is some(link) {
+    <label>"Copy it from here" <input readonly value={link}/></label>
   }
 }
 
