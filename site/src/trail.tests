@@ -1,3 +1,5 @@
+import codec
+import sha256
 import ./wandering
 
 test "a journey comes back the same from its digits, at every turn" (seed: u64) {
@@ -23,4 +25,20 @@ test "only the number of a card that's on offer can come next in a trail" (seed:
 
     expect [" ", "/", ":", "a", "١"].all(stray => follow(of(trip) + stray) is none)
   }
+}
+
+// Digits carry no version, so saved journeys and shared links depend on the order of the cards and
+// on every figure in the desert. If this fails, some of them now tell another story or none. Give
+// new digits a version and keep the old ones readable, or ask the owner before changing the sum.
+test "digits that have been saved or shared still mean the same journey" {
+  set_time_limit(120s)
+  var history = ""
+  for seed in 0..600 {
+    for trip in wandering.moments(u64(seed)) {
+      history.add("{of(trip)} {trip.now} {trip.stop} {trip.load} {trip.has_kept_word(trip.stop)}")
+      history.add(" {trip.return_scene()?.omen.name else "no scene"}\n")
+    }
+  }
+
+  expect codec.hex(sha256.sha256(history)[..8]) == "36cfc9ada5ce488b"
 }
