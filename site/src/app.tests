@@ -270,3 +270,18 @@ test "with the sling, a burden's card gives the weight that she'll really feel" 
   play(tab, "3")
   expect tab.has_text(css(".hint"), "13 s of load") and tab.texts(css(".load")) == ["9 crumbs"]
 }
+
+test "Enter takes the road, and does nothing where there's a deed to choose" {
+  tab = open_game(after: "13")
+  for _ in 0..2 {
+    tab.press("enter")
+    wait(3s)
+    expect clock(tab) == "554 s"
+  }
+}
+
+test "a card that's reached by Tab is previewed on the chart too" {
+  tab = open_game(after: "1")
+  tab.press("tab")
+  expect tab.attribute(css(".preview rect.help"), "x") == "464"
+}
