@@ -2,6 +2,7 @@ import random
 import ../rules/journey { Journey, replay }
 import ../rules/saga { Name }
 import ../rules/desert { Deed, Season }
+import ../wandering
 
 fn all_deeds() -> List<Deed> { whole.places.flat_map(place => place.deeds) }
 
@@ -85,4 +86,25 @@ test "every deed is help when it's ripe, and trouble when it's late" {
   for deed in all_deeds() {
     expect deed.ripe.omen == :help and deed.late.omen == :trouble
   }
+}
+
+// The rules prove only that the wait itself ends by noon.
+test "after any wait she can still get home" {
+  set_time_limit(120s)
+  var places = Set<Int>()
+  for seed in 0..400 {
+    for trip in wandering.moments(u64(seed)) {
+      wait = trip.offers().first_where(offer => offer.choice is :wait(_)) else continue
+      expect trip.after(wait) is some(waited) and can_get_home(waited)
+      places.add(trip.stop)
+    }
+  }
+
+  expect places.size == 6
+}
+
+fn can_get_home(trip: Journey) -> Bool {
+  if trip.is_over() { return trip.phase == :home }
+  quickest_first = trip.offers().sorted_by(offer => offer.seconds)
+  quickest_first.any(offer => trip.after(offer) is some(next) and can_get_home(next))
 }

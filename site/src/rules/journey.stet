@@ -194,7 +194,7 @@ pub fn Journey.offers(self) -> List<Offer> {
   @choices().map(choice => Offer { choice, seconds: @cost(choice) })
 }
 
-// When each kind of choice is offered. A wait is never what kills her.
+// When each kind of choice is offered. A wait never runs past noon.
 spec fn Journey.permits(self, choice: Choice) -> Bool {
   is_out = @burden is none
   match choice {
@@ -320,7 +320,7 @@ pub fn Journey.choose(edit self, offer: Offer) {
       and @steps == old @steps + [Step { offer, pick: position, stop: old @stop, began: old @now }]
   }
 
-  // Whatever a wait is priced at, it's never what kills her.
+  // Whatever a wait is priced at, noon doesn't catch her during it.
   claim if succeeds and offer.choice is :wait(_) { @now <= noon }
 
   // If noon catches her, nothing comes of the choice.
