@@ -12,10 +12,28 @@ The finished saga is laid out as facing verses, each deed beside its homecoming.
 
 It's written in Stet, whose pages are experimental. It has only been tried in Chromium.
 
+## Questions for the owner
+
+The spec doesn't settle these. Each says what the page does today.
+
+- **Should a card warn that it leaves her no way home?** "Noon will catch her" is only on the card
+  during which noon comes. A road that reaches a place too late to go on, even on the stroke of noon, has
+  no warning, though the chart's forecast turns red once the plain roads alone are too long.
+- **Should Enter take a road on which noon will catch her?** It does, even when dropping crumbs would
+  save her. That card could need a click or its number.
+- **Should old sagas be kept?** "Send out another ant" discards a finished saga without asking, and only
+  its name stays, unless its link was copied. Closing a tab loses its journey if another tab's has moved
+  since. A shelf of sagas would keep both.
+- **Will the desert be retuned once links are out?** They carry no version, so that would change or
+  break them. A test now fails if it's tried. Giving them a version means keeping each old desert.
+- **Should an unmet deed's picture match its verse?** It shows the place as the journey ended, so the
+  thistle's bridge is drawn blown down beside "A bridge lies ready".
+
 ## Playing
 
-Click a card, or press its number. Enter takes the road. The chart shows her thread through the
-places, and when each deed is help. Point at a card to preview it there.
+Click a card, or press its number. Enter takes the road, or drops another crumb if she has just dropped
+one. The chart shows her thread through the places, and when each deed is help. Point at a card, or Tab
+to it, to preview it there.
 
 - There are 600 seconds. They pass only when you choose, so reading is free. Home at exactly noon
   counts. If noon comes partway through a choice, nothing comes of it, and the saga is an elegy.
@@ -46,9 +64,10 @@ These are **proved**, for every journey through any desert (site/src/rules):
 - **The costs.** A choice is accepted just when it's on offer at that cost, and the clock then moves by
   exactly that much. A refused choice changes nothing. She's caught just when the clock passes noon,
   and then nothing comes of the choice. How a cost is worked out is only tested.
-- **No traps.** Until the journey is over there's always a choice, and none is free. A wait ends in
-  help, and never after noon. On the way home she always has at least one crumb. The rules can't panic
-  or loop forever in listing the offers or taking one.
+- **No dead ends.** Until the journey is over there's always a choice, and none is free, though it may
+  be too late for any to get her home. A wait ends in a scene whose omen is help, and never after noon.
+  She may be too poor for that scene's best reply. On the way home she always has at least one crumb.
+  The rules can't panic or loop forever in listing the offers or taking one.
 - **Her load** is what she has lifted and gathered, less what she has paid and dropped.
 - **Her word** at a place is kept just when she finished a reply there that keeps it, so never where a
   shortcut passed by. She holds a borrowed thing until then.
@@ -65,7 +84,7 @@ These are proved for the Sahara, the desert that the page plays in (site/src/tra
 
 - **The digits.** No turn has more than nine cards, and every journey comes back the same from its
   digits. That's proved as an induction: it's true of a new journey, and every choice keeps it true. It
-  holds within one version of the game, since retuning the desert can change what old digits mean.
+  holds within one version of the game. That old digits keep their meaning is only tested.
 
 The proofs stop at the values that the rules hand to the page. Apart from the offers and taking one,
 they say what a call gives if it returns, and not that it can't panic.
@@ -73,7 +92,8 @@ they say what a call gives if it returns, and not that it can't panic.
 These are **only tested**:
 
 - Each card's price and notes, against what happens when it's played, over thousands of random journeys.
-  That includes what the gifts do. Each deed's "Help if she's back…" is tried at every second.
+  That includes what the gifts do, the figures in its hint, and the warning that she'll be too poor to
+  keep her word. Each deed's "Help if she's back…" is tried at every second.
 - That the page shows what the rules say: the cards, the clock, the load, the chart, and the saga's
   verses, side by side. Four random journeys are played through on the page, and chosen ones arrive a
   second either side of a season's turn and of noon. Her thread and "the roads home" have a few examples.
@@ -81,9 +101,10 @@ These are **only tested**:
   tested over random journeys, and the landmarks and suns are read from the pixels of one saga. Most of
   the drawing was only checked by eye.
 - That each of the 729 ways out leaves a way home, that all 54 return scenes and all ten names can be
-  reached, and that each name's hint is true.
-- The browser's storage, two tabs at once, shared links, the keys, and that a second press can't take a
-  choice whose cost is unread.
+  reached, and that each name's hint is true. Over random journeys, that a wait leaves a way home, and
+  that an elegy says where noon caught her.
+- The browser's storage, up to three tabs at once, shared links, the keys, and that a second press can't
+  take a choice whose cost is unread. No test shows that a held Enter is ignored.
 
 A saved journey or a link is **checked at run time**, by playing its digits through the rules. It's
 dropped if one of them isn't a card on offer.
@@ -101,4 +122,4 @@ dropped if one of them isn't a card on offer.
 Of Stet's parts it uses the look, dialog and shortcuts. The facing verses aren't an extra/data_table,
 since they're a poem, with nothing to sort or filter. A card's notes are printed on it and not in
 tooltips, so that they can be read on a touch screen before choosing. The one notice, that a link was
-copied, isn't a toast, because it has to stay when it holds a link to copy by hand.
+copied, isn't a toast, because it has to stay beside a link that's to be copied by hand.
