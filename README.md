@@ -21,11 +21,6 @@ The spec doesn't settle these. Each says what the page does today.
   no warning, though the chart's forecast turns red once the plain roads alone are too long.
 - **Should Enter take a road on which noon will catch her?** It does, even when dropping crumbs would
   save her. That card could need a click or its number.
-- **Should old sagas be kept?** "Send out another ant" discards a finished saga without asking, and only
-  its name stays, unless its link was copied. Closing a tab loses its journey if another tab's has moved
-  since. A shelf of sagas would keep both.
-- **Will the desert be retuned once links are out?** They carry no version, so that would change or
-  break them. A test now fails if it's tried. Giving them a version means keeping each old desert.
 - **Should an unmet deed's picture match its verse?** It shows the place as the journey ended, so the
   thistle's bridge is drawn blown down beside "A bridge lies ready".
 
@@ -46,7 +41,10 @@ to it, to preview it there.
   that a shortcut passes by is broken.
 - Her load and her word earn her one of ten names. The browser keeps those, and the journey in hand.
   Each tab keeps its own journey over a reload, and a new tab takes up the one that moved last.
-- A finished saga can be shared as a link.
+- A finished saga can be shared as a link, and a copied link is the way to keep one. "Send out another
+  ant" discards the saga without asking, and closing a tab loses its journey if another tab's has moved
+  since.
+- The Sahara won't be retuned. Links and saves keep their meaning for good, so they carry no version.
 
 ## The rules, and how they're checked
 
@@ -83,8 +81,8 @@ These are **proved**, for every journey through any desert (site/src/rules):
 These are proved for the Sahara, the desert that the page plays in (site/src/trail.stet):
 
 - **The digits.** No turn has more than nine cards, and every journey comes back the same from its
-  digits. That's proved as an induction: it's true of a new journey, and every choice keeps it true. It
-  holds within one version of the game. That old digits keep their meaning is only tested.
+  digits. That's proved as an induction: it's true of a new journey, and every choice keeps it true. That
+  the Sahara stays as it is, so that old digits keep their meaning, is only tested.
 
 The proofs stop at the values that the rules hand to the page. Apart from the offers and taking one,
 they say what a call gives if it returns, and not that it can't panic.

@@ -28,8 +28,8 @@ test "only the number of a card that's on offer can come next in a trail" (seed:
 }
 
 // Digits carry no version, so saved journeys and shared links depend on the order of the cards and
-// on every figure in the desert. If this fails, some of them now tell another story or none. Give
-// new digits a version and keep the old ones readable, or ask the owner before changing the sum.
+// on every figure in the desert. If this fails, some of them now tell another story or none. They
+// keep their meaning for good, so undo the change and leave the sum alone.
 test "digits that have been saved or shared still mean the same journey" {
   set_time_limit(120s)
   var history = ""
