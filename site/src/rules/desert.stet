@@ -41,7 +41,7 @@ pub data Reply {
 
 // The last reply never asks for food, so an ant with none to spare can still get past.
 pub data Scene { omen: Omen, verse: Couplet, replies: List<Reply> }
-  where replies.size > 0 and replies[replies.size - 1].crumbs >= 0
+  where 0 < replies.size < 99 and replies[replies.size - 1].crumbs >= 0
 
 // A way home that passes by at least one place.
 pub data Shortcut { name: Text, from: Stop, to: Stop, seconds: Seconds } where to + 1 < from

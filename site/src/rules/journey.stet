@@ -3,7 +3,7 @@ import ./desert { Burden, Deed, Desert, Gift, Reply, Scene, Season, Shortcut }
 import ./sun { noon }
 
 const dew_saving = 4
-const shedding_seconds = 1
+pub const shedding_seconds = 1
 
 // At each stop she plays a scene and then takes a road, until she's home or noon has caught her.
 pub type Phase = scene | road | home | caught
@@ -93,6 +93,8 @@ pub type Journey {
     }
   }
   claim every step in @steps { step.began + step.offer.seconds <= @now }
+  // Her lists stay short, which is how a proof knows that `choose` returns.
+  claim @visits.size <= @steps.size <= @now
   claim if @desert.fits_turns_of(9) {
     every step in @steps { 0 <= step.pick < 9 }
   }
@@ -224,49 +226,70 @@ fn Journey.choices(self) -> List<Choice> {
 
   match @phase {
     :home | :caught => []
-    :road => @roads()
-    :scene if @is_homeward() => @replies()
+    :road if @is_homeward() => roads_from(@stop, @marks, @load)
+    :road => [:run]
+    :scene if @is_homeward() => @marks[@stop - 1].replies(@now, @load)
     :scene if @stop == @desert.far_end() => @desert.burdens.map(burden => Choice.lift(burden))
     :scene => @desert.places[@stop - 1].deeds.map(deed => Choice.act(deed))
   }
 }
 
-fn Journey.roads(self) -> List<Choice> {
-  proved require @phase == :road
+// What she can do at the start of a road home.
+pub fn roads_from(stop: Int, marks: [Mark], load: Int) -> List<Choice> {
+  require marks.size < 99
+  claim never panics
+  claim terminates
+  claim result.size <= marks.size + 2
   claim every choice: Choice {
-    if @permits(choice) { result.has(choice) }
+    result.has(choice) == match choice {
+      :run => true
+      :cut(way) => way.from == stop and is_known(way, marks)
+      :shed => load > 1
+      else => false
+    }
   }
 
   var choices: List<Choice> = [:run]
-  if not @is_homeward() { return choices }
-  for at, mark in @marks {
+  for at, mark in marks {
     invariant choices.size <= at + 1
-    invariant choices.has(:run) and every choice in choices { @permits(choice) }
-    invariant every earlier in @marks[..at] {
-      if earlier.deed.shortcut is some(way) and way.from == @stop { choices.has(:cut(way)) }
+    invariant choices.has(:run) and every choice in choices {
+      choice is :run or (choice is :cut(way) and way.from == stop and is_known(way, marks))
     }
 
-    if mark.deed.shortcut is some(way) and way.from == @stop { choices.push(:cut(way)) }
+    invariant every earlier in marks[..at] {
+      if earlier.deed.shortcut is some(way) and way.from == stop { choices.has(:cut(way)) }
+    }
+
+    if mark.deed.shortcut is some(way) and way.from == stop { choices.push(:cut(way)) }
   }
 
-  if @load > 1 { choices.push(:shed) }
+  if load > 1 { choices.push(:shed) }
   choices
 }
 
-fn Journey.replies(self) -> List<Choice> {
-  proved require @phase == :scene and @is_homeward()
+// What she can do when she comes back to a mark.
+pub fn Mark.replies(self, now: Int, load: Int) -> List<Choice> {
+  require 0 <= @left_at <= now <= noon and 1 <= load <= 99 * noon
+  claim never panics
+  claim terminates
   claim every choice: Choice {
-    if @permits(choice) { result.has(choice) }
+    result.has(choice) == match choice {
+      :reply(reply) => load + reply.crumbs > 0 and @scene_at(now).replies.has(reply)
+      :wait(seconds) =>
+        seconds <= sun.longest_wait(now) and @deed.next_turns_to_help(now - @left_at, seconds)
+      else => false
+    }
   }
 
-  mark = @marks[@stop - 1]
   var choices = List<Choice>()
-  for reply in mark.deed.scene(mark.season_at(@now)).replies {
-    if @load + reply.crumbs > 0 { choices.push(:reply(reply)) }
+  for at, reply in @deed.scene(@season_at(now)).replies {
+    invariant choices.size <= at
+
+    if load + reply.crumbs > 0 { choices.push(:reply(reply)) }
   }
 
-  wait = mark.deed.seconds_until_help(@now - mark.left_at) else return choices
-  if wait <= sun.longest_wait(@now) { choices.push(:wait(wait)) }
+  wait = @deed.seconds_until_help(now - @left_at) else return choices
+  if wait <= sun.longest_wait(now) { choices.push(:wait(wait)) }
   choices
 }
 
@@ -290,11 +313,14 @@ pub fn Pace.total(self) -> Int { @running + @glare + @load }
 pub fn Journey.pace(self, length: Int) -> Pace { @pace_at(@now, length) }
 
 pub fn Journey.pace_at(self, now: Int, length: Int) -> Pace {
-  weight = @load * @desert.crumb_seconds
+  pace_of(length, now, @load * @desert.crumb_seconds, gift => @holds(gift))
+}
+
+pub fn pace_of(length: Int, now: Int, weight: Int, holds: fn(Gift) -> Bool) -> Pace {
   Pace {
-    running: if @holds(:dew) { max(length - dew_saving, 1) } else { length },
-    glare: if @holds(:parasol) { 0 } else { sun.glare(now) },
-    load: if @holds(:sling) { weight / 2 } else { weight },
+    running: if holds(:dew) { max(length - dew_saving, 1) } else { length },
+    glare: if holds(:parasol) { 0 } else { sun.glare(now) },
+    load: if holds(:sling) { weight / 2 } else { weight },
   }
 }
 
@@ -391,6 +417,11 @@ pub fn Journey.choose(edit self, offer: Offer) {
 
 // The journey as it would be if she took an offer.
 pub fn Journey.after(self, offer: Offer) -> Journey? {
+  claim never panics
+  claim terminates
+  claim (result is not none) == @offers().has(offer)
+  claim if result is some(next) { next.now == @now + offer.seconds }
+
   var next = copy self
   next.choose(offer) catch _ { return none }
   next
