@@ -15,3 +15,10 @@ pub fn moments(seed: u64) -> List<Journey> {
 
   found
 }
+
+// A slow model, which plays out every run of choices on the journey itself until one gets her home.
+pub fn can_get_home(trip: Journey) -> Bool {
+  if trip.is_over() { return trip.phase == :home }
+  quickest_first = trip.offers().sorted_by(offer => offer.seconds)
+  quickest_first.any(offer => trip.after(offer) is some(next) and can_get_home(next))
+}

@@ -95,16 +95,10 @@ test "after any wait she can still get home" {
   for seed in 0..400 {
     for trip in wandering.moments(u64(seed)) {
       wait = trip.offers().first_where(offer => offer.choice is :wait(_)) else continue
-      expect trip.after(wait) is some(waited) and can_get_home(waited)
+      expect trip.after(wait) is some(waited) and wandering.can_get_home(waited)
       places.add(trip.stop)
     }
   }
 
   expect places.size == 6
-}
-
-fn can_get_home(trip: Journey) -> Bool {
-  if trip.is_over() { return trip.phase == :home }
-  quickest_first = trip.offers().sorted_by(offer => offer.seconds)
-  quickest_first.any(offer => trip.after(offer) is some(next) and can_get_home(next))
 }
