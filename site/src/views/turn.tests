@@ -123,3 +123,15 @@ test "a journey goes as its cards said, and its saga sings what the page showed"
     }
   }
 }
+
+// Each card's notes, in the order of the cards.
+fn notes_by_card(tab: BrowserTab) -> List<Text> {
+  List.filled_by(tab.count(css(".choice")), i => text(tab, ".choice:nth-child({i + 1}) .note"))
+}
+
+test "a road to help says first that it leaves no way home" {
+  tab = open_game(after: "111111121313131221")
+  expect clock(tab) == "173 s" and text(tab, ".load") == "11 crumbs"
+  expect tab.texts(css(".cost")) == ["60 s", "1 s"]
+  expect notes_by_card(tab) == ["No way home after this / She'll find help there", "−1 crumb"]
+}
