@@ -3,16 +3,31 @@ import ../places/sahara
 import ../rules/desert { Deed, Reply, Seconds, Shortcut }
 import ../rules/journey { Journey, Offer }
 import ../rules/sun { noon }
+import ../rules/way_home
 
 pub type Tone = plain | good | bad
 pub data Note { text: Text, tone: Tone = :plain }
 pub data Card { kind: Text, label: Text, hint: Text = "", notes: List<Note> = [] }
 
+const caught_warning = Note { text: "Noon will catch her", tone: :bad }
+const lost_warning = Note { text: "No way home after this", tone: :bad }
+
 pub fn card(trip: Journey, offer: Offer) -> Card {
+  // A card has a warning just when it leaves no way home.
+  claim (result.notes.has(caught_warning) or result.notes.has(lost_warning))
+    == not way_home.exists_after(trip, offer)
+
+  // If noon comes during it, that's all that it says. Otherwise the warning comes first.
+  claim if trip.now + offer.seconds > noon {
+    result.notes == [caught_warning]
+  } else if not way_home.exists_after(trip, offer) {
+    result.notes.first() == lost_warning
+  }
+
   var card = describe(trip, offer)
   after = trip.after(offer) else panic("a card is only made for an offer")
   if after.phase == :caught {
-    card.notes = [Note { text: "Noon will catch her", tone: :bad }]
+    card.notes = [caught_warning]
   } else if after.stop != trip.stop and after.return_scene() is some(scene) {
     tone: Tone = if scene.omen == :help { :good } else { :bad }
     card.notes.insert(0, Note { text: "She'll find {scene.omen.name} there", tone })

@@ -65,6 +65,12 @@ test "that promise is kept when she comes back, even on the second that it begin
 // The notes that a card should have had, worked out from what changed when it was played.
 fn hindsight(before: Journey, after: Journey) -> List<Note> {
   if after.now > 600 { return [Note { text: "Noon will catch her", tone: :bad }] }
+  notes = hindsight_before_noon(before, after)
+  if wandering.can_get_home(after) { return notes }
+  [Note { text: "No way home after this", tone: :bad }] + notes
+}
+
+fn hindsight_before_noon(before: Journey, after: Journey) -> List<Note> {
   if after.stop != before.stop { return hindsight_of_road(before, after) + poverty(after) }
   if after.return_scene()?.omen == :help {
     return [Note { text: "Until this ripens", tone: :good }] + poverty(after)
