@@ -16,9 +16,6 @@ It's written in Stet, whose pages are experimental. It has only been tried in Ch
 
 The spec doesn't settle these. Each says what the page does today.
 
-- **Should a card warn that it leaves her no way home?** "Noon will catch her" is only on the card
-  during which noon comes. A road that reaches a place too late to go on, even on the stroke of noon, has
-  no warning, though the chart's forecast turns red once the plain roads alone are too long.
 - **Should Enter take a road on which noon will catch her?** It does, even when dropping crumbs would
   save her. That card could need a click or its number.
 - **Should an unmet deed's picture match its verse?** It shows the place as the journey ended, so the
@@ -32,6 +29,9 @@ to it, to preview it there.
 
 - There are 600 seconds. They pass only when you choose, so reading is free. Home at exactly noon
   counts. If noon comes partway through a choice, nothing comes of it, and the saga is an elegy.
+- A card leaves a way home if some run of cards after it ends at the nest by noon. One that doesn't
+  says "No way home after this" in red, ahead of its other notes. If noon comes during it, its only note
+  is "Noon will catch her". It's still on offer, and she can play on to her elegy.
 - A deed has three seasons, counted from when it's finished, and each is a different return scene.
   If the next season is help, and the shade will last that long, she can wait for it.
 - A road costs 20 s, 3 s for each crumb, and up to 10 s of glare as the shadows shrink. She can drop
@@ -66,6 +66,9 @@ These are **proved**, for every journey through any desert (site/src/rules):
   be too late for any to get her home. A wait ends in a scene whose omen is help, and never after noon.
   She may be too poor for that scene's best reply. On the way home she always has at least one crumb.
   The rules can't panic or loop forever in listing the offers or taking one.
+- **The warnings** (site/src/views/wording.stet). A card has one of the two warnings just when no run of
+  choices after it ends at the nest by noon. So while she can get home, some card has neither, and a
+  player who takes only those gets there. That a new journey can get home is only tested.
 - **Her load** is what she has lifted and gathered, less what she has paid and dropped.
 - **Her word** at a place is kept just when she finished a reply there that keeps it, so never where a
   shortcut passed by. She holds a borrowed thing until then.
@@ -98,9 +101,9 @@ These are **only tested**:
 - That each of the saga's pictures is of the right place and moment. What's handed to the painter is
   tested over random journeys, and the landmarks and suns are read from the pixels of one saga. Most of
   the drawing was only checked by eye.
-- That each of the 729 ways out leaves a way home, that all 54 return scenes and all ten names can be
-  reached, and that each name's hint is true. Over random journeys, that a wait leaves a way home, and
-  that an elegy says where noon caught her.
+- That no card on any of the 729 ways out has a warning, nor any burden, that all 54 return scenes and
+  all ten names can be reached, and that each name's hint is true. Over random journeys, that a wait
+  leaves a way home, and that an elegy says where noon caught her.
 - The browser's storage, up to three tabs at once, shared links, the keys, and that a second press can't
   take a choice whose cost is unread. No test shows that a held Enter is ignored.
 
@@ -111,7 +114,7 @@ dropped if one of them isn't a card on offer.
 
 | In site/src | |
 |-|-|
-| rules/ | The sun, the journey, the saga and the chart's figures, with no vars or views |
+| rules/ | The sun, the journey, the search for a way home, the saga and the chart's figures, with no vars or views |
 | places/ | The desert itself: each place's deeds, scenes and verses |
 | art/ | The canvas. staging.stet decides where things stand, and the rest paint them |
 | views/ | The cards, the gauges, the chart and the book |

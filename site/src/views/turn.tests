@@ -135,3 +135,28 @@ test "a road to help says first that it leaves no way home" {
   expect tab.texts(css(".cost")) == ["60 s", "1 s"]
   expect notes_by_card(tab) == ["No way home after this / She'll find help there", "−1 crumb"]
 }
+
+// The costs of the cards whose first note is this one.
+fn costs_headed(tab: BrowserTab, note: Str) -> List<Text> {
+  var found = List<Text>()
+  for i, cost in tab.texts(css(".cost")) {
+    if text(tab, ".choice:nth-child({i + 1}) .bad-note:first-child") == note { found.push(cost) }
+  }
+
+  found
+}
+
+test "a card of any kind says in red that it leaves no way home, and the others don't" {
+  set_time_limit(120s)
+  (cards, left, costs, warned) = each(
+    ("1313111213111312", "270 s", "52 s, 50 s, 1 s", "52 s"),      // A road, beside a shortcut.
+    ("131111131211131", "288 s", "6 s, 26 s", "26 s"),             // A reply.
+    ("131112131311131112221111", "124 s", "37 s, 1 s", "1 s"),     // A drop.
+    ("1111121312131311111212", "55 s", "55 s, 1 s", "55 s, 1 s"),  // A road to the pit at noon.
+    ("131113131212121111111121", "73 s", "73 s, 1 s", ""),         // A road to the nest at noon.
+  )
+  tab = open_game(after: cards)
+  expect clock(tab) == left and tab.texts(css(".cost")).join(", ") == costs
+  expect costs_headed(tab, "No way home after this").join(", ") == warned
+  expect costs_headed(tab, "Noon will catch her").is_empty()
+}

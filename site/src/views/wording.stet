@@ -26,9 +26,8 @@ pub fn card(trip: Journey, offer: Offer) -> Card {
 
   var card = describe(trip, offer)
   after = trip.after(offer) else panic("a card is only made for an offer")
-  if after.phase == :caught {
-    card.notes = [caught_warning]
-  } else if after.stop != trip.stop and after.return_scene() is some(scene) {
+  if after.phase == :caught { return Card { ..card, notes: [caught_warning] } }
+  if after.stop != trip.stop and after.return_scene() is some(scene) {
     tone: Tone = if scene.omen == :help { :good } else { :bad }
     card.notes.insert(0, Note { text: "She'll find {scene.omen.name} there", tone })
   }
@@ -37,6 +36,7 @@ pub fn card(trip: Journey, offer: Offer) -> Card {
     card.notes.push(Note { text: "Too few crumbs to keep her word", tone: :bad })
   }
 
+  if not way_home.is_left(after) { card.notes.insert(0, lost_warning) }
   card
 }
 

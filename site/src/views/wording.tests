@@ -1,5 +1,8 @@
 // Each card is read as a player reads it, from its words, and compared with what then happens.
+import random
 import ../rules/desert { Gift }
+import ../rules/journey { Phase }
+import ../trail
 import ../wandering
 
 fn notes_of(trip: Journey, offer: Offer) -> List<Text> {
@@ -51,7 +54,8 @@ test "that promise is kept when she comes back, even on the second that it begin
       age = trip.now - moments[2 * trip.stop].now
       expect (scene.omen == :help) == (first <= age <= last)
       if step.offer.choice is :wait(_) { continue }
-      expect notes_of(moments[turn], step.offer)[0] == "She'll find {scene.omen.name} there"
+      notes = notes_of(moments[turn], step.offer).filter(note => note != "No way home after this")
+      expect notes[0] == "She'll find {scene.omen.name} there"
       if age == first - 1 { edges.add("a second early") }
       if age == first { edges.add("the first second") }
       if age == last { edges.add("the last second") }
@@ -242,4 +246,45 @@ test "the figures in a burden's hint are what its crumbs cost on each road home"
       }
     }
   }
+}
+
+fn warns_of_noon(trip: Journey, offer: Offer) -> Bool {
+  notes_of(trip, offer).any(note => note is "No way home after this" | "Noon will catch her")
+}
+
+// Checks every card from here up to the burdens, and counts the ways to the locust.
+fn count_unwarned_ways_out(trip: Journey) -> Int {
+  for offer in trip.offers() { expect not warns_of_noon(trip, offer) }
+  if trip.stop == 7 {
+    1
+  } else {
+    trip.offers().sum(offer => count_unwarned_ways_out(taken(trip, offer)))
+  }
+}
+
+test "no card on any way out has a warning, and nor does any burden" {
+  set_time_limit(120s)
+  expect count_unwarned_ways_out(Journey(sahara.whole)) == 729
+}
+
+test "always taking the first card with no warning gets her home" {
+  var trip = trail.follow("13111113111313") else panic("not a trail")
+  while trip.offers().first_where(offer => not warns_of_noon(trip, offer)) is some(heeded) {
+    trip = taken(trip, heeded)
+  }
+
+  expect trail.of(trip) == "13111113111313111121111"
+  expect (trip.phase, trip.load, trip.now) == (Phase.home, 11, 599)
+}
+
+test "a player who takes any card but a warned one always gets home" (seed: u64) {
+  set_time_limit(120s)
+  var rng = random.new(seed), trip = Journey(sahara.whole)
+  while not trip.is_over() {
+    heeded = trip.offers().filter(offer => not warns_of_noon(trip, offer))
+    expect not heeded.is_empty()
+    trip = taken(trip, heeded[rng.below(heeded.size)])
+  }
+
+  expect trip.phase == :home
 }
