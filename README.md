@@ -31,7 +31,8 @@ to it, to preview it there.
   counts. If noon comes partway through a choice, nothing comes of it, and the saga is an elegy.
 - A card leaves a way home if some run of cards after it ends at the nest by noon. One that doesn't
   says "No way home after this" in red, ahead of its other notes. If noon comes during it, its only note
-  is "Noon will catch her". It's still on offer, and she can play on to her elegy.
+  is "Noon will catch her". It's still on offer, and she can play on to her elegy. If no card leaves a
+  way home, the turn also says "No way home is left".
 - A deed has three seasons, counted from when it's finished, and each is a different return scene.
   If the next season is help, and the shade will last that long, she can wait for it.
 - A road costs 20 s, 3 s for each crumb, and up to 10 s of glare as the shadows shrink. She can drop

@@ -16,6 +16,7 @@ h2 { font-size: 1.85rem; line-height: 1.15 }
 }
 .help { background: var(--help) }
 .trouble { background: var(--trouble) }
+.lost { flex-basis: 100%; font: 700 1.12rem/1.2 var(--serif); color: var(--trouble) }
 
 .cards { display: grid; grid-template-columns: repeat(auto-fill, minmax(max(180px, 26%), 1fr)); gap: 12px }
 

@@ -4,6 +4,7 @@ import ../game
 import ../places/sahara
 import ../rules/desert { Couplet }
 import ../rules/journey { Choice, Journey, Offer }
+import ../rules/way_home
 import ./chart { Chart }
 import ./verse { Verse }
 import ./wording
@@ -70,6 +71,7 @@ view Story(trip: Journey) {
       }
     </header>
     <Verse couplets={lines(trip)}/>
+    if not way_home.is_left(trip) { <p class="lost">"No way home is left"</p> }
   </div>
 }
 

@@ -1,6 +1,6 @@
 // The page is held to its own word: what it shows before a choice, against what it shows after.
 import random
-import test_tabs { BrowserTab, css }
+import test_tabs { BrowserTab, css, wait }
 import ../playing { clock, open_game, play }
 
 with test_tabs
@@ -64,10 +64,20 @@ test "a road that ends a second later has a warning, and noon catches her" {
   expect text(tab, ".book h2") == "Argenta the Sun-Taken"
 }
 
+// Each card's notes, in the order of the cards.
+fn notes_by_card(tab: BrowserTab) -> List<Text> {
+  List.filled_by(tab.count(css(".choice")), i => text(tab, ".choice:nth-child({i + 1}) .note"))
+}
+
+fn has_warning(notes: Text) -> Bool {
+  notes.starts_with("No way home after this") or notes == "Noon will catch her"
+}
+
 // Plays a card, and checks the clock, her load and the chart against what the card said.
 fn play_as_promised(tab: BrowserTab, number: Int) {
   card = ".choice:nth-child({number})"
   notes = tab.texts(css("{card} .note"))
+  expect tab.is_visible("No way home is left") == notes_by_card(tab).all(has_warning)
   left = leading_number(clock(tab)) - leading_number(text(tab, "{card} .cost"))
   gains = notes.filter_map(note => note.replace("−", "-").cut_text(" crumb").0.to_int())
   load = tab.texts(css(".load")).sum(words => leading_number(words)) + gains.sum()
@@ -76,6 +86,7 @@ fn play_as_promised(tab: BrowserTab, number: Int) {
   expect clock(tab) == "{max(left, 0)} s"
   expect tab.texts(css(".load")).sum(words => leading_number(words)) == load
   expect notes.has("Noon will catch her") == tab.is_visible("Argenta the Sun-Taken")
+  expect notes.has("No way home after this") == tab.is_visible("No way home is left")
   omen = tab.texts(css(".omen")).first() else return
   expect notes.has("She'll find {omen} there")
     or (notes == ["Until this ripens"] and omen == "help")
@@ -124,11 +135,6 @@ test "a journey goes as its cards said, and its saga sings what the page showed"
   }
 }
 
-// Each card's notes, in the order of the cards.
-fn notes_by_card(tab: BrowserTab) -> List<Text> {
-  List.filled_by(tab.count(css(".choice")), i => text(tab, ".choice:nth-child({i + 1}) .note"))
-}
-
 test "a road to help says first that it leaves no way home" {
   tab = open_game(after: "111111121313131221")
   expect clock(tab) == "173 s" and text(tab, ".load") == "11 crumbs"
@@ -159,4 +165,25 @@ test "a card of any kind says in red that it leaves no way home, and the others 
   expect clock(tab) == left and tab.texts(css(".cost")).join(", ") == costs
   expect costs_headed(tab, "No way home after this").join(", ") == warned
   expect costs_headed(tab, "Noon will catch her").is_empty()
+}
+
+test "once no card leaves a way home, the turn says so, once, where a screen reader hears it" {
+  tab = open_game(after: "131111131211131")
+  expect tab.texts(css(".label"))
+    == ["Ride a crumb across the griddle", "Pick a way round through the splinters"]
+  expect notes_by_card(tab) == ["−1 crumb", "No way home after this"]
+  expect not tab.screen().contains("No way home is left")
+  tab.press("2")
+  wait(3s)
+  expect clock(tab) == "262 s" and tab.texts(css(".kind")) == ["1 Road", "2 Lighten"]
+  expect costs_headed(tab, "No way home after this") == tab.texts(css(".cost"))
+  expect tab.screen().split_text("No way home is left").list().size == 2
+  expect text(tab, "[aria-live=polite] .lost") == "No way home is left"
+}
+
+test "the warnings fit a phone" {
+  tab = open_game(after: "1311111312111312")
+  tab.resize(320, 640)
+  expect tab.is_visible("No way home is left") and not tab.overflows_horizontally(css("html"))
+  expect not tab.overflows_horizontally(css(".choice:nth-child(1)"))
 }
