@@ -285,3 +285,34 @@ test "a card that's reached by Tab is previewed on the chart too" {
   tab.press("tab")
   expect tab.attribute(css(".preview rect.help"), "x") == "464"
 }
+
+// She's one road from home, with 46 s left and 8 crumbs. It takes 53 s, or 41 s with four crumbs.
+const overladen = "1113111211111311122211"
+
+fn press_keys(tab: BrowserTab, keys: [Str]) {
+  for key in keys {
+    tab.press(key)
+    wait(3s)
+  }
+}
+
+// Opens the game after these cards, the last of which has just been played, or else was saved.
+fn open_turn(cards: Str, is_just_played: Bool) -> BrowserTab {
+  if not is_just_played { return open_game(after: cards) }
+  tab = open_game(after: cards[..cards.size - 1])
+  play(tab, cards[cards.size - 1..])
+  tab
+}
+
+test "Enter doesn't run her into noon when dropping crumbs would get her home" {
+  tab = open_turn(overladen, each(true, false))
+  expect tab.texts(css(".cost")) == ["53 s", "1 s"] and tab.texts(css(".load")) == ["8 crumbs"]
+  expect tab.texts(css("[data-kind=Road] .note")) == ["Noon will catch her"]
+  press_keys(tab, ["enter"])
+  expect clock(tab) == "46 s"
+  press_keys(tab, ["2", "2", "2", "2"])
+  expect clock(tab) == "42 s" and tab.texts(css("[data-kind=Road] .cost")) == ["41 s"]
+  expect tab.count(css("[data-kind=Road] .note")) == 0
+  press_keys(tab, ["1"])
+  expect tab.has_text(css(".summary"), "Home with 4 crumbs and 1 s to spare.")
+}
