@@ -3,9 +3,10 @@ import widgets/dialog
 import ../game
 import ../places/sahara
 import ../rules/desert { Couplet }
-import ../rules/journey { Choice, Journey, Offer }
+import ../rules/journey { Journey, Offer }
 import ../rules/way_home
 import ./chart { Chart }
+import ./enter
 import ./verse { Verse }
 import ./wording
 
@@ -13,6 +14,8 @@ import ./wording
 var considered: Offer? = none
 
 live preview = if @considered is some(offer) { game.trip.after(offer) } else { none }
+
+live played_by_enter = enter.plays(game.trip)
 
 pub view Turn() {
   <section class="turn" tabindex="-1" aria-label="This turn">
@@ -41,12 +44,6 @@ action give_up() {
   ) {
     game.start_over()
   }
-}
-
-// On a road, Enter runs on. But after she has dropped a crumb, a second Enter drops another.
-fn is_default(choice: Choice) -> Bool {
-  is_shedding = game.trip.steps.last()?.offer.choice is some(:shed) and game.trip.load > 1
-  if is_shedding { choice is :shed } else { choice is :run }
 }
 
 view Briefing() {
@@ -99,7 +96,7 @@ view Card(offer: Offer, number: Int) {
     class="plain choice"
     data-kind={@card.kind}
     disabled={game.is_moving}
-    autofocus={is_default(offer.choice) and not game.is_moving}
+    autofocus={@played_by_enter == offer and not game.is_moving}
     on.click={game.choose(offer)}
     on.pointermove={@considered = offer}
     on.pointerleave={@considered = none}
