@@ -16,16 +16,15 @@ It's written in Stet, whose pages are experimental. It has only been tried in Ch
 
 The spec doesn't settle these. Each says what the page does today.
 
-- **Should Enter take a road on which noon will catch her?** It does, even when dropping crumbs would
-  save her. That card could need a click or its number.
 - **Should an unmet deed's picture match its verse?** It shows the place as the journey ended, so the
   thistle's bridge is drawn blown down beside "A bridge lies ready".
 
 ## Playing
 
 Click a card, or press its number. Enter takes the road, or drops another crumb if she has just dropped
-one. The chart shows her thread through the places, and when each deed is help. Point at a card, or Tab
-to it, to preview it there.
+one. If that card has a warning that it leaves no way home, and another card has none, Enter plays
+nothing. A click, its number, or Tab and then Enter still plays it. The chart shows her thread through
+the places, and when each deed is help. Point at a card, or Tab to it, to preview it there.
 
 - There are 600 seconds. They pass only when you choose, so reading is free. Home at exactly noon
   counts. If noon comes partway through a choice, nothing comes of it, and the saga is an elegy.
@@ -70,6 +69,9 @@ These are **proved**, for every journey through any desert (site/src/rules):
 - **The warnings** (site/src/views/wording.stet). A card has one of the two warnings just when no run of
   choices after it ends at the nest by noon. So while she can get home, some card has neither, and a
   player who takes only those gets there. That a new journey can get home is only tested.
+- **Enter** (site/src/views/enter.stet). The card that's chosen for Enter never loses an ant who could
+  still get home. It's the usual one, unless that leaves no way home and another card leaves one. That
+  this card has the focus, and that otherwise no card has, is only tested.
 - **Her load** is what she has lifted and gathered, less what she has paid and dropped.
 - **Her word** at a place is kept just when she finished a reply there that keeps it, so never where a
   shortcut passed by. She holds a borrowed thing until then.

@@ -305,6 +305,7 @@ fn open_turn(cards: Str, is_just_played: Bool) -> BrowserTab {
 }
 
 test "Enter doesn't run her into noon when dropping crumbs would get her home" {
+  set_time_limit(120s)
   tab = open_turn(overladen, each(true, false))
   expect tab.texts(css(".cost")) == ["53 s", "1 s"] and tab.texts(css(".load")) == ["8 crumbs"]
   expect tab.texts(css("[data-kind=Road] .note")) == ["Noon will catch her"]
@@ -315,4 +316,44 @@ test "Enter doesn't run her into noon when dropping crumbs would get her home" {
   expect tab.count(css("[data-kind=Road] .note")) == 0
   press_keys(tab, ["1"])
   expect tab.has_text(css(".summary"), "Home with 4 crumbs and 1 s to spare.")
+}
+
+test "a click, its number, or Tab and Enter still plays the card that Enter won't" {
+  set_time_limit(120s)
+  tab = open_turn(overladen, each(true, false))
+  match each("click", "number", "tab") {
+    "click" => play(tab, "1")
+    "number" => press_keys(tab, ["enter", "1"])
+    else => press_keys(tab, ["enter", "tab", "enter"])
+  }
+
+  expect tab.texts(css(".book h2")) == ["Argenta the Sun-Taken"]
+}
+
+test "Enter is held back only from a warned card, and only if another has no warning" {
+  set_time_limit(120s)
+  (cards, left) = each(
+    ("111111121313131221", "173 s"),       // The road is warned, and the drop isn't.
+    ("131112131311131112221111", "87 s"),  // The drop is, and the road isn't.
+    ("1111121312131311111212", "0 s"),     // Both are.
+  )
+  tab = open_game(after: cards)
+  press_keys(tab, ["enter"])
+  expect clock(tab) == left and tab.count(css(".book")) == 0
+}
+
+test "Enter brings her home on the stroke of noon" {
+  tab = open_game(after: "131113131212121111111121")
+  press_keys(tab, ["enter"])
+  expect tab.has_text(css(".summary"), "Home with 15 crumbs and 0 s to spare.")
+}
+
+test "Enter doesn't lose a journey that a tab has just taken up from another" {
+  // The journey that was saved when the link was opened has as many steps, and a safe road.
+  tab = open_game(after: "1311121312131211111212", address: "/?saga={nearly_home}1")
+  tab.store(:local, "trail", "\"{overladen}\"")
+  tab.click("Lead an ant of your own")
+  wait(1s)
+  press_keys(tab, ["enter"])
+  expect clock(tab) == "46 s"
 }

@@ -15,7 +15,8 @@ pub fn plays(trip: Journey) -> Offer? {
           or every other in trip.offers() { not way_home.exists_after(trip, other) }))
   }
 
-  trip.offers().first_where(offer => is_usual(trip, offer.choice))
+  usual = try trip.offers().first_where(offer => is_usual(trip, offer.choice))
+  if way_home.is_left_after(trip, usual) or not way_home.is_left(trip) { usual } else { none }
 }
 
 // On a road, Enter runs on. But after she has dropped a crumb, a second Enter drops another.

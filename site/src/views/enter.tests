@@ -25,7 +25,7 @@ test "Enter plays its usual card unless another would save her, after a choice o
   is_just_played = each(true, false)
   var counts = Map<Text, Int>()
   tab = open_game()
-  for seed in 0..400 {
+  for seed in 0..600 {
     for trip in wandering.moments(u64(seed)) {
       if not trip.is_homeward() or trip.phase != :road { continue }
       (kind, left) = expected(trip)
