@@ -147,3 +147,19 @@ test "the places that an elegy names are those between which her thread ends" {
 
   expect counts.size == 2
 }
+
+test "a bridge that she never reached lies across the gully, as its verse says" {
+  tab = open_game(after: "111111121111131221121")
+  tab.resize(1100, 900)
+  wait(2s)
+
+  // Each row has a stop, its verse, and a point of what that tells of, in its bleached color.
+  for (stop, verse, x, y, color) in [
+    (1, "A bridge lies ready", 114.0, 14.0, "#c49ec6"),        // The flower, on the far bank.
+    (2, "He heaves the stone away", 130.0, -62.0, "#c4bbbd"),  // The stone, beside the pit.
+    (5, "He bursts his door", -20.0, -180.0, "#b4ca93"),       // The lizard, on top of the cairn.
+  ] {
+    back = ".spread:nth-of-type({stop + 1}) .back"
+    expect tab.has_text(css("{back} .verse"), verse) and color_in(tab, back, x, y) == color
+  }
+}
