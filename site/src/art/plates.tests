@@ -1,4 +1,5 @@
-import ../rules/desert { Gift }
+import ../rules/desert { Gift, Season }
+import ../rules/saga
 import ../wandering
 
 // A plate has her at that stop and that second, with what she was carrying then.
@@ -57,4 +58,48 @@ test "the last plate shows her home, or where noon caught her" (seed: u64) {
     bound_for = whole.destination(whole.steps[whole.steps.size - 1].offer.choice)
     expect staging.center(bound_for) - 250.0 <= plate.ant.x <= staging.center(whole.stop) + 250.0
   }
+}
+
+// What each verse for an unmet deed tells of, as the season that's drawn so. These were matched by
+// eye, so a verse that's changed has to be looked at again.
+table season_told(first_line: Str) -> Season {
+  "A bridge lies ready, hewn from end to end," => :ripe   // It lies across the gully.
+  "The thistle holds its empty hand up high"   => :late   // It's upright, with no seed.
+  "A small one by a thistle, keeping still,"   => :early  // She's on her feet.
+  "He heaves the stone away, and lies in wait," => :late
+  "He smooths his funnel, ready for his guest," => :ripe   // His jaws are folded.
+  "A barley grain bursts open, all alone,"     => :ripe    // It has popped, and not slid in.
+  "She cut a pass that she will never use."    => :early   // Sand is blowing over the pass.
+  "A beetle watches where the ant went by,"    => :ripe    // She's up, and has no drop.
+  "A beetle stands and waits, and always will," => :early  // She's alone.
+  "The loom stands idle, one thread from the end." => :ripe
+  "One thread lets go, and then the next, and then" => :late  // The web is down.
+  "The date melts slowly, sweetening the bone." => :ripe      // There's syrup, and no raiders.
+  "He bursts his door at last, and glares around." => :late
+  "The lizard waits, with one eye swollen tight," => :early  // He's awake, in his door.
+  "He eats the moth, and never does find out"  => :early
+  "A road of glass lies shining, straight and true," => :ripe  // It's still blue.
+  "The cricket sings his one song through again," => :late
+  "A little smoke goes up, and thins, and ends:" => :late  // The grub is burnt.
+  else                                         => panic("this verse hasn't been looked at")
+}
+
+test "a deed that she never came back to looks as its verse tells, whenever the journey ended" {
+  set_time_limit(120s)
+  var verses = Set<Text>()
+  for seed in 0..60 {
+    // Noon can't catch her before the bottle, so each turn stands in for an ending.
+    for trip in wandering.moments(u64(seed)) {
+      for facing in saga.facings(trip) {
+        if not trip.is_homeward() or facing.visit is not none { continue }
+        verse = facing.homeward_verse()[0][0]
+        look = homecoming(trip, facing.stop).looks[facing.stop - 1]
+        expect (look.verb, look.season) == (some(facing.mark.deed.verb), season_told(verse))
+        expect look.done == 1.0 and not look.is_gathered and not look.is_settled
+        verses.add(verse)
+      }
+    }
+  }
+
+  expect verses.size == 18
 }
