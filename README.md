@@ -12,13 +12,6 @@ The finished saga is laid out as facing verses, each deed beside its homecoming.
 
 It's written in Stet, whose pages are experimental. It has only been tried in Chromium.
 
-## Questions for the owner
-
-The spec doesn't settle these. Each says what the page does today.
-
-- **Should an unmet deed's picture match its verse?** It shows the place as the journey ended, so the
-  thistle's bridge is drawn blown down beside "A bridge lies ready".
-
 ## Playing
 
 Click a card, or press its number. Enter takes the road, or drops another crumb if she has just dropped
@@ -41,6 +34,8 @@ the places, and when each deed is help. Point at a card, or Tab to it, to previe
   that a shortcut passes by is broken.
 - Her load and her word earn her one of ten names. The browser keeps those, and the journey in hand.
   Each tab keeps its own journey over a reload, and a new tab takes up the one that moved last.
+- In the saga, a deed that she never came back to is drawn pale and without her, as its verse tells it,
+  whenever the journey ended.
 - A finished saga can be shared as a link, and a copied link is the way to keep one. "Send out another
   ant" discards the saga without asking, and closing a tab loses its journey if another tab's has moved
   since.
@@ -102,8 +97,9 @@ These are **only tested**:
   verses, side by side. Four random journeys are played through on the page, and chosen ones arrive a
   second either side of a season's turn and of noon. Her thread and "the roads home" have a few examples.
 - That each of the saga's pictures is of the right place and moment. What's handed to the painter is
-  tested over random journeys, and the landmarks and suns are read from the pixels of one saga. Most of
-  the drawing was only checked by eye.
+  tested over random journeys, and the landmarks and suns are read from the pixels of one saga. Each
+  unmet deed's picture is held to the look that was matched to its verse by eye, and four are read from
+  their pixels. Most of the drawing was only checked by eye.
 - That no card on any of the 729 ways out has a warning, nor any burden, that all 54 return scenes and
   all ten names can be reached, and that each name's hint is true. Over random journeys, that a wait
   leaves a way home, and that an elegy says where noon caught her.

@@ -1,7 +1,7 @@
 // The saga's illustrations, each of which is a moment of the journey played again.
 import ../rules/journey { Journey, Step }
 import ../trail
-import ./staging { Ant, Shot }
+import ./staging { Ant, Look, Shot }
 
 pub fn setting_out(trip: Journey) -> Shot { moment(trip, 0) }
 
@@ -13,19 +13,23 @@ pub fn deed(trip: Journey, stop: Int) -> Shot {
 
 pub fn turning(trip: Journey) -> Shot { just_after(trip, step => step.offer.choice is :lift(_)) }
 
-// The scene as she found it, or else the place without her, as it was when the journey ended.
+// The scene as she found it, or else the place without her, as its verse tells it.
 pub fn homecoming(trip: Journey, stop: Int) -> Shot {
   if trip.steps.find_where(step => step.stop == stop and step.offer.choice is :reply(_))
       is some(index) {
     return moment(trip, index)
   }
 
-  Shot {
+  var shot = Shot {
     ..ending(trip),
     camera: staging.center(stop),
     ant: Ant { x: 0.0, opacity: 0.0 },
     blaze: 0.7,
   }
+
+  unmet = trip.marks[stop - 1].deed
+  shot.looks[stop - 1] = Look { verb: unmet.verb, season: unmet.unmet_season, is_unmet: true }
+  shot
 }
 
 fn just_after(trip: Journey, is_wanted: fn(Step) -> Bool) -> Shot {

@@ -34,13 +34,14 @@ test "a homeward plate shows the scene that she answered, or the place without h
   for i, mark in whole.marks {
     plate = homecoming(whole, i + 1)
     faced = moments.last_where(trip => trip.stop == i + 1 and trip.return_scene() is not none)
-    seconds = faced?.now else min(whole.now, 600)
-    expect plate.looks[i] == staging.Look { verb: mark.deed.verb, season: mark.season_at(seconds) }
     if faced is some(then) {
+      expect plate.looks[i] == Look { verb: mark.deed.verb, season: mark.season_at(then.now) }
       expect_shows(plate, then)
     } else {
-      expect plate.camera == staging.center(i + 1) and plate.seconds == F64(seconds)
-      expect plate.ant.opacity == 0.0
+      season = season_told(mark.deed.unmet[0])
+      expect plate.looks[i] == Look { verb: mark.deed.verb, season, is_unmet: true }
+      expect plate.camera == staging.center(i + 1) and plate.seconds == F64(min(whole.now, 600))
+      expect plate.ant.opacity == 0.0 and plate.blaze == 0.7
     }
   }
 }

@@ -14,6 +14,7 @@ pub data Look {
   season: Season = :early,
   is_gathered: Bool = false,
   is_settled: Bool = false,
+  is_unmet: Bool = false,  // It's drawn beside the verse for a deed that she never came back to.
 }
 
 pub fn Look.is_in(self, verb: Verb, season: Season) -> Bool { @verb == verb and @season == season }

@@ -84,6 +84,7 @@ const topple = Deed {
     "A road of glass lies shining, straight and true,",
     "with nothing on it but the color blue.",
   ],
+  unmet_season: :ripe,
 }
 
 const keep_blade = Reply {
@@ -166,6 +167,7 @@ const borrow = Deed {
     "The cricket sings his one song through again,",
     "and looks along the road, and counts to ten.",
   ],
+  unmet_season: :late,
 }
 
 const pass_grub = Reply {
@@ -250,4 +252,5 @@ const leave = Deed {
     ],
   },
   unmet: ["A little smoke goes up, and thins, and ends:", "an offering, to whom the sky intends."],
+  unmet_season: :late,
 }

@@ -97,6 +97,7 @@ const topple = Deed {
     "He bursts his door at last, and glares around.",
     "There's no one there to eat, and not a sound.",
   ],
+  unmet_season: :late,
 }
 
 const leave_tick = Reply {
@@ -190,6 +191,7 @@ const promise = Deed {
     "The lizard waits, with one eye swollen tight,",
     "and plans the menu for tomorrow night.",
   ],
+  unmet_season: :early,
 }
 
 const pass_scraps = Reply {
@@ -273,4 +275,5 @@ const leave = Deed {
     "He eats the moth, and never does find out",
     "what all that kindness could have been about.",
   ],
+  unmet_season: :early,
 }

@@ -95,6 +95,7 @@ const topple = Deed {
     "She cut a pass that she will never use.",
     "The wind is mending it, and spreads the news.",
   ],
+  unmet_season: :early,
 }
 
 const keep_dew = Reply {
@@ -174,6 +175,7 @@ const borrow = Deed {
     ],
   },
   unmet: ["A beetle watches where the ant went by,", "and thinks about the sea, and is so dry."],
+  unmet_season: :ripe,
 }
 
 const say_nothing = Reply {
@@ -259,4 +261,5 @@ const promise = Deed {
     "A beetle stands and waits, and always will,",
     "to hear what's on the far side of the hill.",
   ],
+  unmet_season: :early,
 }

@@ -96,6 +96,7 @@ const topple = Deed {
     "He heaves the stone away, and lies in wait,",
     "and sharpens, for an ant who's gone, his hate.",
   ],
+  unmet_season: :late,
 }
 
 const cheat = Reply {
@@ -182,6 +183,7 @@ const promise = Deed {
     "He smooths his funnel, ready for his guest,",
     "and waits, and goes on hoping for the best.",
   ],
+  unmet_season: :ripe,
 }
 
 const pass_grain = Reply {
@@ -269,4 +271,5 @@ const leave = Deed {
     ],
   },
   unmet: ["A barley grain bursts open, all alone,", "the finest loaf that no one's ever known."],
+  unmet_season: :ripe,
 }

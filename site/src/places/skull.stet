@@ -98,6 +98,7 @@ const borrow = Deed {
     "The loom stands idle, one thread from the end.",
     "The spider learns what all must learn who lend.",
   ],
+  unmet_season: :ripe,
 }
 
 const shirk = Reply {
@@ -189,6 +190,7 @@ const promise = Deed {
     "One thread lets go, and then the next, and then",
     "the spider sighs, and starts it all again.",
   ],
+  unmet_season: :late,
 }
 
 const leave = Deed {
@@ -265,6 +267,7 @@ const leave = Deed {
     ],
   },
   unmet: ["The date melts slowly, sweetening the bone.", "The camel has its final meal alone."],
+  unmet_season: :ripe,
 }
 
 const pass_date = Reply {

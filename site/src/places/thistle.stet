@@ -92,6 +92,7 @@ const topple = Deed {
     "A bridge lies ready, hewn from end to end,",
     "for someone else's daughter, or her friend.",
   ],
+  unmet_season: :ripe,
 }
 
 const keep_down = Reply {
@@ -181,6 +182,7 @@ const borrow = Deed {
     ],
   },
   unmet: ["The thistle holds its empty hand up high", "and questions every wind that passes by."],
+  unmet_season: :late,
 }
 
 const pass_sister = Reply {
@@ -271,4 +273,5 @@ const promise = Deed {
     "A small one by a thistle, keeping still,",
     "says, “She will come. She told me that she will.”",
   ],
+  unmet_season: :early,
 }

@@ -61,7 +61,8 @@ pub data Deed {
   early: Scene,
   ripe: Scene,
   late: Scene,
-  unmet: Couplet,  // This is sung if she never comes back this way.
+  unmet: Couplet,        // This is sung if she never comes back this way.
+  unmet_season: Season,  // That verse's picture is of this season, whenever the journey ended.
 } where ripens < spoils
 
 pub data Place { landmark: Landmark, name: Text, verse: Couplet, deeds: List<Deed> }

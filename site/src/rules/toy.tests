@@ -22,6 +22,7 @@ pub fn toy_deed(verb: Verb) -> Deed {
     ripe: Scene { omen: :help, verse: sung("ripe"), replies: [gather, reply("pass")] },
     late: Scene { omen: :trouble, verse: sung("late"), replies: [reply("pass")] },
     unmet: sung("unmet"),
+    unmet_season: :late,
   }
 }
 

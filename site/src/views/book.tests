@@ -163,3 +163,13 @@ test "a bridge that she never reached lies across the gully, as its verse says" 
     expect tab.has_text(css("{back} .verse"), verse) and color_in(tab, back, x, y) == color
   }
 }
+
+test "a lizard that she promised and passed by has his eye swollen shut" {
+  tab = open_game(after: "1111111212111111211111111")
+  tab.resize(1100, 900)
+  wait(2s)
+  cairn = ".spread:nth-of-type(6)"
+  expect tab.has_text(css("{cairn} .back .verse"), "with one eye swollen tight")
+  expect color_in(tab, "{cairn} .there", -2.5, -37.0) == "#ffcf3a"
+  expect color_in(tab, "{cairn} .back", -2.5, -37.0) == "#dfab99"
+}

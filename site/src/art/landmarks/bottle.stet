@@ -87,10 +87,19 @@ fn grub(paints: Brush, look: Look, time: F64) {
     :late => "#3a2a2a"
   }
 
-  if look.season == :late { fire(paints, time) }
+  if look.is_unmet { smoke(paints) } else if look.season == :late { fire(paints, time) }
   for segment in 0..5 {
     wriggle = if look.season == :early { (time * 3.0 + F64(segment)).sin() * 3.0 } else { 0.0 }
     paints.bead(color, 98.0 + F64(segment) * 11.0, -2.0 + wriggle, 8.0, 9.5)
+  }
+}
+
+fn smoke(paints: Brush) {
+  for wisp in 0..4 {
+    paints.faded(1.0 - F64(wisp) * 0.22, () => {
+      path = "M120 {-10 - wisp * 48} q-12 -12 0 -24 t0 -24"
+      paints.line("#5a5058", 7.0 - F64(wisp) * 1.5, path)
+    })
   }
 }
 

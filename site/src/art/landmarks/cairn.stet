@@ -86,6 +86,10 @@ fn head(paints: Brush, look: Look, time: F64) {
       2.5,
       "M96 {-58.0 + time.sin() * 4.0} h11 l-11 11 h11 m8 -32 h15 l-15 15 h15",
     )
+  } else if look.is_unmet and look.verb == :promise {
+    // The tick has swollen his eye shut.
+    paints.bead("#c9705a", 42.0, -35.0, 14.0, 12.0)
+    paints.line(ink, 2.5, "M30 -33 q12 6 24 0")
   } else {
     paints.bead("#ffcf3a", 42.0, -34.0, 10.0, 10.0)
     paints.oval(ink, 42.0 + time.sin() * 2.0, -34.0, 2.2, 8.0)
