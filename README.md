@@ -6,7 +6,7 @@ places in reverse, laden, under shrinking shadows, and each deed has ripened int
 The finished saga is laid out as facing verses, each deed beside its homecoming.
 
     stet run --watch    # serves it at http://127.0.0.1:8080 (needs Node 22.15 or later)
-    stet test           # the page tests need Chromium
+    stet test --scripts # the page tests need Chromium, and the script Python too
     stet prove
     stet release        # writes the site to site/dist
 
@@ -104,7 +104,9 @@ These are **only tested**:
   all ten names can be reached, and that each name's hint is true. Over random journeys, that a wait
   leaves a way home, and that an elegy says where noon caught her.
 - The browser's storage, up to three tabs at once, shared links, the keys, and that a second press can't
-  take a choice whose cost is unread. No test shows that a held Enter is ignored.
+  take a choice whose cost is unread.
+- That a held Enter plays nothing more. The page cancels each repeat, and Stet would drop its click
+  anyway, so a page test can't tell whether the page does. test/held_enter.py asks Chromium itself.
 
 A saved journey or a link is **checked at run time**, by playing its digits through the rules. It's
 dropped if one of them isn't a card on offer.

@@ -357,3 +357,23 @@ test "Enter doesn't lose a journey that a tab has just taken up from another" {
   press_keys(tab, ["enter"])
   expect clock(tab) == "46 s"
 }
+
+// Stet drops a held Enter's clicks too, so it takes test/held_enter.py to see `press` do its part.
+test "a held Enter doesn't play a card whose cost is unread" {
+  set_time_limit(120s)
+  tab = open_game()
+  tab.key_down("enter")
+  wait(3s)
+  expect tab.texts(css("h2")) == ["The Thistle"]
+  press_keys(tab, ["1"])
+  expect clock(tab) == "556 s" and tab.is_focused(css("[data-kind=Road]"))
+  for _ in 0..3 {
+    tab.key_repeat("enter")
+    wait(3s)
+    expect clock(tab) == "556 s"
+  }
+
+  tab.key_up("enter")
+  press_keys(tab, ["enter"])
+  expect clock(tab) == "536 s"
+}
