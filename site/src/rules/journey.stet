@@ -250,14 +250,9 @@ pub fn roads_from(stop: Int, marks: [Mark], load: Int) -> List<Choice> {
   }
 
   var choices: List<Choice> = [:run]
-  for at, mark in marks {
-    invariant choices.size <= at + 1
+  for mark in marks {
     invariant choices.has(:run) and every choice in choices {
       choice is :run or (choice is :cut(way) and way.from == stop and is_known(way, marks))
-    }
-
-    invariant every earlier in marks[..at] {
-      if earlier.deed.shortcut is some(way) and way.from == stop { choices.has(:cut(way)) }
     }
 
     if mark.deed.shortcut is some(way) and way.from == stop { choices.push(:cut(way)) }

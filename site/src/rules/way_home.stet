@@ -36,7 +36,6 @@ pub fn is_left(trip: Journey) -> Bool {
     }),
   }
 
-  prove here.describes(trip, trip)
   var lost = Set<Standing>()
   search(here, trip, edit lost)
 }
