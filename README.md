@@ -5,10 +5,10 @@ and at each you choose what to topple, borrow, promise or leave for later. She t
 places in reverse, laden, under shrinking shadows, and each deed has ripened into help or trouble.
 The finished saga is laid out as facing verses, each deed beside its homecoming.
 
-    stet run --watch    # serves it at http://127.0.0.1:8080 (needs Node 22.15 or later)
-    stet test --scripts # the page tests need Chromium, and the script Python too
+    stet run --watch     # serves it at http://127.0.0.1:8080 (needs Node 22.15 or later)
+    stet test --scripts  # the page tests need Chromium, and the script Python too
     stet prove
-    stet release        # writes the site to site/dist
+    stet release         # writes the site to site/dist
 
 It's written in Stet, whose pages are experimental. It has only been tried in Chromium.
 
@@ -35,7 +35,7 @@ the places, and when each deed is help. Point at a card, or Tab to it, to previe
 - Her load and her word earn her one of ten names. The browser keeps those, and the journey in hand.
   Each tab keeps its own journey over a reload, and a new tab takes up the one that moved last.
 - In the saga, a deed that she never came back to is drawn pale and without her, as its verse tells it,
-  whenever the journey ended.
+  whenever the journey ended. The picture of her end still shows whatever is in sight as it was then.
 - A finished saga can be shared as a link, and a copied link is the way to keep one. "Send out another
   ant" discards the saga without asking, and closing a tab loses its journey if another tab's has moved
   since.
@@ -65,8 +65,8 @@ These are **proved**, for every journey through any desert (site/src/rules):
   choices after it ends at the nest by noon. So while she can get home, some card has neither, and a
   player who takes only those gets there. That a new journey can get home is only tested.
 - **Enter** (site/src/views/enter.stet). The card that's chosen for Enter never loses an ant who could
-  still get home. It's the usual one, unless that leaves no way home and another card leaves one. That
-  this card has the focus, and that otherwise no card has, is only tested.
+  still get home. It's the usual one, unless that leaves no way home and another card leaves one. Which
+  card is the usual one, and that the page gives the focus to the chosen card alone, are only tested.
 - **Her load** is what she has lifted and gathered, less what she has paid and dropped.
 - **Her word** at a place is kept just when she finished a reply there that keeps it, so never where a
   shortcut passed by. She holds a borrowed thing until then.
@@ -93,9 +93,10 @@ These are **only tested**:
 - Each card's price and notes, against what happens when it's played, over thousands of random journeys.
   That includes what the gifts do, the figures in its hint, and the warning that she'll be too poor to
   keep her word. Each deed's "Help if she's back…" is tried at every second.
-- That the page shows what the rules say: the cards, the clock, the load, the chart, and the saga's
-  verses, side by side. Four random journeys are played through on the page, and chosen ones arrive a
-  second either side of a season's turn and of noon. Her thread and "the roads home" have a few examples.
+- That the page shows what the rules say: the cards, "No way home is left", the clock, the load, the
+  chart, and the saga's verses, side by side. Four random journeys are played through on the page, and
+  chosen ones arrive a second either side of a season's turn and of noon. Her thread and "the roads home"
+  have a few examples.
 - That each of the saga's pictures is of the right place and moment. What's handed to the painter is
   tested over random journeys, and the landmarks and suns are read from the pixels of one saga. Each
   unmet deed's picture is held to the look that was matched to its verse by eye, and four are read from
