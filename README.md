@@ -3,7 +3,8 @@
 A ten-minute epic for one silver ant, played in a web page. On the way out she passes six places,
 and at each you choose what to topple, borrow, promise or leave for later. She then meets the same
 places in reverse, laden, under shrinking shadows, and each deed has ripened into help or trouble.
-The finished saga is laid out as facing verses, each deed beside its homecoming.
+The finished saga is laid out as facing verses, each deed beside its homecoming. The wind rearranges
+the desert each night, so there are 330 mornings to play, and an almanac of the best from each.
 
     stet run --watch     # serves it at http://127.0.0.1:8080 (needs Node 22.15 or later)
     stet test --scripts  # the page tests need Chromium, and the script Python too
@@ -40,6 +41,36 @@ the places, and when each deed is help. Point at a card, or Tab to it, to previe
   ant" discards the saga without asking, and closing a tab loses its journey if another tab's has moved
   since.
 - The Sahara won't be retuned. Links and saves keep their meaning for good, so they carry no version.
+
+## The mornings
+
+- **The order.** Morning 1 has the thistle, the pit, the dune, the skull, the cairn and the bottle, which
+  are numbered 1 to 6. Their orders are sorted as six-digit numbers, without any that has the dune first,
+  the cairn first or second, or the skull last. Of those 330, morning N has the one at position
+  (N − 1) × 127 modulo 330, counting from 0.
+- **The seasons.** For each stop that a place has moved nearer the nest, its deeds ripen and spoil 70 s
+  later, and for each stop farther out, 70 s sooner. Every other figure is the same on all mornings.
+- **Shortcuts.** Both ends move with the place that reveals it, so one may start at the locust or end at
+  the nest. Two from one stop are offered in the order that she learned them.
+- **The weather** goes round in fives: Fair, Baked ground (nothing topples), Drought (nothing can be
+  borrowed), Ill will (nobody takes a promise) and Crows (nothing can be left for later). The other
+  cards keep their order, and are numbered from 1. Each weather has its own look in the pictures.
+- **The words.** A few of morning 1's hints and verses tell of where a place lies or how long a deed
+  takes. The other mornings have words for those that are true in any order.
+- **Choosing.** A first visit is morning 1. Before her first card, and under her finished saga, type a
+  morning's number or take "Next morning", where 1 follows 330. Spaces round the number and zeros before
+  it don't matter, and anything else is refused. "Start over" and "Send out another ant" stay on the same
+  morning. The morning is saved with the journey, even before her first card. Choosing one isn't a move,
+  so a new tab still takes up a journey that another tab has played.
+- **Links** are `?saga=N-DIGITS`, with no leading zero. Morning 1 writes plain digits, and also reads
+  `1-DIGITS`. A linked saga offers "Try this morning", which asks first if the journey in hand has begun
+  and isn't over. In a tab that has shown only the link, that's the journey that it would take up.
+- **The almanac** has this browser's best homecoming for each morning: most crumbs, then most seconds to
+  spare, and in a tie the older. A journey is entered as she reaches the nest, whichever tab plays it, so
+  elegies, linked sagas and journeys that ended before there was an almanac never count. A damaged entry
+  is dropped, and the rest stay. Her saga says "A new best for this morning" in the tab that played it,
+  until that's beaten, and otherwise gives the best if there is one.
+- Every rule under Playing holds on every morning, and a new ant can always get home.
 
 ## The rules, and how they're checked
 
