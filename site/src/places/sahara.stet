@@ -1,5 +1,6 @@
 // The desert that the page plays in.
-import ../rules/desert { Burden, Couplet, Desert }
+import ../rules/calendar { Morning, Weather }
+import ../rules/desert { Burden, Couplet, Deed, Desert, Place, Shortcut }
 import ./bottle
 import ./cairn
 import ./dune
@@ -7,6 +8,7 @@ import ./pit
 import ./skull
 import ./thistle
 
+// This is morning 1, from which the wind makes all the others.
 pub const whole = Desert {
   places: [thistle.place, pit.place, dune.place, skull.place, cairn.place, bottle.place],
   road_seconds: 20,
@@ -40,6 +42,42 @@ pub const whole = Desert {
       ],
     },
   ],
+}
+
+pub fn on(morning: Morning) -> Desert {
+  claim result.morning == morning
+
+  // So no turn has a tenth card, whose number would take two digits.
+  claim result.fits_turns_of(9)
+
+  order = calendar.order(morning)
+  places = List.filled_by(
+    whole.places.size,
+    i => blown(whole.places[order[i] - 1], i + 1 - order[i], calendar.weather(morning)),
+  )
+
+  Desert { ..whole, morning, places }
+}
+
+// She's back this much sooner at a place that's one stop farther out.
+const seconds_a_stop = 70
+
+// The place, so many stops farther out, with the deeds that the weather allows.
+fn blown(place: Place, stops: Int, weather: Weather) -> Place {
+  allowed = place.deeds.filter(deed => weather.forbids != deed.verb)
+  Place {
+    ..place,
+    deeds: allowed.map(deed => Deed {
+      ..deed,
+      ripens: deed.ripens - stops * seconds_a_stop,
+      spoils: deed.spoils - stops * seconds_a_stop,
+      shortcut: deed.shortcut.map(way => Shortcut {
+        ..way,
+        from: way.from + stops,
+        to: way.to + stops,
+      }),
+    }),
+  }
 }
 
 pub const setting_out: List<Couplet> = [

@@ -1,7 +1,8 @@
 import random
 import ../rules/journey { Journey, replay }
 import ../rules/saga { Name }
-import ../rules/desert { Deed, Season }
+import ../rules/desert { Landmark, Season }
+import ../rules/way_home
 import ../wandering
 
 fn all_deeds() -> List<Deed> { whole.places.flat_map(place => place.deeds) }
@@ -101,4 +102,52 @@ test "after any wait she can still get home" {
   }
 
   expect places.size == 6
+}
+
+test "morning 1 is the desert as it always was" { expect on(1) == whole }
+
+const numbered: List<Landmark> = [:thistle, :pit, :dune, :skull, :cairn, :bottle]
+
+// All of a deed but its words, its seasons and its shortcut's ends.
+fn figures(deed: Deed) -> Text {
+  scenes = Season.all.map(season => deed.scene(season)).map(scene => {
+    replies =
+      scene.replies.map(reply => "{reply.label} {reply.seconds} {reply.crumbs} {reply.keeps_word}")
+    "{scene.omen.name} {replies.join(", ")}"
+  })
+
+  "{deed.label} {deed.verb.name} {deed.seconds} {deed.gift?.name else ""} {deed.unmet_season.name} "
+    + "{deed.shortcut?.name else ""} {deed.shortcut?.seconds else 0} {scenes.join("; ")}"
+}
+
+test "a morning moves the places, their seasons and their shortcuts, forbids a verb, and no more" {
+  set_time_limit(120s)
+  for morning in 1..=330 {
+    desert = on(morning)
+    expect Desert { ..desert, morning: 1, places: whole.places } == whole
+    expect desert.places.map(place => place.landmark)
+      == calendar.order(morning).map(number => numbered[number - 1])
+    forbidden = ["", "topple", "borrow", "promise", "leave"][(morning - 1) % 5]
+    for index, place in desert.places {
+      first_index = numbered.find(place.landmark) else panic("not a landmark")
+      nearer = first_index - index
+      usual = whole.places[first_index].deeds.filter(deed => deed.verb.name != forbidden)
+      expect place.name == whole.places[first_index].name
+      expect place.deeds.map(deed => figures(deed)) == usual.map(deed => figures(deed))
+      for i, deed in place.deeds {
+        expect deed.ripens == usual[i].ripens + 70 * nearer
+        expect deed.spoils == usual[i].spoils + 70 * nearer
+        expect deed.shortcut.map(way => (way.from + nearer, way.to + nearer))
+          == usual[i].shortcut.map(way => (way.from, way.to))
+        if deed.shortcut is some(way) { expect index + 1 <= way.from <= 7 }
+      }
+    }
+  }
+}
+
+test "on every morning, a new ant can get home" {
+  set_time_limit(120s)
+  for morning in 1..=330 {
+    expect way_home.is_left(Journey(on(morning))) and wandering.can_get_home(Journey(on(morning)))
+  }
 }

@@ -1,4 +1,5 @@
 // What a desert is made of. The journey's rules hold for any desert, and places/ has the real one.
+import ./calendar { Morning }
 
 pub type Couplet = [Text; 2]
 
@@ -71,6 +72,7 @@ pub data Place { landmark: Landmark, name: Text, verse: Couplet, deeds: List<Dee
 pub data Burden { label: Text, seconds: Seconds, crumbs: Crumbs, verse: Couplet } where crumbs > 0
 
 pub data Desert {
+  morning: Morning = 1,
   places: List<Place>,
   burdens: List<Burden>,
   road_seconds: Seconds,   // This is the run from one stop to the next, unladen and in the shade.
