@@ -10,6 +10,12 @@ pub const place = Place {
   deeds: [topple, borrow, leave],
 }
 
+// After morning 1, the grub may take many minutes.
+pub const anywhere = Place {
+  ..place,
+  deeds: [topple, borrow, Deed { ..leave, hint: "The glass will roast it, given time. Don't overdo it." }],
+}
+
 const pick_through = Reply {
   label: "Pick a way round through the splinters",
   seconds: 26,

@@ -10,6 +10,25 @@ pub const place = Place {
   deeds: [topple, borrow, promise],
 }
 
+// After morning 1, the skull and the glass may not be what lies beyond.
+pub const anywhere = Place {
+  ..place,
+  deeds: [
+    topple,
+    borrow,
+    Deed {
+      ..promise,
+      ripe: Scene {
+        ..promise.ripe,
+        replies: [
+          Reply { ..sing, verse: ["She sings the road, the sun, the fallen lord,", sing.verse[1]] },
+          say_nothing,
+        ],
+      },
+    },
+  ],
+}
+
 const slog = Reply {
   label: "Slog up through the loose sand",
   seconds: 32,
@@ -187,6 +206,17 @@ const say_nothing = Reply {
   ],
 }
 
+const sing = Reply {
+  label: "Sing them the whole saga so far",
+  seconds: 26,
+  crumbs: 3,
+  keeps_word: true,
+  verse: [
+    "She sings the skull, the glass, the fallen lord,",
+    "and they throw seeds, far more than they afford.",
+  ],
+}
+
 const promise = Deed {
   verb: :promise,
   label: "Promise to tell her what lies beyond",
@@ -225,16 +255,7 @@ const promise = Deed {
       "stand on their heads, all ready for the show.",
     ],
     replies: [
-      Reply {
-        label: "Sing them the whole saga so far",
-        seconds: 26,
-        crumbs: 3,
-        keeps_word: true,
-        verse: [
-          "She sings the skull, the glass, the fallen lord,",
-          "and they throw seeds, far more than they afford.",
-        ],
-      },
+      sing,
       say_nothing,
     ],
   },

@@ -44,6 +44,12 @@ pub const whole = Desert {
   ],
 }
 
+// The same places, in words that are true wherever they lie.
+const reworded = Desert {
+  ..whole,
+  places: [thistle.anywhere, pit.place, dune.anywhere, skull.place, cairn.place, bottle.anywhere],
+}
+
 pub fn on(morning: Morning) -> Desert {
   claim result.morning == morning
 
@@ -51,9 +57,10 @@ pub fn on(morning: Morning) -> Desert {
   claim result.fits_turns_of(9)
 
   order = calendar.order(morning)
+  unmoved = if morning == 1 { whole.places } else { reworded.places }
   places = List.filled_by(
     whole.places.size,
-    i => blown(whole.places[order[i] - 1], i + 1 - order[i], calendar.weather(morning)),
+    i => blown(unmoved[order[i] - 1], i + 1 - order[i], calendar.weather(morning)),
   )
 
   Desert { ..whole, morning, places }

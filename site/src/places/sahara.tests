@@ -151,3 +151,37 @@ test "on every morning, a new ant can get home" {
     expect way_home.is_left(Journey(on(morning))) and wandering.can_get_home(Journey(on(morning)))
   }
 }
+
+// Every hint and line of verse that the places have.
+fn words_of(desert: Desert) -> Text {
+  var lines = List<Text>()
+  for place in desert.places {
+    lines.extend(place.verse)
+    for deed in place.deeds {
+      lines.extend([deed.hint, deed.verse[0], deed.verse[1], deed.unmet[0], deed.unmet[1]])
+      for season in Season.all {
+        lines.extend(deed.scene(season).verse)
+        for reply in deed.scene(season).replies { lines.extend(reply.verse) }
+      }
+    }
+  }
+
+  lines.join("\n")
+}
+
+// These were found by reading all the words, for any that depend on the order or on the clock.
+test "only morning 1 has the words that count on its order" {
+  set_time_limit(120s)
+  for morning in 1..=330 {
+    words = words_of(on(morning))
+    for phrase in [
+      "about a minute",
+      "The world begins",
+      "noon",
+      "shrunk to nothing",
+      "the skull, the glass",
+    ] {
+      expect words.contains(phrase) == (morning == 1)
+    }
+  }
+}

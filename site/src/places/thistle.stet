@@ -7,6 +7,29 @@ pub const place = Place {
   deeds: [topple, borrow, promise],
 }
 
+// After morning 1 it may not be the first place, and she may be back long before noon.
+pub const anywhere = Place {
+  ..place,
+  verse: [place.verse[0], "The road goes on upon the other side."],
+  deeds: [
+    Deed {
+      ..topple,
+      late: Scene {
+        ..topple.late,
+        verse: ["The hot wind found her bridge and rolled it in.", topple.late.verse[1]],
+      },
+    },
+    Deed { ..borrow, hint: "The thistle wants it back in time for the wind." },
+    Deed {
+      ..promise,
+      late: Scene {
+        ..promise.late,
+        verse: ["The shade has slipped away. Out on the sand", promise.late.verse[1]],
+      },
+    },
+  ],
+}
+
 const climb = Reply {
   label: "Climb down the gully and up again",
   seconds: 34,
