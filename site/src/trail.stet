@@ -32,7 +32,7 @@ pub proof fn reads_back(trip: Journey) {
 // The journey as it was after its first few steps.
 pub fn rewind(trip: Journey, steps: Int) -> Journey {
   picks = trip.steps[..max(steps, 0)].map(step => step.pick)
-  journey.replay(sahara.whole, picks) else panic("the start of a journey is a journey")
+  journey.replay(trip.desert, picks) else panic("the start of a journey is a journey")
 }
 
 expect follow("1312").map(of) == "1312"

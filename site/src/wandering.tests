@@ -1,11 +1,12 @@
 // Journeys through the Sahara by random choices, for tests that need many.
 import random
 import ./places/sahara
+import ./rules/calendar { Morning }
 import ./rules/journey { Journey }
 
 // A whole journey, as it stood at the start and after each choice.
-pub fn moments(seed: u64) -> List<Journey> {
-  var rng = random.new(seed), trip = Journey(sahara.whole)
+pub fn moments(seed: u64, morning: Morning = 1) -> List<Journey> {
+  var rng = random.new(seed), trip = Journey(sahara.on(morning))
   var found: List<Journey> = [trip]
   while not trip.is_over() {
     offers = trip.offers()

@@ -1,3 +1,4 @@
+import ../rules/calendar { Morning }
 import ../rules/desert { Gift, Season }
 import ../rules/saga
 import ../wandering
@@ -10,11 +11,15 @@ fn expect_shows(plate: Shot, then: Journey) {
   expect plate.ant.burden == then.burden and plate.ant.load == then.load
   expect plate.ant.gifts == Gift.all.filter(gift => then.holds(gift))
   expect plate.blaze == 0.0
+  expect plate.landmarks == then.desert.places.map(place => place.landmark)
 }
 
-test "the outward plates show her setting out, each deed just done, and the turning" (seed: u64) {
+test "the outward plates show her setting out, each deed just done, and the turning" (
+  seed: u64,
+  morning: Morning,
+) {
   set_time_limit(120s)
-  moments = wandering.moments(seed)
+  moments = wandering.moments(seed, morning: morning)
   whole = moments[moments.size - 1]
   expect_shows(setting_out(whole), moments[0])
 
@@ -27,9 +32,12 @@ test "the outward plates show her setting out, each deed just done, and the turn
   }
 }
 
-test "a homeward plate shows the scene that she answered, or the place without her" (seed: u64) {
+test "a homeward plate shows the scene that she answered, or the place without her" (
+  seed: u64,
+  morning: Morning,
+) {
   set_time_limit(120s)
-  moments = wandering.moments(seed)
+  moments = wandering.moments(seed, morning: morning)
   whole = moments[moments.size - 1]
   for i, mark in whole.marks {
     plate = homecoming(whole, i + 1)
@@ -46,9 +54,9 @@ test "a homeward plate shows the scene that she answered, or the place without h
   }
 }
 
-test "the last plate shows her home, or where noon caught her" (seed: u64) {
+test "the last plate shows her home, or where noon caught her" (seed: u64, morning: Morning) {
   set_time_limit(120s)
-  moments = wandering.moments(seed)
+  moments = wandering.moments(seed, morning: morning)
   whole = moments[moments.size - 1]
   plate = ending(whole)
   if whole.phase == :home {

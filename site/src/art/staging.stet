@@ -1,6 +1,6 @@
 // Works out where everything stands in the picture, partway from one state of a journey to the
 // next.
-import ../rules/desert { Burden, Gift, Season, Verb }
+import ../rules/desert { Burden, Gift, Landmark, Season, Verb }
 import ../rules/journey { Journey }
 import ../rules/sun { noon }
 import ./brush { ease, mix }
@@ -34,7 +34,14 @@ pub data Ant {
   gifts: List<Gift> = [],
 }
 
-pub data Shot { camera: F64, seconds: F64, looks: List<Look>, ant: Ant, blaze: F64 = 0.0 }
+pub data Shot {
+  camera: F64,
+  seconds: F64,
+  landmarks: List<Landmark>,
+  looks: List<Look>,
+  ant: Ant,
+  blaze: F64 = 0.0,
+}
 
 pub fn shot(before: Journey, after: Journey, progress: F64) -> Shot {
   seconds = min(mix(F64(before.now), F64(after.now), progress), F64(noon))
@@ -44,6 +51,7 @@ pub fn shot(before: Journey, after: Journey, progress: F64) -> Shot {
   Shot {
     camera: mix(center(before.stop), camera, ease(progress)),
     seconds,
+    landmarks: after.desert.places.map(place => place.landmark),
     looks: List.filled_by(after.desert.places.size, i => Look {
       ..look(shown, after, i + 1, seconds.to_int_clamped(0, noon)),
       done: if i < before.marks.size { 1.0 } else { ease(progress) },

@@ -13,7 +13,11 @@ pub const place = Place {
 // After morning 1, the grub may take many minutes.
 pub const anywhere = Place {
   ..place,
-  deeds: [topple, borrow, Deed { ..leave, hint: "The glass will roast it, given time. Don't overdo it." }],
+  deeds: [
+    topple,
+    borrow,
+    Deed { ..leave, hint: "The glass will roast it, given time. Don't overdo it." },
+  ],
 }
 
 const pick_through = Reply {

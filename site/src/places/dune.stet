@@ -254,10 +254,7 @@ const promise = Deed {
       "The word has spread. Nine beetles in a row",
       "stand on their heads, all ready for the show.",
     ],
-    replies: [
-      sing,
-      say_nothing,
-    ],
+    replies: [sing, say_nothing],
   },
   late: Scene {
     omen: :trouble,

@@ -107,10 +107,10 @@ pub const elegy: Couplet = [
   "One grain is silver, where the hot wind blows.",
 ]
 
-pub fn name_of(stop: Int) -> Str {
+pub fn name_of(desert: Desert, stop: Int) -> Str {
   if stop == 0 { return "The Nest" }
-  if stop == whole.far_end() { "The Fallen Locust" } else { whole.places[stop - 1].name }
+  if stop == desert.far_end() { "The Fallen Locust" } else { desert.places[stop - 1].name }
 }
 
 // The name as it's written in the middle of a sentence.
-pub fn the(stop: Int) -> Text { name_of(stop).replace("The ", "the ") }
+pub fn the(desert: Desert, stop: Int) -> Text { name_of(desert, stop).replace("The ", "the ") }

@@ -1,11 +1,14 @@
 import ../trail
 import ../wandering
+import ./calendar { Morning }
 import ./desert { Burden, Deed, Desert, Reply, Scene }
 import ./toy { toy_deed, toy_desert }
 
-test "the search agrees with playing out every run of choices" (seed: u64) {
+test "the search agrees with playing out every run of choices" (seed: u64, morning: Morning) {
   set_time_limit(120s)
-  for trip in wandering.moments(seed) { expect is_left(trip) == wandering.can_get_home(trip) }
+  for trip in wandering.moments(seed, morning: morning) {
+    expect is_left(trip) == wandering.can_get_home(trip)
+  }
 }
 
 // Which of the turn's choices leave a way home.

@@ -27,7 +27,7 @@ pub view Book(trip: Journey, children: view()) {
       for facing in saga.facings(trip) key facing.stop { <Spread trip={trip} facing={facing}/> }
       if trip.burden is some(burden) {
         <section class="turning">
-          <h3>{sahara.name_of(trip.desert.far_end())}</h3>
+          <h3>{sahara.name_of(trip.desert, trip.desert.far_end())}</h3>
           <Plate shot={plates.turning(trip)}/>
           <Verse couplets={[sahara.far_end, burden.verse]}/>
         </section>
@@ -54,7 +54,7 @@ fn summary(trip: Journey) -> Text {
 
 view Threshold(trip: Journey) {
   <section class="spread">
-    <h3>{sahara.name_of(0)}</h3>
+    <h3>{sahara.name_of(trip.desert, 0)}</h3>
     <div class="there">
       <Plate shot={plates.setting_out(trip)}/><div><Verse couplets={sahara.setting_out}/></div>
     </div>

@@ -135,7 +135,9 @@ test "the places that an elegy names are those between which her thread ends" {
     trip = moments[moments.size - 1]
     if trip.phase != :caught { continue }
     end = thread.knots(trip).last()?.stop else panic("a thread has an end")
-    named = List.filled_by(8, stop => stop).filter(stop => summary(trip).contains(sahara.the(stop)))
+    named = List
+      .filled_by(8, stop => stop)
+      .filter(stop => summary(trip).contains(sahara.the(trip.desert, stop)))
     match named {
       [place] => expect end == F64(place)
       [nearer, further] => expect F64(nearer) < end < F64(further) and further == trip.stop

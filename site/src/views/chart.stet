@@ -1,6 +1,6 @@
 // The chart of her thread. One unit across is one second, and each stop has a row.
 import ../places/sahara
-import ../rules/desert { Gift }
+import ../rules/desert { Desert, Gift }
 import ../rules/journey { Journey }
 import ../rules/sun { noon }
 import ../rules/thread
@@ -17,7 +17,7 @@ pub view Chart(trip: Journey, preview: Journey? = none) {
       role="img"
       aria-label="Her thread through the places, against the clock"
     >
-      <Grid/>
+      <Grid desert={trip.desert}/>
       if preview is some(after) { <g class="preview"><Thread trip={after}/></g> }
       <g class="actual"><Thread trip={trip}/></g>
       if @roads is some(seconds) {
@@ -44,11 +44,11 @@ fn has_help_on_the_road(trip: Journey) -> Bool {
   Gift.all.any(gift => gift != :blade and trip.holds(gift))
 }
 
-view Grid() {
-  for stop in 0..=sahara.whole.far_end() {
+view Grid(desert: Desert) {
+  for stop in 0..=desert.far_end() {
     <line class="rule" x1="0" x2={noon} y1={stop * row} y2={stop * row}/>
     <text x="-14" y={stop * row + 6} text-anchor="end">
-      {sahara.name_of(stop).cut_last(' ').1 else ""}
+      {sahara.name_of(desert, stop).cut_last(' ').1 else ""}
     </text>
   }
   for seconds in 0..noon by 100 {

@@ -58,7 +58,7 @@ view Story(trip: Journey) {
   <div class="story">
     <header>
       <p class="eyebrow">{chapter(trip)}</p>
-      <h2>{sahara.name_of(trip.stop)}</h2>
+      <h2>{sahara.name_of(trip.desert, trip.stop)}</h2>
       if trip.return_scene() is some(scene) {
         mark = trip.marks[trip.stop - 1]
         <p class="cause">

@@ -53,7 +53,7 @@ fn describe(trip: Journey, offer: Offer) -> Card {
       kind: deed.verb.label,
       label: deed.label,
       hint: deed.hint,
-      notes: deed_notes(deed),
+      notes: deed_notes(trip, deed),
     }
     :lift(burden) => Card {
       kind: "Carry",
@@ -69,12 +69,12 @@ fn describe(trip: Journey, offer: Offer) -> Card {
     }
     :run => Card {
       kind: "Road",
-      label: "Run to {sahara.the(trip.destination(:run))}",
+      label: "Run to {sahara.the(trip.desert, trip.destination(:run))}",
       hint: pace_hint(trip, trip.desert.road_seconds),
     }
     :cut(way) => Card {
       kind: "Shortcut",
-      label: "Take {way.name} to {sahara.the(way.to)}",
+      label: "Take {way.name} to {sahara.the(trip.desert, way.to)}",
       hint: pace_hint(trip, way.seconds),
       notes: shortcut_notes(trip, way),
     }
@@ -82,7 +82,7 @@ fn describe(trip: Journey, offer: Offer) -> Card {
   }
 }
 
-fn deed_notes(deed: Deed) -> List<Note> {
+fn deed_notes(trip: Journey, deed: Deed) -> List<Note> {
   window = if deed.early.omen == :help {
     "up to {deed.spoils - 1}"
   } else {
@@ -92,7 +92,8 @@ fn deed_notes(deed: Deed) -> List<Note> {
   var notes: List<Note> = [Note { text: "Help if she's back {window} s later", tone: :good }]
   if deed.gift is some(gift) { notes.push(Note { text: gift.effect }) }
   if deed.shortcut is some(way) {
-    notes.push(Note { text: "Shortcut from {sahara.the(way.from)} to {sahara.the(way.to)}" })
+    (from, to) = (sahara.the(trip.desert, way.from), sahara.the(trip.desert, way.to))
+    notes.push(Note { text: "Shortcut from {from} to {to}" })
   }
 
   notes
@@ -119,9 +120,9 @@ fn shortcut_notes(trip: Journey, way: Shortcut) -> List<Note> {
   for stop in reverse way.to + 1..way.from {
     notes.push(
       if trip.marks[stop - 1].deed.verb.is_debt {
-        Note { text: "Skips {sahara.the(stop)}, and breaks her word", tone: :bad }
+        Note { text: "Skips {sahara.the(trip.desert, stop)}, and breaks her word", tone: :bad }
       } else {
-        Note { text: "Skips {sahara.the(stop)}" }
+        Note { text: "Skips {sahara.the(trip.desert, stop)}" }
       }
     )
   }
@@ -158,9 +159,9 @@ pub fn whereabouts(trip: Journey) -> Text {
     step = trip.steps[trip.steps.size - 1]
     bound_for = trip.destination(step.offer.choice)
     if bound_for != trip.stop and step.began < noon {
-      return "between {sahara.the(trip.stop)} and {sahara.the(bound_for)}"
+      return "between {sahara.the(trip.desert, trip.stop)} and {sahara.the(trip.desert, bound_for)}"
     }
   }
 
-  "at {sahara.the(trip.stop)}"
+  "at {sahara.the(trip.desert, trip.stop)}"
 }

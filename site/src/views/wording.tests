@@ -1,5 +1,6 @@
 // Each card is read as a player reads it, from its words, and compared with what then happens.
 import random
+import ../rules/calendar { Morning }
 import ../rules/desert { Gift }
 import ../rules/journey { Phase }
 import ../trail
@@ -24,9 +25,12 @@ fn promised_ages(notes: [Text]) -> (Int, Int)? {
 }
 
 test "a deed's card promises help for just the seconds that it's help" {
-  for place in sahara.whole.places {
-    for deed in place.deeds {
-      (first, last) = promised_ages(deed_notes(deed).map(note => note.text)) else panic("no window")
+  set_time_limit(120s)
+  for morning in 1..=330 {
+    trip = Journey(sahara.on(morning))
+    for deed in trip.desert.places.flat_map(place => place.deeds) {
+      notes = deed_notes(trip, deed).map(note => note.text)
+      (first, last) = promised_ages(notes) else panic("no window")
       for age in 0..=600 {
         expect (deed.scene(deed.season(age)).omen == :help) == (first <= age <= last)
       }
@@ -102,7 +106,8 @@ fn hindsight_before_noon(before: Journey, after: Journey) -> List<Note> {
   }
 
   if after.marks.get(before.marks.size)?.deed.shortcut is some(way) {
-    notes.push(Note { text: "Shortcut from {sahara.the(way.from)} to {sahara.the(way.to)}" })
+    (from, to) = (sahara.the(after.desert, way.from), sahara.the(after.desert, way.to))
+    notes.push(Note { text: "Shortcut from {from} to {to}" })
   }
 
   notes
@@ -119,9 +124,9 @@ fn hindsight_of_road(before: Journey, after: Journey) -> List<Note> {
     if not (after.stop < stop < before.stop) { continue }
     notes.push(
       if is_owed(after, stop) {
-        Note { text: "Skips {sahara.the(stop)}, and breaks her word", tone: :bad }
+        Note { text: "Skips {sahara.the(after.desert, stop)}, and breaks her word", tone: :bad }
       } else {
-        Note { text: "Skips {sahara.the(stop)}" }
+        Note { text: "Skips {sahara.the(after.desert, stop)}" }
       }
     )
   }
@@ -140,9 +145,9 @@ fn is_owed(trip: Journey, stop: Int) -> Bool {
   trip.marks[stop - 1].deed.verb is :borrow | :promise and not trip.has_kept_word(stop)
 }
 
-test "every card's notes are what happens if it's played" (seed: u64) {
+test "every card's notes are what happens if it's played" (seed: u64, morning: Morning) {
   set_time_limit(120s)
-  for trip in wandering.moments(seed) {
+  for trip in wandering.moments(seed, morning: morning) {
     for offer in trip.offers() {
       // A deed's first note is its promise of help, which is tested above.
       notes = card(trip, offer).notes[if offer.choice is :act(_) { 1 } else { 0 }..]
@@ -175,9 +180,10 @@ fn price(trip: Journey, offer: Offer) -> Int {
 
 test "every card has the right price, and a road's says where it leads and why it costs that" (
   seed: u64,
+  morning: Morning,
 ) {
   set_time_limit(120s)
-  for trip in wandering.moments(seed) {
+  for trip in wandering.moments(seed, morning: morning) {
     for offer in trip.offers() {
       expect offer.seconds == price(trip, offer)
       if offer.choice is not :run | :cut(_) { continue }
@@ -190,7 +196,8 @@ test "every card has the right price, and a road's says where it leads and why i
 
       expect shown.hint == causes.join(" + ")
       after = taken(trip, offer)
-      expect after.phase == :caught or shown.label.ends_with(" to {sahara.the(after.stop)}")
+      expect after.phase == :caught
+        or shown.label.ends_with(" to {sahara.the(after.desert, after.stop)}")
     }
   }
 }
@@ -224,9 +231,12 @@ fn figures_in(words: Str) -> List<F64> {
   words.split(' ').list().filter_map(word => word.to_float())
 }
 
-test "the figures in a burden's hint are what its crumbs cost on each road home" (seed: u64) {
+test "the figures in a burden's hint are what its crumbs cost on each road home" (
+  seed: u64,
+  morning: Morning,
+) {
   set_time_limit(120s)
-  moments = wandering.moments(seed)
+  moments = wandering.moments(seed, morning: morning)
 
   // The first is for as long as she has the gifts that she has now, and the last is for no gifts.
   turning = moments[2 * 7 - 1]
@@ -277,9 +287,9 @@ test "always taking the first card with no warning gets her home" {
   expect (trip.phase, trip.load, trip.now) == (Phase.home, 11, 599)
 }
 
-test "a player who takes any card but a warned one always gets home" (seed: u64) {
+test "a player who takes any card but a warned one always gets home" (seed: u64, morning: Morning) {
   set_time_limit(120s)
-  var rng = random.new(seed), trip = Journey(sahara.whole)
+  var rng = random.new(seed), trip = Journey(sahara.on(morning))
   while not trip.is_over() {
     heeded = trip.offers().filter(offer => not warns_of_noon(trip, offer))
     expect not heeded.is_empty()
