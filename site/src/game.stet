@@ -79,9 +79,10 @@ pub fn take_up_journey() {
 
 pub fn start_over() {
   // If the latest journey is another tab's, it isn't this one's to give up.
-  given_up = trail.of(@trip)
-  @latest_trail.change(latest => if latest == given_up { latest.clear() })
-  begin(Journey(sahara.whole))
+  next = Journey(@trip.desert)
+  (given_up, fresh) = (trail.of(@trip), trail.of(next))
+  @latest_trail.change(latest => if latest == given_up { latest = copy fresh })
+  begin(next)
 }
 
 fn begin(take next: Journey) {

@@ -1,32 +1,45 @@
-// A trail is a journey written down, as the number on each card that was played.
+// A trail is a journey written down: its morning, a dash, and the number on each card that was
+// played. Morning 1's has only the numbers, as it did before there were other mornings.
 import ./places/sahara
+import ./rules/calendar { Morning }
 import ./rules/journey { Journey }
 
-// So no turn has a tenth card, whose number would take two digits.
-claim sahara.whole.fits_turns_of(9)
-
 pub fn of(trip: Journey) -> Text {
-  claim if trip.desert.fits_turns_of(9) { picks_in(result) == trip.picks() }
-
-  var trail = ""
-  for step in trip.steps { trail.add("{step.pick + 1}") }
-  trail
+  if trip.desert.morning == 1 { digits_of(trip) } else { "{trip.desert.morning}-{digits_of(trip)}" }
 }
 
-fn picks_in(trail: Str) -> List<Int> { trail.bytes.map(digit => Int(digit) - Int('1')) }
+fn digits_of(trip: Journey) -> Text {
+  claim if trip.desert.fits_turns_of(9) { picks_in(result) == trip.picks() }
+
+  var digits = ""
+  for step in trip.steps { digits.add("{step.pick + 1}") }
+  digits
+}
+
+fn picks_in(digits: Str) -> List<Int> { digits.bytes.map(digit => Int(digit) - Int('1')) }
+
+// The trail's morning and its digits.
+fn parts(trail: Str) -> (Morning, Str)? {
+  (number, some(digits)) = trail.cut('-') else return (1, trail)
+  morning = try Morning.of(try number.to_int())
+  if number == "{morning}" { (morning, digits) } else { none }
+}
 
 // This is none unless every card was really on offer.
-pub fn follow(trail: Str) -> Journey? { journey.replay(sahara.whole, picks_in(trail)) }
+pub fn follow(trail: Str) -> Journey? {
+  (morning, digits) = try parts(trail)
+  journey.replay(sahara.on(morning), picks_in(digits))
+}
 
 pub fn follow_to_end(trail: Str) -> Journey? {
   trip = try follow(trail)
   if trip.is_over() { trip } else { none }
 }
 
-// With `comes_back_the_same`, this covers every journey through the Sahara.
+// With `comes_back_the_same`, this covers every journey through the Sahara, on every morning.
 pub proof fn reads_back(trip: Journey) {
   require trip.desert.fits_turns_of(9)
-  claim identical(follow(of(trip)), journey.replayed(sahara.whole, trip.picks()))
+  claim identical(follow(of(trip)), journey.replayed(sahara.on(trip.desert.morning), trip.picks()))
 }
 
 // The journey as it was after its first few steps.

@@ -24,6 +24,13 @@ test "each stop is drawn as itself" {
   expect color_after("1111111111111", -28.0, -60.0) == "#9aa548"  // The locust's chest.
 }
 
+test "the pictures follow the morning's order" {
+  set_time_limit(120s)
+  expect color_after("3-1", 0.0, -70.0) == "#3f8fd8"            // The glass is first,
+  expect color_after("3-111", -96.0, -210.0) == "#9a5aa8"       // and then the thistle.
+  expect color_after("3-11111111111", -40.0, 0.0) == "#e9a95e"  // The dune is last.
+}
+
 test "the grub is drawn raw, roasted or burnt, by how long she was away" {
   set_time_limit(120s)
   expect color_after("{to_the_locust}11", 142.0, -2.0) == "#fdf4e0"
