@@ -20,10 +20,9 @@ h1, h2, h3 { font-family: var(--serif); color: var(--ink) }
 h1, h2, h3, p { margin: 0 }
 
 .stage { position: relative; height: clamp(260px, 100svh - 350px, 640px); overflow: hidden; background: #56aeb6 }
-.stage h1 {
-  position: absolute; top: 16px; left: 24px;
-  font-size: 1.5rem; font-weight: 600; font-style: italic;
-}
+.stage hgroup { position: absolute; top: 16px; left: 24px }
+.stage h1 { font-size: 1.5rem; font-weight: 600; font-style: italic }
+.stage hgroup p { margin: 0; font: 600 1rem var(--serif); color: var(--ink) }
 
 .table {
   display: grid; grid-template-columns: minmax(0, 1fr) minmax(340px, 32%); gap: 20px 32px;
@@ -44,6 +43,8 @@ h1, h2, h3, p { margin: 0 }
 
 @media (max-width: 640px) {
   .stage { height: 250px }
-  .stage h1 { top: 10px; left: 14px; max-width: 8em; font-size: 1.05rem; line-height: 1.15 }
+  .stage hgroup { top: 10px; left: 14px }
+  .stage h1 { max-width: 8em; font-size: 1.05rem; line-height: 1.15 }
+  .stage hgroup p { font-size: .78rem }
   .table { padding: 14px }
 }

@@ -12,6 +12,7 @@ import ./views/chart { Chart }
 import ./views/gauges { Gauges }
 import ./views/stage { Picture }
 import ./views/turn { Turn }
+import ./views/wording
 
 with afterword.Copier = afterword.BrowserCopier {}
 
@@ -60,7 +61,7 @@ view Game() {
       shot={staging.shot(game.before, game.trip, if game.is_calm { 1.0 } else { game.progress })}
       trip={game.trip}
     />
-    <h1>"There and Back by Noon"</h1>
+    <hgroup><h1>"There and Back by Noon"</h1><p>{wording.dateline(game.trip.desert)}</p></hgroup>
     <Gauges/>
   </div>
   if router.query("saga") is not none {
@@ -77,7 +78,7 @@ view Game() {
 view SharedSaga(trip: Journey) {
   <div class="stage">
     <Picture shot={plates.ending(trip)} trip={trip}/>
-    <h1>"There and Back by Noon"</h1>
+    <hgroup><h1>"There and Back by Noon"</h1></hgroup>
   </div>
   <Book trip={trip}><a class="button primary" href="?">"Lead an ant of your own"</a></Book>
 }

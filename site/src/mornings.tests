@@ -131,3 +131,60 @@ test "starting over and sending out another ant stay on the morning, in a new ta
     expect chart_rows(opened) == "Nest Thistle Skull Cairn Dune Bottle Pit Locust"
   }
 }
+
+test "the game names its morning and weather, and says what that forbids until her first card" {
+  set_time_limit(120s)
+  tab = open_game()
+  for (saved, dateline, rule, deeds) in [
+    (
+      "",
+      "Morning 1 · Fair",
+      "Fair: every deed is offered.",
+      "topple, borrow, promise and leave things for later",
+    ),
+    (
+      "2-",
+      "Morning 2 · Baked ground",
+      "Baked ground: nothing topples.",
+      "borrow, promise and leave things for later",
+    ),
+    (
+      "3-",
+      "Morning 3 · Drought",
+      "Drought: nothing can be borrowed.",
+      "topple, promise and leave things for later",
+    ),
+    (
+      "4-",
+      "Morning 4 · Ill will",
+      "Ill will: nobody takes a promise.",
+      "topple, borrow and leave things for later",
+    ),
+    (
+      "330-",
+      "Morning 330 · Crows",
+      "Crows: nothing can be left for later.",
+      "topple, borrow and promise",
+    ),
+  ] {
+    reopen(tab, saved)
+    expect tab.texts(css("[aria-live] .weather")) == [rule]
+    expect tab.has_text(css(".briefing"), "On the way out you'll {deeds}. Then")
+    play(tab, "1")
+    expect tab.texts(css(".stage hgroup p")) == [dateline] and tab.count(css(".weather")) == 0
+  }
+}
+
+test "a linked saga names its own morning, and not the reader's" {
+  tab = open_game(after: "2-1", address: "/?saga=4-121211121312111321211112")
+  expect tab.texts(css(".dateline")) == ["Morning 4 · Ill will"]
+  expect not tab.screen().contains("Morning 2")
+}
+
+test "the longest dateline keeps clear of the gauges on a phone" {
+  tab = open_game(after: "327-11111111111113")
+  tab.resize(320, 640)
+  expect tab.texts(css(".stage hgroup p")) == ["Morning 327 · Baked ground"]
+  title = tab.bounding_box(css(".stage hgroup"))
+  expect title.x + title.width <= tab.bounding_box(css(".gauges")).x
+}

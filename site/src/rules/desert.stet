@@ -1,5 +1,5 @@
 // What a desert is made of. The journey's rules hold for any desert, and places/ has the real one.
-import ./calendar { Morning }
+import ./calendar { Morning, Weather }
 
 pub type Couplet = [Text; 2]
 
@@ -78,6 +78,8 @@ pub data Desert {
   road_seconds: Seconds,   // This is the run from one stop to the next, unladen and in the shade.
   crumb_seconds: Seconds,  // Each crumb that she carries adds this to a road.
 } where places.size < 99 and burdens.size > 0
+
+pub fn Desert.weather(self) -> Weather { calendar.weather(@morning) }
 
 pub fn Desert.far_end(self) -> Stop { @places.size + 1 }
 

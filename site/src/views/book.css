@@ -1,6 +1,7 @@
 .book { max-width: 1280px; margin: 0 auto; padding: 28px 24px; animation: open 1s both }
 header { display: grid; gap: 8px; justify-items: center; margin-bottom: 28px; text-align: center }
 h2 { font-size: clamp(1.7rem, 4.5vw, 2.9rem); line-height: 1.1; outline: none }
+.dateline { font: 600 1.05rem var(--serif); color: var(--rust) }
 .summary { font: 1.15rem var(--serif); color: var(--faded) }
 
 .pages {

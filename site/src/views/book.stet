@@ -15,6 +15,7 @@ pub view Book(trip: Journey, children: view()) {
     <header>
       <p class="eyebrow">"The saga of"</p>
       <h2 tabindex="-1" autofocus>"Argenta {saga.name_earned(trip).title}"</h2>
+      <p class="dateline">{wording.dateline(trip.desert)}</p>
       <p class="summary">{summary(trip)}</p>
       children()
     </header>

@@ -9,6 +9,7 @@ aside button { justify-self: center }
 }
 .story header { flex: 1 1 230px }
 h2 { font-size: 1.85rem; line-height: 1.15 }
+.weather { margin-top: 4px; font: 1.05rem var(--serif) }
 .cause { margin-top: 4px; font-size: .82rem; color: var(--faded) }
 .omen {
   margin-right: 6px; padding: 1px 8px; border-radius: 1em; color: white;

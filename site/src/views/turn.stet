@@ -2,6 +2,7 @@
 import widgets/dialog
 import ../game
 import ../places/sahara
+import ../rules/calendar { Weather }
 import ../rules/desert { Couplet }
 import ../rules/journey { Journey, Offer }
 import ../rules/way_home
@@ -22,7 +23,7 @@ pub view Turn() {
     <div aria-live="polite"><Story trip={game.trip} key={game.trip.steps.size}/></div>
     <div class="cards" key={game.trip.steps.size}>
       for i, offer in game.trip.offers() key i { <Card offer={offer} number={i + 1}/> }
-      if game.trip.steps.is_empty() { <Briefing/> }
+      if game.trip.steps.is_empty() { <Briefing weather={game.trip.desert.weather()}/> }
     </div>
   </section>
   <aside>
@@ -46,10 +47,18 @@ action give_up() {
   }
 }
 
-view Briefing() {
+table deeds_in(weather: Weather) -> Str {
+  :fair => "topple, borrow, promise and leave things for later"
+  :baked_ground => "borrow, promise and leave things for later"
+  :drought => "topple, promise and leave things for later"
+  :ill_will => "topple, borrow and leave things for later"
+  :crows => "topple, borrow and promise"
+}
+
+view Briefing(weather: Weather) {
   <p class="briefing">
     <strong>"Find food, and be home by noon. "</strong>
-    "On the way out you'll topple, borrow, promise and leave things for later. Then you'll meet the same six places in reverse, laden, and each deed will have ripened into help or trouble. "
+    "On the way out you'll {deeds_in(weather)}. Then you'll meet the same six places in reverse, laden, and each deed will have ripened into help or trouble. "
     "The clock moves only when you choose."
   </p>
 }
@@ -59,6 +68,10 @@ view Story(trip: Journey) {
     <header>
       <p class="eyebrow">{chapter(trip)}</p>
       <h2>{sahara.name_of(trip.desert, trip.stop)}</h2>
+      if trip.steps.is_empty() {
+        weather = trip.desert.weather()
+        <p class="weather"><strong>"{weather.label}: "</strong>"{weather.effect}."</p>
+      }
       if trip.return_scene() is some(scene) {
         mark = trip.marks[trip.stop - 1]
         <p class="cause">

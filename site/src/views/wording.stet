@@ -1,6 +1,6 @@
 // What a choice's card says, and where she's said to be. Every figure is read from the rules.
 import ../places/sahara
-import ../rules/desert { Deed, Reply, Seconds, Shortcut }
+import ../rules/desert { Deed, Desert, Reply, Seconds, Shortcut }
 import ../rules/journey { Journey, Offer }
 import ../rules/sun { noon }
 import ../rules/way_home
@@ -165,3 +165,5 @@ pub fn whereabouts(trip: Journey) -> Text {
 
   "at {sahara.the(trip.desert, trip.stop)}"
 }
+
+pub fn dateline(desert: Desert) -> Text { "Morning {desert.morning} · {desert.weather().label}" }
