@@ -1,15 +1,18 @@
 // The sky, the sun, the far dunes and the sand.
 import browser
+import ../rules/calendar { Weather }
 import ./brush { Brush, mix, sand, scatter }
+import ./weather
 
 // What the camera sees, in the units of the drawings. `heat` runs from 0 at the start to 1 at noon.
 pub data Lens { camera: F64, half_width: F64, top: F64, bottom: F64, heat: F64, time: F64 }
 
-const horizon = -52.0
+pub const horizon = -52.0
 
 // The origin is on the ground, in the middle of the picture.
-pub fn paint(paints: Brush, lens: Lens) {
+pub fn paint(paints: Brush, lens: Lens, today: Weather) {
   sky(paints, lens)
+  weather.overhead(paints, lens, today)
   sun(paints, lens)
   dunes(paints, lens, "hsl(14 52% {mix(76.0, 88.0, lens.heat)}%)", depth: 0.06, height: 62.0)
   dunes(paints, lens, "hsl(24 72% {mix(70.0, 82.0, lens.heat)}%)", depth: 0.16, height: 40.0)
@@ -17,6 +20,7 @@ pub fn paint(paints: Brush, lens: Lens) {
   paints.pen.fill_style = sand
   paints.pen.fill_rect(-lens.half_width, horizon, lens.half_width * 2.0, lens.bottom - horizon)
   ripples(paints, lens)
+  weather.nearby(paints, lens, today)
 }
 
 // The color drains out of the sky as noon comes on.

@@ -10,7 +10,7 @@ fn expect_shows(plate: Shot, then: Journey) {
   expect plate.ant.facing == if then.burden is none { 1.0 } else { -1.0 }
   expect plate.ant.burden == then.burden and plate.ant.load == then.load
   expect plate.ant.gifts == Gift.all.filter(gift => then.holds(gift))
-  expect plate.blaze == 0.0
+  expect plate.blaze == 0.0 and plate.weather == then.desert.weather()
   expect plate.landmarks == then.desert.places.map(place => place.landmark)
 }
 

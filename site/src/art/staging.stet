@@ -1,5 +1,6 @@
 // Works out where everything stands in the picture, partway from one state of a journey to the
 // next.
+import ../rules/calendar { Weather }
 import ../rules/desert { Burden, Gift, Landmark, Season, Verb }
 import ../rules/journey { Journey }
 import ../rules/sun { noon }
@@ -37,6 +38,7 @@ pub data Ant {
 pub data Shot {
   camera: F64,
   seconds: F64,
+  weather: Weather,
   landmarks: List<Landmark>,
   looks: List<Look>,
   ant: Ant,
@@ -51,6 +53,7 @@ pub fn shot(before: Journey, after: Journey, progress: F64) -> Shot {
   Shot {
     camera: mix(center(before.stop), camera, ease(progress)),
     seconds,
+    weather: after.desert.weather(),
     landmarks: after.desert.places.map(place => place.landmark),
     looks: List.filled_by(after.desert.places.size, i => Look {
       ..look(shown, after, i + 1, seconds.to_int_clamped(0, noon)),

@@ -31,7 +31,7 @@ pub fn paint(canvas: HTMLCanvasElement, shot: Shot, time: F64) {
 
   paints = Brush { pen }
   pen.set_transform(scale, 0, 0, scale, width / 2.0, ground)
-  backdrop.paint(paints, lens)
+  backdrop.paint(paints, lens, shot.weather)
   stops(paints, shot, lens)
   paints.at(-shot.camera, 0.0, () => heroine(paints, shot, lens))
   pen.reset_transform()

@@ -31,6 +31,12 @@ test "the pictures follow the morning's order" {
   expect color_after("3-11111111111", -40.0, 0.0) == "#e9a95e"  // The dune is last.
 }
 
+test "each weather has a sky of its own, which comes round again" {
+  set_time_limit(120s)
+  skies = ["", "2-", "3-", "4-", "5-", "6-", "7-"].map(saved => color_after(saved, 200.0, -280.0))
+  expect Set.of(skies[..5]).size == 5 and skies[5..] == skies[..2]
+}
+
 test "the grub is drawn raw, roasted or burnt, by how long she was away" {
   set_time_limit(120s)
   expect color_after("{to_the_locust}11", 142.0, -2.0) == "#fdf4e0"

@@ -48,11 +48,11 @@ action give_up() {
 }
 
 table deeds_in(weather: Weather) -> Str {
-  :fair => "topple, borrow, promise and leave things for later"
+  :fair         => "topple, borrow, promise and leave things for later"
   :baked_ground => "borrow, promise and leave things for later"
-  :drought => "topple, promise and leave things for later"
-  :ill_will => "topple, borrow and leave things for later"
-  :crows => "topple, borrow and promise"
+  :drought      => "topple, promise and leave things for later"
+  :ill_will     => "topple, borrow and leave things for later"
+  :crows        => "topple, borrow and promise"
 }
 
 view Briefing(weather: Weather) {
