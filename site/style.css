@@ -29,6 +29,11 @@ h1, h2, h3, p { margin: 0 }
   max-width: 1360px; margin: 0 auto; padding: 20px 24px;
 }
 
+.mornings {
+  display: grid; grid-template-columns: minmax(0, 1fr); gap: 16px;
+  max-width: 760px; margin: 0 auto; padding: 0 24px 24px;
+}
+
 .eyebrow {
   font-size: .72rem; font-weight: 700; letter-spacing: .12em; text-transform: uppercase;
   color: var(--rust);
@@ -46,5 +51,5 @@ h1, h2, h3, p { margin: 0 }
   .stage hgroup { top: 10px; left: 14px }
   .stage h1 { max-width: 8em; font-size: 1.05rem; line-height: 1.15 }
   .stage hgroup p { font-size: .78rem }
-  .table { padding: 14px }
+  .table, .mornings { padding: 14px }
 }

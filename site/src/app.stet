@@ -9,6 +9,7 @@ import ./trail
 import ./views/afterword
 import ./views/book { Book }
 import ./views/chart { Chart }
+import ./views/chooser { Chooser }
 import ./views/gauges { Gauges }
 import ./views/stage { Picture }
 import ./views/turn { Turn }
@@ -69,10 +70,16 @@ view Game() {
   }
   if not game.trip.is_over() {
     <div class="table"><Turn/></div>
+    if game.trip.steps.is_empty() { <Mornings/> }
   } else if not game.is_moving {
     <Book trip={game.trip}><afterword.Buttons/></Book>
+    <Mornings/>
     <div class="table"><afterword.Names/><Chart trip={game.trip}/></div>
   }
+}
+
+view Mornings() {
+  <div class="mornings"><Chooser/></div>
 }
 
 view SharedSaga(trip: Journey) {

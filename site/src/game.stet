@@ -2,6 +2,7 @@
 import json { Json }
 import storage
 import ./places/sahara
+import ./rules/calendar { Morning }
 import ./rules/journey { Choice, Journey, Offer }
 import ./rules/saga { Name }
 import ./trail
@@ -77,13 +78,17 @@ pub fn take_up_journey() {
   if @own_trail.found is none { begin(saved_journey()) }
 }
 
-pub fn start_over() {
-  // If the latest journey is another tab's, it isn't this one's to give up.
-  next = Journey(@trip.desert)
+pub fn start_over() { start_on(@trip.desert.morning) }
+
+pub fn start_on(morning: Morning) {
+  // If the latest journey is another tab's, it isn't this one's to give up, once it has begun.
+  next = Journey(sahara.on(morning))
   (given_up, fresh) = (trail.of(@trip), trail.of(next))
-  @latest_trail.change(latest => if latest == given_up { latest = copy fresh })
+  @latest_trail.change(latest => if latest == given_up or not has_begun(latest) { latest = copy fresh })
   begin(next)
 }
+
+fn has_begun(saved: Str) -> Bool { trail.follow(saved) is some(found) and not found.steps.is_empty() }
 
 fn begin(take next: Journey) {
   choose.stop()

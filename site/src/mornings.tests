@@ -1,6 +1,6 @@
 // Journeys on other mornings than the first, as the page shows them.
 import test_tabs { BrowserTab, css }
-import ./playing { clock, nearly_home, open_game, play, reopen }
+import ./playing { clock, dateline, nearly_home, open_game, play, reopen }
 
 with test_tabs
 
@@ -135,7 +135,7 @@ test "starting over and sending out another ant stay on the morning, in a new ta
 test "the game names its morning and weather, and says what that forbids until her first card" {
   set_time_limit(120s)
   tab = open_game()
-  for (saved, dateline, rule, deeds) in [
+  for (saved, heading, rule, deeds) in [
     (
       "",
       "Morning 1 · Fair",
@@ -171,7 +171,7 @@ test "the game names its morning and weather, and says what that forbids until h
     expect tab.texts(css("[aria-live] .weather")) == [rule]
     expect tab.has_text(css(".briefing"), "On the way out you'll {deeds}. Then")
     play(tab, "1")
-    expect tab.texts(css(".stage hgroup p")) == [dateline] and tab.count(css(".weather")) == 0
+    expect dateline(tab) == heading and tab.count(css(".weather")) == 0
   }
 }
 
@@ -184,7 +184,7 @@ test "a linked saga names its own morning, and not the reader's" {
 test "the longest dateline keeps clear of the gauges on a phone" {
   tab = open_game(after: "327-11111111111113")
   tab.resize(320, 640)
-  expect tab.texts(css(".stage hgroup p")) == ["Morning 327 · Baked ground"]
+  expect dateline(tab) == "Morning 327 · Baked ground"
   title = tab.bounding_box(css(".stage hgroup"))
   expect title.x + title.width <= tab.bounding_box(css(".gauges")).x
 }

@@ -25,6 +25,8 @@ pub fn play(tab: BrowserTab, cards: Str) {
   }
 }
 
+pub fn dateline(tab: BrowserTab) -> Text { tab.texts(css(".stage hgroup p")).join("") }
+
 pub fn clock(tab: BrowserTab) -> Text { tab.texts(css(".clock strong")).join("") }
 
 // She promises at the thistle and the pit, borrows the dew and the sling, tips the cairn, and

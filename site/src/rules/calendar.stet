@@ -11,6 +11,9 @@ pub fn after(morning: Morning) -> Morning {
   morning % mornings + 1
 }
 
+// The morning whose number has been typed.
+pub fn typed(text: Str) -> Morning? { Morning.of(try text.trim().parse_digits(10)) }
+
 pub table Weather | label: Str     | forbids: Verb? | effect: Str {
   fair            | "Fair"         | none           | "every deed is offered"
   baked_ground    | "Baked ground" | :topple        | "nothing topples"

@@ -50,3 +50,13 @@ test after {
   329 => 330
   330 => 1
 }
+
+test "a morning's number reads as itself, and nothing else is a morning" {
+  for morning in 1..=330 { expect typed("{morning}") == morning }
+  expect typed(" 012 ") == 12
+  for text in [
+    "", " ", "0", "331", "2.5", "-1", "1e2", "1 2", "12x", "0x10", "18446744073709551617",
+  ] {
+    expect typed(text) is none
+  }
+}

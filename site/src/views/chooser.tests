@@ -1,0 +1,86 @@
+import test_tabs { BrowserTab, css, open_tab, role, wait }
+import ../playing { clock, dateline, nearly_home, open_game, play, reopen }
+
+with test_tabs
+
+// Each key is pressed, so that the page's own keys have their chance to hear it.
+fn enter_morning(tab: BrowserTab, keys: Str) {
+  tab.type("Morning", "")
+  for key in keys.chars { tab.press_in("Morning", "{key}") }
+  tab.press_in("Morning", "enter")
+  wait(3s)
+}
+
+test "a typed morning plays no card and survives a reload, and a bad one changes nothing" {
+  set_time_limit(120s)
+  tab = open_tab("/")
+  tab.set_frame_rate(2)
+  expect dateline(tab) == "Morning 1 · Fair"
+  enter_morning(tab, "12")
+  expect (dateline(tab), clock(tab)) == ("Morning 12 · Baked ground", "600 s")
+  expect tab.texts(css(".weather")) == ["Baked ground: nothing topples."]
+  for refused in ["0", "331", "2.5", ""] {
+    tab.reload()
+    expect tab.count(role(:alert)) == 0
+    enter_morning(tab, refused)
+    expect tab.texts(role(:alert)) == ["A morning is a whole number from 1 to 330."]
+    expect (dateline(tab), clock(tab)) == ("Morning 12 · Baked ground", "600 s")
+  }
+
+  enter_morning(tab, "330")
+  expect dateline(tab) == "Morning 330 · Crows" and tab.count(role(:alert)) == 0
+  expect tab.texts(css(".label")) == ["Run to the Camel's Skull"]
+  tab.click("Next morning")
+  expect (dateline(tab), clock(tab)) == ("Morning 1 · Fair", "600 s")
+}
+
+test "a morning can be chosen only before her first card, and under her finished saga" {
+  set_time_limit(120s)
+  tab = open_game()
+  expect tab.is_visible("Next morning")
+  play(tab, "1")
+  expect not tab.is_visible("Next morning")
+  reopen(tab, "4-121211121312111321211112")
+  enter_morning(tab, "0")
+  expect tab.texts(css(".book h2")) == ["Argenta the Empty-Worded"]
+  tab.click("Next morning")
+  expect (dateline(tab), clock(tab)) == ("Morning 5 · Crows", "600 s")
+  tab.visit("/?saga={nearly_home}1")
+  expect not tab.is_visible("Next morning")
+}
+
+test "the Enter that leaves a saga for another morning doesn't go on to take the road" {
+  tab = open_game(after: "{nearly_home}1")
+  tab.type("Morning", "11")
+  tab.key_down("enter")
+  wait(1s)
+  tab.key_repeat("enter")
+  tab.key_up("enter")
+  wait(3s)
+  expect (dateline(tab), clock(tab)) == ("Morning 11 · Fair", "600 s")
+}
+
+test "two tabs each keep their own morning over a reload" {
+  set_time_limit(120s)
+  (one, other) = (open_game(), open_game())
+  one.click("Next morning")
+  play(one, "1")
+  play(other, "131")
+  one.reload()
+  other.reload()
+  expect (dateline(one), clock(one)) == ("Morning 2 · Baked ground", "580 s")
+  expect (dateline(other), clock(other)) == ("Morning 1 · Fair", "554 s")
+}
+
+test "a new tab has the morning that was chosen last, unless another tab's ant has set out" {
+  set_time_limit(120s)
+  (one, other) = (open_game(), open_game(after: "19"))
+  enter_morning(one, "12")
+  expect dateline(open_tab("/")) == "Morning 12 · Baked ground"
+  other.click("Next morning")
+  expect dateline(open_tab("/")) == "Morning 2 · Baked ground"
+  play(other, "1")
+  one.click("Next morning")
+  latest = open_tab("/")
+  expect (dateline(latest), clock(latest)) == ("Morning 2 · Baked ground", "580 s")
+}
