@@ -39,6 +39,8 @@ h1, h2, h3, p { margin: 0 }
   color: var(--rust);
 }
 
+.centered { justify-content: center }
+
 .alert { max-width: 40rem; margin: 14px auto 0 }
 
 @media (max-width: 960px) {

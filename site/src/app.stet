@@ -4,6 +4,7 @@ import widgets/shortcuts
 import ./art/plates
 import ./art/staging
 import ./game
+import ./rules/calendar { Morning }
 import ./rules/journey { Journey }
 import ./trail
 import ./views/afterword
@@ -87,5 +88,27 @@ view SharedSaga(trip: Journey) {
     <Picture shot={plates.ending(trip)} trip={trip}/>
     <hgroup><h1>"There and Back by Noon"</h1></hgroup>
   </div>
-  <Book trip={trip}><a class="button primary" href="?">"Lead an ant of your own"</a></Book>
+  <Book trip={trip}>
+    <div class="row centered">
+      <a class="button primary" href="?">"Lead an ant of your own"</a>
+      <button on.click={try_morning(trip.desert.morning)}>"Try this morning"</button>
+    </div>
+  </Book>
+}
+
+action try_morning(morning: Morning) {
+  skip if running
+
+  if game.is_under_way() and not await dialog.confirm(
+    "Try morning {morning}?",
+    detail: "You have an ant on her way, and her saga will never be sung.",
+    accept: "Send out another ant",
+    decline: "Keep my ant",
+  ) {
+    return
+  }
+
+  game.take_up_journey()
+  game.start_on(morning)
+  router.push("?")
 }

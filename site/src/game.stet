@@ -78,6 +78,12 @@ pub fn take_up_journey() {
   if @own_trail.found is none { begin(saved_journey()) }
 }
 
+// Whether a new ant would cost this tab a journey, counting one that it has yet to take up.
+pub fn is_under_way() -> Bool {
+  in_hand = if @own_trail.found is none { saved_journey() } else { @trip }
+  not in_hand.steps.is_empty() and not in_hand.is_over()
+}
+
 pub fn start_over() { start_on(@trip.desert.morning) }
 
 pub fn start_on(morning: Morning) {

@@ -188,3 +188,42 @@ test "the longest dateline keeps clear of the gauges on a phone" {
   title = tab.bounding_box(css(".stage hgroup"))
   expect title.x + title.width <= tab.bounding_box(css(".gauges")).x
 }
+
+const friends_link = "/?saga=4-121211121312111321211112"
+
+test "trying a friend's morning asks first, if her own ant is on her way" {
+  set_time_limit(120s)
+  tab = open_game()
+  play(tab, "131")
+  tab.visit(friends_link)
+  tab.click("Try this morning")
+  tab.click("Keep my ant")
+  tab.click("Lead an ant of your own")
+  expect (dateline(tab), clock(tab)) == ("Morning 1 · Fair", "554 s")
+  tab.back()
+  tab.click("Try this morning")
+  tab.click("Send out another ant")
+  expect (dateline(tab), clock(tab)) == ("Morning 4 · Ill will", "600 s")
+  tab.reload()
+  expect (dateline(tab), clock(tab)) == ("Morning 4 · Ill will", "600 s")
+}
+
+test "it doesn't ask if her ant hasn't set out, or is done" {
+  tab = open_game(after: each("", "2-", "{nearly_home}1"), address: friends_link)
+  tab.click("Try this morning")
+  for opened in [tab, test_tabs.open_tab("/")] {
+    expect (dateline(opened), clock(opened)) == ("Morning 4 · Ill will", "600 s")
+  }
+}
+
+test "a tab that has shown only the link asks about the journey that it would take up" {
+  set_time_limit(120s)
+  (other, reading) = (open_game(), open_game(address: friends_link))
+  play(other, "1")
+  reading.click("Try this morning")
+  expect reading.is_visible("Try morning 4?")
+  reading.click("Send out another ant")
+  other.reload()
+  expect (dateline(reading), clock(reading)) == ("Morning 4 · Ill will", "600 s")
+  expect (dateline(other), clock(other)) == ("Morning 1 · Fair", "580 s")
+}
