@@ -12,6 +12,7 @@ import ./views/book { Book }
 import ./views/chart { Chart }
 import ./views/chooser { Chooser }
 import ./views/gauges { Gauges }
+import ./views/records { Records }
 import ./views/stage { Picture }
 import ./views/turn { Turn }
 import ./views/wording
@@ -73,14 +74,14 @@ view Game() {
     <div class="table"><Turn/></div>
     if game.trip.steps.is_empty() { <Mornings/> }
   } else if not game.is_moving {
-    <Book trip={game.trip}><afterword.Buttons/></Book>
+    <Book trip={game.trip}><afterword.Verdict/><afterword.Buttons/></Book>
     <Mornings/>
     <div class="table"><afterword.Names/><Chart trip={game.trip}/></div>
   }
 }
 
 view Mornings() {
-  <div class="mornings"><Chooser/></div>
+  <div class="mornings"><Chooser/><Records/></div>
 }
 
 view SharedSaga(trip: Journey) {

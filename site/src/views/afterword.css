@@ -1,3 +1,5 @@
+.verdict { font: italic 1.05rem var(--serif); color: var(--faded) }
+.new { font-weight: 700; color: var(--help) }
 .row { justify-content: center; margin-top: 6px }
 [role="status"] { font-size: .85rem; color: var(--faded) }
 label { width: min(100%, 34rem) }

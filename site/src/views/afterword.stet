@@ -17,6 +17,15 @@ pub BrowserCopier is Copier {
   }
 }
 
+pub view Verdict() {
+  if game.is_new_best {
+    <p class="verdict new">"A new best for this morning"</p>
+  } else if game.best is some(entry) {
+    crumbs = entry.crumbs.with_noun("crumb", "crumbs")
+    <p class="verdict">"The best for this morning is {crumbs} and {entry.spare} s to spare."</p>
+  }
+}
+
 pub view Buttons() {
   var notice = ""
   var uncopied: Text? = none

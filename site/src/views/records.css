@@ -1,0 +1,3 @@
+.almanac { display: grid; grid-template-columns: minmax(0, 1fr); gap: 6px }
+h3 { font-size: 1.1rem }
+.blank { font-size: .85rem; color: var(--faded) }

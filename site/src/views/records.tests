@@ -1,0 +1,98 @@
+import test_tabs { BrowserTab, css, open_tab, wait }
+import ../playing { clock, dateline, nearly_home, open_game, play, reopen }
+
+with test_tabs
+
+const eight = "2-1112121111121312221212111"
+const nine = "2-11121211121213212111222121"
+const quicker = "2-11111212111213122112111221"
+const tie = "2-12121111111212112321211121"
+
+const new_best = "A new best for this morning"
+const old_best = "The best for this morning is 9 crumbs and 49 s to spare."
+
+fn verdict(tab: BrowserTab) -> Text { tab.texts(css(".verdict")).join("") }
+
+// Plays a journey's last card, and returns what its saga says of the best.
+fn finish(tab: BrowserTab, cards: Str) -> Text {
+  reopen(tab, cards[..cards.size - 1])
+  play(tab, cards[cards.size - 1..])
+  expect tab.count(css(".book")) == 1
+  verdict(tab)
+}
+
+fn listed(tab: BrowserTab) -> List<Text> {
+  tab.texts(css(".almanac td")).chunks(5).map(cells => cells.join(", "))
+}
+
+const quicker_row = "Morning 2, Baked ground, the Slippery, 9, 49 s"
+
+test "only a better homecoming replaces an entry, whichever tab plays it" {
+  set_time_limit(120s)
+  (tab, second) = (open_game(), open_game(after: quicker[..quicker.size - 1]))
+  expect finish(tab, eight) == new_best
+  expect tab.has_text(css(".summary"), "Home with 8 crumbs and 70 s to spare.")
+  expect finish(tab, nine) == new_best
+  play(second, "1")
+  expect verdict(second) == new_best and verdict(tab) == old_best
+  expect finish(tab, tie) == old_best and finish(tab, eight) == old_best
+  expect finish(tab, "111111121111131221121") == ""
+  expect listed(tab) == [quicker_row] and listed(second) == [quicker_row]
+
+  tab.click("Morning 2")
+  expect tab.address() == "/?saga={quicker}" and tab.texts(css("h2")) == ["Argenta the Slippery"]
+  tab.click("Lead an ant of your own")
+  expect tab.texts(css(".book h2")) == ["Argenta the Sun-Taken"]
+}
+
+test "a new best is still new after a reload, but not when the same cards are played again" {
+  tab = open_game()
+  expect finish(tab, quicker) == new_best
+  tab.reload()
+  expect verdict(tab) == new_best and finish(tab, quicker) == old_best
+}
+
+test "an elegy gives its morning's best, and isn't one" {
+  tab = open_game()
+  expect finish(tab, "{nearly_home}1") == new_best
+  expect finish(tab, "111111121111131221121")
+    == "The best for this morning is 16 crumbs and 3 s to spare."
+}
+
+test "two tabs that come home together keep the better, in either order" {
+  set_time_limit(120s)
+  tabs = [nine, quicker, "{nearly_home}1"].map(cards => open_game(after: cards[..cards.size - 1]))
+  for i in each([0, 1, 2], [2, 1, 0]) { tabs[i].press("1") }
+  wait(3s)
+  expect tabs.map(tab => verdict(tab)) == [old_best, new_best, new_best]
+  for tab in tabs {
+    expect listed(tab) == ["Morning 1, Fair, the Shade of Her People, 16, 3 s", quicker_row]
+  }
+}
+
+test "a saga that's read from a link never counts, even if its morning is tried" {
+  tab = open_game(address: "/?saga=4-121211121312111321211112")
+  expect tab.count(css(".verdict")) == 0
+  tab.click("Try this morning")
+  expect tab.is_visible("Each morning's best homecoming will be written here.")
+  expect listed(tab).is_empty() and tab.stored(:local, "almanac") is none
+}
+
+test "a damaged entry is dropped, and the rest stay, in the order of their mornings" {
+  tab = open_game(after: "12-")
+  lines = ["10-1212121312131221111111111", "\{\"", "4-121211121312111321211112", "3-1", quicker]
+  tab.store(:local, "almanac", lines.join("\n"))
+  fourth = "Morning 4, Ill will, the Empty-Worded, 2, 184 s"
+  expect listed(tab) == [quicker_row, fourth, "Morning 10, Crows, the Empty-Worded, 5, 112 s"]
+  tab.click("Morning 4")
+  tab.click("Lead an ant of your own")
+  expect (dateline(tab), clock(tab)) == ("Morning 12 · Baked ground", "600 s")
+  expect finish(tab, "{nearly_home}1") == new_best and listed(tab).size == 4
+}
+
+test "when nothing can be saved, her saga is still sung" {
+  tab = open_game(after: nearly_home)
+  tab.set_storage_full(true)
+  play(tab, "1")
+  expect tab.texts(css(".book h2")) == ["Argenta the Shade of Her People"]
+}
