@@ -15,7 +15,7 @@
 }
 
 body { margin: 0; background: var(--paper) }
-main { min-height: 100svh; background: var(--paper); color: var(--ink); outline: none }
+main { min-height: 100svh; padding-bottom: 14px; background: var(--paper); color: var(--ink); outline: none }
 h1, h2, h3 { font-family: var(--serif); color: var(--ink) }
 h1, h2, h3, p { margin: 0 }
 
@@ -31,7 +31,8 @@ h1, h2, h3, p { margin: 0 }
 
 .mornings {
   display: grid; grid-template-columns: minmax(0, 1fr); gap: 16px;
-  max-width: 760px; margin: 0 auto; padding: 0 24px 24px;
+  width: min(100% - 28px, 760px); margin: 0 auto; padding: 16px 20px;
+  border: 1px solid var(--rule); border-radius: 10px; background: var(--page);
 }
 
 .eyebrow {

@@ -1,5 +1,7 @@
 import test_tabs { BrowserTab, css, open_tab, wait }
 import ../playing { clock, dateline, nearly_home, open_game, play, reopen }
+import ../trail
+import ../wandering
 
 with test_tabs
 
@@ -95,4 +97,34 @@ test "when nothing can be saved, her saga is still sung" {
   tab.set_storage_full(true)
   play(tab, "1")
   expect tab.texts(css(".book h2")) == ["Argenta the Shade of Her People"]
+}
+
+// The trail of some random homecoming.
+fn homecoming_on(morning: Int) -> Text {
+  for seed in 0..100 {
+    moments = wandering.moments(u64(seed), morning: morning)
+    if moments[moments.size - 1].phase == :home { return trail.of(moments[moments.size - 1]) }
+  }
+
+  panic("no ant got home")
+}
+
+test "a full almanac fits a phone, and its last entry opens at the top of its saga" {
+  set_time_limit(120s)
+  tab = open_game(after: "327-")
+  tab.resize(320, 640)
+  tab.store(:local, "almanac", List.filled_by(330, i => homecoming_on(330 - i)).join("\n"))
+  var mornings = tab.texts(css(".almanac a"))
+  while not tab.is_disabled("Next page") {
+    expect not tab.overflows_horizontally(css("html"))
+    tab.click("Next page")
+    mornings.extend(tab.texts(css(".almanac a")))
+  }
+
+  expect mornings == List.filled_by(330, i => "Morning {i + 1}")
+  tab.click("Morning 330")
+  wait(1s)
+  expect tab.texts(css(".dateline")) == ["Morning 330 · Crows"]
+  expect 0.0 <= tab.bounding_box(css(".book h2")).y < 600.0
+  expect not tab.overflows_horizontally(css("html"))
 }
