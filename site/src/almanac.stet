@@ -39,6 +39,11 @@ pub fn entry_for(line: Str) -> Entry? {
 pub type Almanac { pub readonly best: Map<Morning, Entry> = Map() }
   claim every morning, entry in @best { entry.morning == morning }
 
+spec fn Almanac.has_as_good_as(self, entry: Entry) -> Bool {
+  @best.get(entry.morning) is some(held)
+    and (held.crumbs > entry.crumbs or (held.crumbs == entry.crumbs and held.spare >= entry.spare))
+}
+
 // Returns whether the entry is a new best.
 pub fn Almanac.enter(edit self, entry: Entry) -> Bool {
   claim result == match (old @best).get(entry.morning) {
@@ -53,10 +58,7 @@ pub fn Almanac.enter(edit self, entry: Entry) -> Bool {
   }
 
   // No morning's record is ever lost, or made worse.
-  claim every morning, held in old @best {
-    @best.get(morning) is some(now)
-      and (now.crumbs > held.crumbs or (now.crumbs == held.crumbs and now.spare >= held.spare))
-  }
+  claim every _, held in old @best { @has_as_good_as(held) }
 
   if @best.get(entry.morning) is some(held)
       and (entry.crumbs, entry.spare) <= (held.crumbs, held.spare) {
@@ -72,6 +74,14 @@ pub fn Almanac.by_morning(self) -> List<Entry> { @best.values().sorted_by(entry 
 pub fn Almanac.text(self) -> Text { @by_morning().map(entry => entry.trail).join("\n") }
 
 pub fn read(saved: Str) -> Almanac {
+  // Whatever is on the other lines, a homecoming that's saved is kept, or else one as good is.
+  claim every line in saved.lines() {
+    if entry_for(line) is some(entry) { result.has_as_good_as(entry) }
+  }
+
+  // It has nothing that wasn't saved.
+  claim every _, entry in result.best { saved.lines().any(line => line == entry.trail) }
+
   var almanac = Almanac {}
   for line in saved.lines() {
     if entry_for(line) is some(entry) { _ = almanac.enter(entry) }

@@ -100,12 +100,13 @@ view SharedSaga(trip: Journey) {
 action try_morning(morning: Morning) {
   skip if running
 
-  if game.is_under_way() and not await dialog.confirm(
-    "Try morning {morning}?",
-    detail: "You have an ant on her way, and her saga will never be sung.",
-    accept: "Send out another ant",
-    decline: "Keep my ant",
-  ) {
+  if game.is_under_way()
+      and not await dialog.confirm(
+        "Try morning {morning}?",
+        detail: "You have an ant on her way, and her saga will never be sung.",
+        accept: "Send out another ant",
+        decline: "Keep my ant",
+      ) {
     return
   }
 

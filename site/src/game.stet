@@ -26,7 +26,8 @@ live saved_names = storage.slot("names", Earned {})
 pub live names = @saved_names.value.names.filter_map(word => Name.from_name(word))
 
 // This is kept as plain lines, since one slip in a JSON text would lose all of it.
-live saved_almanac = storage.slot<Text>("almanac", "", from_text: text => some(text), to_text: text => text)
+live saved_almanac =
+  storage.slot<Text>("almanac", "", from_text: text => some(text), to_text: text => text)
 
 pub live records = almanac.read(@saved_almanac.value)
 
@@ -119,11 +120,16 @@ pub fn start_on(morning: Morning) {
   // If the latest journey is another tab's, it isn't this one's to give up, once it has begun.
   next = Journey(sahara.on(morning))
   (given_up, fresh) = (trail.of(@trip), trail.of(next))
-  @latest_trail.change(latest => if latest == given_up or not has_begun(latest) { latest = copy fresh })
+  @latest_trail.change(latest => if latest == given_up or not has_begun(latest) {
+    latest = copy fresh
+  })
+
   begin(next)
 }
 
-fn has_begun(saved: Str) -> Bool { trail.follow(saved) is some(found) and not found.steps.is_empty() }
+fn has_begun(saved: Str) -> Bool {
+  trail.follow(saved) is some(found) and not found.steps.is_empty()
+}
 
 fn begin(take next: Journey) {
   choose.stop()

@@ -39,7 +39,14 @@ pub fn follow_to_end(trail: Str) -> Journey? {
 // With `comes_back_the_same`, this covers every journey through the Sahara, on every morning.
 pub proof fn reads_back(trip: Journey) {
   require trip.desert.fits_turns_of(9)
-  claim identical(follow(of(trip)), journey.replayed(sahara.on(trip.desert.morning), trip.picks()))
+  claim if of(trip) returns written and follow(written) returns found {
+    identical(found, journey.replayed(sahara.on(trip.desert.morning), trip.picks()))
+  }
+
+  prove every byte in digits_of(trip).bytes { byte != '-' }
+  prove parts(of(trip)) is some((morning, digits))
+    and morning == trip.desert.morning
+    and digits == digits_of(trip)
 }
 
 // The journey as it was after its first few steps.
