@@ -199,7 +199,7 @@ test "with less motion, a road is over in a moment" {
 
 test "random clicks and keys don't break the page" {
   set_time_limit(120s)
-  open_game(after: each("", to_the_locust)).run_random_steps(30)
+  open_game(after: each("", to_the_locust, "4-12121112131211132121111")).run_random_steps(30)
 }
 
 test "a reply says what it does to her load, her word and her gifts" {

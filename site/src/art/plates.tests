@@ -54,6 +54,15 @@ test "a homeward plate shows the scene that she answered, or the place without h
   }
 }
 
+test "the picture of her end has the places that she passed by as they then were" {
+  trip = trail.follow("4-121211121312111321211112") else panic("not a trail")
+
+  // The thistle's loan is 378 s old when she's home, and the date 346 s. Their verses tell of
+  // later.
+  expect ending(trip).looks[..2] == [Look { verb: :borrow }, Look { verb: :leave }]
+  expect [1, 2].map(stop => homecoming(trip, stop).looks[stop - 1].season) == [:late, :ripe]
+}
+
 test "the last plate shows her home, or where noon caught her" (seed: u64, morning: Morning) {
   set_time_limit(120s)
   moments = wandering.moments(seed, morning: morning)

@@ -130,8 +130,10 @@ test "an ant who's caught a second from the gate isn't said to be at the thistle
 test "the places that an elegy names are those between which her thread ends" {
   set_time_limit(120s)
   var counts = Set<Int>()
+  is_first_morning = each(true, false)
   for seed in 0..400 {
-    moments = wandering.moments(u64(seed))
+    moments =
+      wandering.moments(u64(seed), morning: if is_first_morning { 1 } else { seed % 330 + 1 })
     trip = moments[moments.size - 1]
     if trip.phase != :caught { continue }
     end = thread.knots(trip).last()?.stop else panic("a thread has an end")

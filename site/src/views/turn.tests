@@ -99,10 +99,11 @@ fn play_as_promised(tab: BrowserTab, number: Int) {
 data Seen { omen: Text, age: Int, verse: Text }
 
 test "a journey goes as its cards said, and its saga sings what the page showed" {
-  set_time_limit(180s)
-  var rng = random.new(each(u64(1), 2, 3, 4))
+  set_time_limit(360s)
+  (seed, morning) = each((1, 1), (2, 1), (3, 1), (4, 1), (5, 2), (6, 3), (7, 4), (8, 10))
+  var rng = random.new(u64(seed))
   var outward = Map<Text, Text>(), homeward = Map<Text, Seen>()
-  tab = open_game()
+  tab = open_game(after: "{morning}-")
   while tab.count(css(".choice")) > 0 {
     (place, verse, omen) = (text(tab, "h2"), text(tab, ".story .verse span"), text(tab, ".omen"))
     cause = text(tab, ".cause span")
