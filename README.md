@@ -69,7 +69,7 @@ the places, and when each deed is help. Point at a card, or Tab to it, to previe
   spare, and in a tie the older. A journey is entered as she reaches the nest, whichever tab plays it, so
   elegies, linked sagas and journeys that ended before there was an almanac never count. A damaged entry
   is dropped, and the rest stay. Her saga says "A new best for this morning" in the tab that played it,
-  until that's beaten, and otherwise gives the best if there is one.
+  until that's beaten, and otherwise gives the best if there is one. The table has 25 entries to a page.
 - Every rule under Playing holds on every morning, and a new ant can always get home.
 
 ## The rules, and how they're checked
@@ -94,7 +94,7 @@ These are **proved**, for every journey through any desert (site/src/rules):
   The rules can't panic or loop forever in listing the offers or taking one.
 - **The warnings** (site/src/views/wording.stet). A card has one of the two warnings just when no run of
   choices after it ends at the nest by noon. So while she can get home, some card has neither, and a
-  player who takes only those gets there. That a new journey can get home is only tested.
+  player who takes only those gets there. That a new journey can get home is only tested, on all 330.
 - **Enter** (site/src/views/enter.stet). The card that's chosen for Enter never loses an ant who could
   still get home. It's the usual one, unless that leaves no way home and another card leaves one. Which
   card is the usual one, and that the page gives the focus to the chosen card alone, are only tested.
@@ -110,50 +110,62 @@ These are **proved**, for every journey through any desert (site/src/rules):
 - **The chart's bands** cover each second from a deed until just before noon, with the omen that she'd
   meet then. The second of noon itself has no band.
 
-These are proved for the Sahara, the desert that the page plays in (site/src/trail.stet):
+These are proved for every morning of the Sahara, the desert that the page plays in:
 
-- **The digits.** No turn has more than nine cards, and every journey comes back the same from its
-  digits. That's proved as an induction: it's true of a new journey, and every choice keeps it true. That
-  the Sahara stays as it is, so that old digits keep their meaning, is only tested.
+- **The digits** (site/src/trail.stet). No turn has more than nine cards, and every journey comes back
+  the same, on the same morning, from what's written for its link or its save. That's proved as an
+  induction: it's true of a new journey, and every choice keeps it true. That the mornings stay as they
+  are, so that old digits keep their meaning, and that other forms of link are refused, are only tested.
+- **The almanac** (site/src/almanac.stet). An entry's trail is a homecoming of its morning, with that
+  journey's name, crumbs and seconds. A homecoming is entered just when its morning has no entry or a
+  worse one, and no other morning's entry changes. Reading the saved lines gives only homecomings that
+  are among them, and the best of each morning's, whatever else they hold. Writing them out, and that
+  the page enters only her own journeys, are only tested.
 
 The proofs stop at the values that the rules hand to the page. Apart from the offers and taking one,
 they say what a call gives if it returns, and not that it can't panic.
 
 These are **only tested**:
 
-- Each card's price and notes, against what happens when it's played, over thousands of random journeys.
-  That includes what the gifts do, the figures in its hint, and the warning that she'll be too poor to
-  keep her word. Each deed's "Help if she's back…" is tried at every second.
+- Each of the 330 mornings' order, seasons, shortcuts and deeds, against the rules above, and that
+  morning 1 is the desert as it was. Which words count on the order was found by reading them.
+- Each card's price and notes, against what happens when it's played, over thousands of random journeys,
+  on random mornings. That includes what the gifts do, the figures in its hint, and the warning that
+  she'll be too poor to keep her word. Each deed's "Help if she's back…" is tried at every second of
+  every morning.
 - That the page shows what the rules say: the cards, "No way home is left", the clock, the load, the
-  chart, and the saga's verses, side by side. Four random journeys are played through on the page, and
-  chosen ones arrive a second either side of a season's turn and of noon. Her thread and "the roads home"
-  have a few examples.
+  chart, and the saga's verses, side by side. Eight random journeys, in all five weathers, are played
+  through on the page, and chosen ones arrive a second either side of a season's turn and of noon. Her
+  thread and "the roads home" have a few examples.
 - That each of the saga's pictures is of the right place and moment. What's handed to the painter is
   tested over random journeys, and the landmarks and suns are read from the pixels of one saga. Each
   unmet deed's picture is held to the look that was matched to its verse by eye, and four are read from
-  their pixels. Most of the drawing was only checked by eye.
-- That no card on any of the 729 ways out has a warning, nor any burden, that all 54 return scenes and
-  all ten names can be reached, and that each name's hint is true. Over random journeys, that a wait
-  leaves a way home, and that an elegy says where noon caught her.
-- The browser's storage, up to three tabs at once, shared links, the keys, and that a second press can't
-  take a choice whose cost is unread.
+  their pixels, as is each weather's sky. Most of the drawing was only checked by eye.
+- On morning 1, that no card on any of the 729 ways out has a warning, nor any burden, that all 54 return
+  scenes and all ten names can be reached, and, over random journeys, that a wait leaves a way home.
+- That each name's hint is true, and, over random journeys, that an elegy says where noon caught her.
+- The browser's storage, up to three tabs at once, shared links, choosing a morning, the almanac's table,
+  the keys, and that a second press can't take a choice whose cost is unread. A browser has no lock on its
+  storage, so of two tabs that come home within a few milliseconds, one's entry could be lost.
 - That a held Enter plays nothing more. The page cancels each repeat, and Stet would drop its click
   anyway, so a page test can't tell whether the page does. test/held_enter.py asks Chromium itself.
 
-A saved journey or a link is **checked at run time**, by playing its digits through the rules. It's
-dropped if one of them isn't a card on offer.
+A saved journey, a link or an almanac's entry is **checked at run time**, by playing its digits through
+the rules. It's dropped if one of them isn't a card on offer.
 
 ## The code
 
 | In site/src | |
 |-|-|
-| rules/ | The sun, the journey, the search for a way home, the saga and the chart's figures, with no vars or views |
-| places/ | The desert itself: each place's deeds, scenes and verses |
+| rules/ | The sun, the calendar of mornings, the journey, the search for a way home, the saga and the chart's figures, with no vars or views |
+| places/ | The desert itself: each place's deeds, scenes and verses, and how a morning lays them out |
 | art/ | The canvas. staging.stet decides where things stand, and the rest paint them |
-| views/ | The cards, the gauges, the chart and the book |
+| views/ | The cards, the gauges, the chart, the book, the choice of a morning and the almanac's table |
 | game.stet, trail.stet | The page's state, and a journey written as digits for saving and sharing |
+| almanac.stet | The best homecoming of each morning |
 
-Of Stet's parts it uses the look, dialog and shortcuts. The facing verses aren't an extra/data_table,
-since they're a poem, with nothing to sort or filter. A card's notes are printed on it and not in
-tooltips, so that they can be read on a touch screen before choosing. The one notice, that a link was
-copied, isn't a toast, because it has to stay beside a link that's to be copied by hand.
+Of Stet's parts it uses the look, dialog, shortcuts and, for the almanac, extra/data_table. The facing
+verses aren't such a table, since they're a poem, with nothing to sort or filter. A card's notes are
+printed on it and not in tooltips, so that they can be read on a touch screen before choosing. The
+notices aren't toasts, because each has to stay beside its field: a link that's to be copied by hand, or
+a morning that was refused.
