@@ -22,6 +22,11 @@ the places, and when each deed is help. Point at a card, or Tab to it, to previe
 
 - There are 600 seconds. They pass only when you choose, so reading is free. Home at exactly noon
   counts. If noon comes partway through a choice, nothing comes of it, and the saga is an elegy.
+- At a place, out or home, and at the locust, the cards are laid out cheapest first, by the seconds
+  printed on them and nothing else. A wait is sorted with the rest. Cards that cost the same keep the
+  order that they're written in, with a wait after the others. Between places the road comes first, then
+  any shortcuts, then dropping a crumb. The cards are numbered from 1 as they lie, and Tab and a screen
+  reader meet them in that order.
 - A card leaves a way home if some run of cards after it ends at the nest by noon. One that doesn't
   says "No way home after this" in red, ahead of its other notes. If noon comes during it, its only note
   is "Noon will catch her". It's still on offer, and she can play on to her elegy. If no card leaves a
@@ -41,6 +46,8 @@ the places, and when each deed is help. Point at a card, or Tab to it, to previe
   ant" discards the saga without asking, and closing a tab loses its journey if another tab's has moved
   since.
 - The Sahara won't be retuned. Links and saves keep their meaning for good, so they carry no version.
+  Their digits count each turn's choices in the order that they're written in, before any sorting, so at
+  a place a digit needn't be the number on the card.
 
 ## The mornings
 
@@ -54,7 +61,7 @@ the places, and when each deed is help. Point at a card, or Tab to it, to previe
   the nest. Two from one stop are offered in the order that she learned them.
 - **The weather** goes round in fives: Fair, Baked ground (nothing topples), Drought (nothing can be
   borrowed), Ill will (nobody takes a promise) and Crows (nothing can be left for later). The other
-  cards keep their order, and are numbered from 1. Each weather has its own look in the pictures.
+  cards are laid out as usual, and numbered from 1. Each weather has its own look in the pictures.
 - **The words.** A few of morning 1's hints and verses tell of where a place lies or how long a deed
   takes. The other mornings have words for those that are true in any order.
 - **Choosing.** A first visit is morning 1. Before her first card, and under her finished saga, type a
