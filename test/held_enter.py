@@ -75,8 +75,8 @@ def hold_enter(tab):
     tab.value("repeats = []; addEventListener('keydown', e => e.repeat && repeats.push(e), true)")
     tab.key_down("Enter")
     tab.expect_turn("580 s", None)
-    tab.key_down("1")
-    tab.key_up("1")
+    tab.key_down("3")
+    tab.key_up("3")
     tab.expect_turn("556 s", "Road")
     for _ in range(3):
         tab.key_down("Enter", is_repeat=True)

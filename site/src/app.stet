@@ -20,10 +20,10 @@ import ./views/wording
 with afterword.Copier = afterword.BrowserCopier {}
 
 // Each card has the number key that's printed on it.
-live commands = List.filled_by(game.trip.offers().size, pick => shortcuts.Command {
-  id: pick,
-  label: "Choice {pick + 1}",
-  keys: "{pick + 1}",
+live commands = List.filled_by(game.cards.size, position => shortcuts.Command {
+  id: position,
+  label: "Choice {position + 1}",
+  keys: "{position + 1}",
 })
 
 var listener = shortcuts.Listener()
@@ -35,8 +35,8 @@ fn press(event: KeyEvent) {
     return
   }
 
-  pick = @listener.press(event, @commands) else return
-  game.choose(game.trip.offers()[pick])
+  position = @listener.press(event, @commands) else return
+  game.choose(game.cards[position])
 }
 
 // A link can carry someone else's finished saga. Reading it leaves this browser's own game alone.

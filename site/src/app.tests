@@ -1,5 +1,5 @@
 import test_tabs { BrowserTab, css, open_tab, wait }
-import ./playing { clock, nearly_home, open_game, play, reopen, to_the_locust }
+import ./playing { clock, nearly_home, open_game, play, play_last_of, reopen, to_the_locust }
 
 with test_tabs
 
@@ -8,12 +8,12 @@ test "a card shows its cost, and the clock loses just that much" {
   expect clock(tab) == "600 s" and tab.texts(css(".cost")) == ["20 s"]
   play(tab, "1")
   expect clock(tab) == "580 s" and tab.texts(css("h2")) == ["The Thistle"]
-  expect tab.texts(css(".cost")) == ["24 s", "18 s", "6 s"]
+  expect tab.texts(css(".cost")) == ["6 s", "18 s", "24 s"]
   expect tab.texts(css(".note")) == [
-    "Help if she's back 420–529 s later",
+    "Help if she's back up to 504 s later",
     "Help if she's back 410–499 s later",
     "No glare on any road",
-    "Help if she's back up to 504 s later",
+    "Help if she's back 420–529 s later",
   ]
   play(tab, "2")
   expect clock(tab) == "562 s"
@@ -78,7 +78,7 @@ fn is_shaded(tab: BrowserTab, x: F64, y: F64) -> Bool {
 
 test "a reload carries on from the same turn, even while she's moving" {
   tab = open_game()
-  play(tab, "13")
+  play(tab, "11")
   tab.click(css(".choice"))
   tab.reload()
   expect clock(tab) == "554 s" and tab.texts(css("h2")) == ["The Antlion's Pit"]
@@ -91,7 +91,7 @@ test "a saved trail that breaks the rules is dropped" {
 test "she goes on when nothing can be saved" {
   tab = open_game()
   tab.set_storage_full(true)
-  play(tab, "13")
+  play(tab, "11")
   expect clock(tab) == "574 s"
 }
 
@@ -99,7 +99,7 @@ test "with nothing saved, going back to a friend's saga doesn't lose her own jou
   tab = open_game(address: "/?saga={nearly_home}1")
   tab.set_storage_full(true)
   tab.click("Lead an ant of your own")
-  play(tab, "13")
+  play(tab, "11")
   tab.back()
   tab.forward()
   expect clock(tab) == "574 s"
@@ -131,7 +131,7 @@ test "the chart shows her thread, and when each deed is help" {
 test "a card under the pointer is previewed on the chart, and costs nothing" {
   tab = open_game(after: "1")
   expect tab.count(css(".preview")) == 0
-  tab.hover(css(".choice:nth-child(1)"))
+  tab.hover(css(".choice:nth-child(3)"))
   expect tab.attribute(css(".preview rect.help"), "x") == "464" and clock(tab) == "580 s"
   tab.hover(css("h2"))
   expect tab.count(css(".preview")) == 0
@@ -218,15 +218,15 @@ test "waiting lets a deed ripen, and changes the scene" {
   tab = open_game(after: "{to_the_locust}11")
   expect tab.texts(css(".omen")) == ["trouble"]
   expect tab.texts(css("[data-kind=Wait] .cost")) == ["16 s"]
-  play(tab, "3")
+  play(tab, "2")
   expect tab.texts(css(".omen")) == ["help"] and tab.is_visible("Take the roast")
 }
 
 test "two tabs each play their own journey, and a reload brings back each one's own" {
   one = open_game(after: "1")
   other = open_game(after: "1")
-  one.press("1")
-  other.press("3")
+  one.press("3")
+  other.press("1")
   wait(3s)
   expect (clock(one), clock(other)) == ("556 s", "574 s")
   play(one, "1")
@@ -238,7 +238,7 @@ test "two tabs each play their own journey, and a reload brings back each one's 
 test "sending out another ant in one tab doesn't lose the journey in another" {
   finished = open_game(after: "{nearly_home}1")
   other = open_game(after: "1")
-  play(other, "3")
+  play(other, "1")
   finished.click("Send out another ant")
   other.reload()
   expect clock(other) == "574 s" and clock(open_tab("/")) == "574 s"
@@ -247,7 +247,7 @@ test "sending out another ant in one tab doesn't lose the journey in another" {
 test "a tab that was left on a friend's saga goes on from where her ant is now" {
   other = open_game(after: "1")
   reading = open_game(after: "1", address: "/?saga={nearly_home}1")
-  play(other, "3")
+  play(other, "1")
   reading.click("Lead an ant of your own")
   expect clock(reading) == "574 s"
 }
@@ -282,7 +282,7 @@ test "Enter takes the road, and does nothing where there's a deed to choose" {
 
 test "a card that's reached by Tab is previewed on the chart too" {
   tab = open_game(after: "1")
-  tab.press("tab")
+  for _ in 0..3 { tab.press("tab") }
   expect tab.attribute(css(".preview rect.help"), "x") == "464"
 }
 
@@ -300,7 +300,7 @@ fn press_keys(tab: BrowserTab, keys: [Str]) {
 fn open_turn(cards: Str, is_just_played: Bool) -> BrowserTab {
   if not is_just_played { return open_game(after: cards) }
   tab = open_game(after: cards[..cards.size - 1])
-  play(tab, cards[cards.size - 1..])
+  play_last_of(tab, cards)
   tab
 }
 
@@ -365,7 +365,7 @@ test "a held Enter doesn't play a card whose cost is unread" {
   tab.key_down("enter")
   wait(3s)
   expect tab.texts(css("h2")) == ["The Thistle"]
-  press_keys(tab, ["1"])
+  press_keys(tab, ["3"])
   expect clock(tab) == "556 s" and tab.is_focused(css("[data-kind=Road]"))
   for _ in 0..3 {
     tab.key_repeat("enter")

@@ -5,6 +5,7 @@ import ./almanac
 import ./places/sahara
 import ./rules/calendar { Morning }
 import ./rules/journey { Choice, Journey, Offer }
+import ./rules/layout
 import ./rules/saga { Name }
 import ./trail
 
@@ -39,6 +40,9 @@ pub live best = @records.best.get(@trip.desert.morning)
 pub live is_new_best = @new_best.value == trail.of(@trip) and @best?.trail == @new_best.value
 
 pub var trip = saved_journey()
+
+// This turn's cards as they lie. The page and the number keys both go by this list.
+pub live cards = layout.cards(@trip)
 
 // The journey as it was before the latest choice, and how much of that choice has been acted out.
 pub var before = trail.rewind(@trip, @trip.steps.size - 1)

@@ -16,9 +16,9 @@ test "a morning has its own order, its own seasons, and only the deeds that its 
   reopen(tab, "2-1111111")
   expect clock(tab) == "496 s" and tab.texts(css("h2")) == ["The Thistle"]
   expect tab.texts(css(".label"))
-    == ["Borrow its last seed for a parasol", "Promise a lost sister you'll lead her home"]
+    == ["Promise a lost sister you'll lead her home", "Borrow its last seed for a parasol"]
   expect tab.texts(css(".good-note"))
-    == ["Help if she's back 200–289 s later", "Help if she's back up to 294 s later"]
+    == ["Help if she's back up to 294 s later", "Help if she's back 200–289 s later"]
   reopen(tab, "330-")
   expect chart_rows(tab) == "Nest Skull Pit Bottle Cairn Dune Thistle Locust"
 }
@@ -26,14 +26,14 @@ test "a morning has its own order, its own seasons, and only the deeds that its 
 test "a grub that's five stops nearer the nest is done 350 s later, to the second" {
   tab = open_game(after: "3-1")
   expect chart_rows(tab) == "Nest Bottle Thistle Pit Skull Cairn Dune Locust"
-  expect tab.texts(css(".hint"))[1] == "The glass will roast it, given time. Don't overdo it."
+  expect tab.texts(css(".hint"))[0] == "The glass will roast it, given time. Don't overdo it."
   reopen(tab, "3-1212121111121212222111121")
   expect clock(tab) == "157 s" and tab.texts(css(".omen")) == ["help"]
   expect tab.texts(css(".cause span")) == ["415 s ago: Put a grub under the burning spot"]
   reopen(tab, "3-121212121212111223121122111")
   expect clock(tab) == "158 s" and tab.texts(css(".omen")) == ["trouble"]
   expect tab.texts(css(".cause span")) == ["414 s ago: Put a grub under the burning spot"]
-  expect tab.texts(css(".kind"))[2] == "3 Wait" and tab.texts(css(".cost"))[2] == "1 s"
+  expect tab.texts(css(".kind"))[0] == "1 Wait" and tab.texts(css(".cost"))[0] == "1 s"
 }
 
 test "two shortcuts from one stop are offered in the order that she learned them" {
@@ -194,7 +194,7 @@ const friends_link = "/?saga=4-121211121312111321211112"
 test "trying a friend's morning asks first, if her own ant is on her way" {
   set_time_limit(120s)
   tab = open_game()
-  play(tab, "131")
+  play(tab, "111")
   tab.visit(friends_link)
   tab.click("Try this morning")
   tab.click("Keep my ant")

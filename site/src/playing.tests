@@ -1,8 +1,10 @@
 // What the page tests share.
 import test_tabs { BrowserTab, css, open_blank_tab, wait }
+import ./rules/layout
+import ./trail
 
 // Few frames are drawn, so that a whole journey is quick to play.
-// The game opens as if the cards in `after` had been played on an earlier visit.
+// The game opens as if the trail in `after` had been saved on an earlier visit.
 pub fn open_game(after: Str = "", address: Str = "/") -> BrowserTab {
   tab = open_blank_tab()
   tab.store(:local, "trail", "\"{after}\"")
@@ -11,18 +13,27 @@ pub fn open_game(after: Str = "", address: Str = "/") -> BrowserTab {
   tab
 }
 
-// Reloads the game as if this tab had played the cards in `after`.
+// Reloads the game as if this tab had saved the trail in `after`.
 pub fn reopen(tab: BrowserTab, after: Str) {
   tab.store(:tab, "own_trail", "\"{after}\"")
   tab.reload()
 }
 
-// Each digit is the number on a card.
+// Each digit is the number on a card, which needn't be its digit in a trail.
 pub fn play(tab: BrowserTab, cards: Str) {
   for number in cards.chars {
     tab.click(css(".choice:nth-child({number})"))
     wait(3s)
   }
+}
+
+// Plays the card that makes a trail's last choice, wherever it lies.
+pub fn play_last_of(tab: BrowserTab, saved: Str) {
+  trip = trail.follow(saved) else panic("a choice wasn't on offer")
+  last = trip.steps.size - 1
+  cards = layout.cards(trail.rewind(trip, last))
+  position = cards.find(trip.steps[last].offer) else panic("a card was lost")
+  play(tab, "{position + 1}")
 }
 
 pub fn dateline(tab: BrowserTab) -> Text { tab.texts(css(".stage hgroup p")).join("") }

@@ -1,5 +1,6 @@
-// A trail is a journey written down: its morning, a dash, and the number on each card that was
-// played. Morning 1's has only the numbers, as it did before there were other mornings.
+// A trail is a journey written down: its morning, a dash, and a digit for each choice. That counts
+// from 1 among the turn's offers, and needn't be the number on the card, since a place's are
+// sorted. Morning 1's has only the digits, as it did before there were other mornings.
 import ./places/sahara
 import ./rules/calendar { Morning }
 import ./rules/journey { Journey }

@@ -16,7 +16,7 @@ test "a journey comes back the same from its digits, at every turn" (seed: u64, 
   expect follow_to_end(of(whole)) == whole
 }
 
-test "only the number of a card that's on offer can come next in a trail" (
+test "only the digit of a choice that's on offer can come next in a trail" (
   seed: u64,
   morning: Morning,
   turn: u8,
@@ -32,7 +32,7 @@ test "only the number of a card that's on offer can come next in a trail" (
   }
 }
 
-// Digits carry no version, so saved journeys and shared links depend on the order of the cards and
+// Digits carry no version, so saved journeys and shared links depend on the order of the offers and
 // on every figure in the desert. If this fails, some of them now tell another story or none. They
 // keep their meaning for good, so undo the change and leave the sum alone.
 test "digits that have been saved or shared still mean the same journey" {

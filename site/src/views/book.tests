@@ -73,7 +73,8 @@ test "a reply that noon cuts short isn't sung, and doesn't keep her word" {
   // At 587 s she begins to settle with the thistle, which would take 44 s.
   tab = open_game(after: "131312111113131111331221212222221")
   scene = tab.texts(css(".story .verse span"))
-  play(tab, "2")
+  expect tab.texts(css(".cost"))[2] == "44 s"
+  play(tab, "3")
   expect scene.size == 2 and tab.texts(css(".spread:nth-of-type(2) .back .verse span")) == scene
   expect tab.texts(css(".back .rubric"))[0] == "Trouble · word broken"
 }

@@ -65,7 +65,7 @@ test "two tabs each keep their own morning over a reload" {
   (one, other) = (open_game(), open_game())
   one.click("Next morning")
   play(one, "1")
-  play(other, "131")
+  play(other, "111")
   one.reload()
   other.reload()
   expect (dateline(one), clock(one)) == ("Morning 2 · Baked ground", "580 s")

@@ -1,6 +1,6 @@
 // Enter is pressed on the page, and what it plays is held to the slow model.
 import test_tabs { wait }
-import ../playing { clock, open_game, play, reopen }
+import ../playing { clock, open_game, play_last_of, reopen }
 import ../trail
 import ../wandering
 
@@ -34,7 +34,7 @@ test "Enter plays its usual card unless another would save her, after a choice o
       cards = trail.of(trip)
       saved = if is_just_played { cards.size - 1 } else { cards.size }
       reopen(tab, cards[..saved])
-      play(tab, cards[saved..])
+      if is_just_played { play_last_of(tab, cards) }
       tab.press("enter")
       wait(3s)
       expect clock(tab) == "{left} s"

@@ -1,5 +1,5 @@
 import test_tabs { BrowserTab, css, open_tab, wait }
-import ../playing { clock, dateline, nearly_home, open_game, play, reopen }
+import ../playing { clock, dateline, nearly_home, open_game, play, play_last_of, reopen }
 import ../trail
 import ../wandering
 
@@ -18,7 +18,7 @@ fn verdict(tab: BrowserTab) -> Text { tab.texts(css(".verdict")).join("") }
 // Plays a journey's last card, and returns what its saga says of the best.
 fn finish(tab: BrowserTab, cards: Str) -> Text {
   reopen(tab, cards[..cards.size - 1])
-  play(tab, cards[cards.size - 1..])
+  play_last_of(tab, cards)
   expect tab.count(css(".book")) == 1
   verdict(tab)
 }

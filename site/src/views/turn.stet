@@ -22,7 +22,7 @@ pub view Turn() {
   <section class="turn" tabindex="-1" aria-label="This turn">
     <div aria-live="polite"><Story trip={game.trip} key={game.trip.steps.size}/></div>
     <div class="cards" key={game.trip.steps.size}>
-      for i, offer in game.trip.offers() key i { <Card offer={offer} number={i + 1}/> }
+      for i, offer in game.cards key i { <Card offer={offer} number={i + 1}/> }
       if game.trip.steps.is_empty() { <Briefing weather={game.trip.desert.weather()}/> }
     </div>
   </section>
