@@ -95,6 +95,10 @@ These are **proved**, for every journey through any desert (site/src/rules):
 - **The costs.** A choice is accepted just when it's on offer at that cost, and the clock then moves by
   exactly that much. A refused choice changes nothing. She's caught just when the clock passes noon,
   and then nothing comes of the choice. How a cost is worked out is only tested.
+- **The cards' order** (site/src/rules/layout.stet). The cards are the offers, with none added or lost,
+  and each is accepted at its cost. At a place or the locust none costs less than the one before it, and
+  those that cost the same keep the offers' order. Between places they all keep it. The offers' own
+  order, and that the page shows, numbers and plays the cards by this list, are only tested.
 - **No dead ends.** Until the journey is over there's always a choice, and none is free, though it may
   be too late for any to get her home. A wait ends in a scene whose omen is help, and never after noon.
   She may be too poor for that scene's best reply. On the way home she always has at least one crumb.
@@ -144,6 +148,8 @@ These are **only tested**:
   chart, and the saga's verses, side by side. Eight random journeys, in all five weathers, are played
   through on the page, and chosen ones arrive a second either side of a season's turn and of noon. Her
   thread and "the roads home" have a few examples.
+- That the page lays out the cards in their order, and that a number key, a click, Tab and the preview go
+  by it. These have chosen examples, with waits, ties and a warning among them.
 - That each of the saga's pictures is of the right place and moment. What's handed to the painter is
   tested over random journeys, and the landmarks and suns are read from the pixels of one saga. Each
   unmet deed's picture is held to the look that was matched to its verse by eye, and four are read from
@@ -158,13 +164,13 @@ These are **only tested**:
   anyway, so a page test can't tell whether the page does. test/held_enter.py asks Chromium itself.
 
 A saved journey, a link or an almanac's entry is **checked at run time**, by playing its digits through
-the rules. It's dropped if one of them isn't a card on offer.
+the rules. It's dropped if one of them isn't a choice on offer.
 
 ## The code
 
 | In site/src | |
 |-|-|
-| rules/ | The sun, the calendar of mornings, the journey, the search for a way home, the saga and the chart's figures, with no vars or views |
+| rules/ | The sun, the calendar of mornings, the journey, the order of the cards, the search for a way home, the saga and the chart's figures, with no vars or views |
 | places/ | The desert itself: each place's deeds, scenes and verses, and how a morning lays them out |
 | art/ | The canvas. staging.stet decides where things stand, and the rest paint them |
 | views/ | The cards, the gauges, the chart, the book, the choice of a morning and the almanac's table |
