@@ -81,60 +81,65 @@ the places, and when each deed is help. Point at a card, or Tab to it, to previe
 
 ## The rules, and how they're checked
 
+The proofs are about the rules, and stop where the page takes over. **What the page shows, which card a
+key or a click plays, and what it saves and reads back are only tested.** REVIEWS.md has an open bug
+there: the browser's Back button can lose the journey in hand.
+
 These are **proved**, for every journey through any desert (site/src/rules):
 
-- **The order.** She turns back only after doing a deed at every place. From there each stop is the
-  one before the last, unless you choose a shortcut that starts where she is and that one of her own
-  deeds revealed. She never comes to a place twice on the way home.
+- **The route.** She turns back only after doing a deed at every place. She then meets the places in
+  reverse order, unless you choose a shortcut that starts where she is and that one of her own deeds
+  revealed. She never comes to a place twice on the way home.
 - **The scenes.** A return scene is the early, ripe or late scene of the deed that she did at that
-  place, by the seconds since she finished it. That record is never changed.
-- **The offers.** She's offered all of these, each in its turn, and nothing else: every deed of the
-  place, every burden, every reply that leaves her a crumb, the plain road, every known shortcut from
-  here, dropping any crumb but her last, and a wait until the next season if that's help and the shade
-  will last. How long the shade lasts is only tested.
+  place, by the seconds since she finished it. Nothing changes a deed, or its time, afterward.
+- **The choices.** She's offered all of these, each in its turn, and nothing else: every deed of the
+  place, every burden, every reply to a scene that leaves her a crumb, the plain road, every known
+  shortcut from here, dropping any crumb but her last, and a wait until the next season if that's help
+  and the shade will last. How long the shade lasts is only tested.
 - **The costs.** A choice is accepted just when it's on offer at that cost, and the clock then moves by
   exactly that much. A refused choice changes nothing. She's caught just when the clock passes noon,
-  and then nothing comes of the choice. How a cost is worked out is only tested.
-- **The cards' order** (site/src/rules/layout.stet). The cards are the offers, with none added or lost,
-  and each is accepted at its cost. At a place or the locust none costs less than the one before it, and
-  those that cost the same keep the offers' order. Between places they all keep it. The offers' own
-  order, and that the page shows, numbers and plays the cards by this list, are only tested.
+  and then nothing comes of the choice. How a cost is worked out, and so what a borrowed thing does for
+  her, is only tested.
+- **The cards' order** (site/src/rules/layout.stet). At a place or the locust, no card costs less than
+  the one before it. Sorting adds no card, loses none and changes no cost. It never swaps cards that cost
+  the same, and moves none between places. Their order before sorting, such as that the road comes
+  first, is only tested.
 - **No dead ends.** Until the journey is over there's always a choice, and none is free, though it may
-  be too late for any to get her home. A wait ends in a scene whose omen is help, and never after noon.
-  She may be too poor for that scene's best reply. On the way home she always has at least one crumb.
-  The rules can't panic or loop forever in listing the offers or taking one.
-- **The warnings** (site/src/views/wording.stet). A card has one of the two warnings just when no run of
-  choices after it ends at the nest by noon. So while she can get home, some card has neither, and a
-  player who takes only those gets there. That a new journey can get home is only tested, on all 330.
-- **Enter** (site/src/views/enter.stet). The card that's chosen for Enter never loses an ant who could
-  still get home. It's the usual one, unless that leaves no way home and another card leaves one. Which
-  card is the usual one, and that the page gives the focus to the chosen card alone, are only tested.
+  be too late for any to get her home. A wait ends in a scene of help, and never after noon, though she
+  may be too poor for that scene's best reply. On the way home she always has at least one crumb.
+- **The warnings** (site/src/views/wording.stet). A card says "No way home after this" or "Noon will
+  catch her" just when no run of choices after it ends at the nest by noon. So while she can get home,
+  some card says neither, and a player who takes only those gets there. That a new ant can get home is
+  only tested, on all 330 mornings.
+- **Enter** (site/src/views/enter.stet). The card that's picked for Enter never loses an ant who could
+  still get home. Enter gets its usual card, or none if that leaves no way home and another card leaves
+  one. That the usual card is the road, or another drop, is only tested.
 - **Her load** is what she has lifted and gathered, less what she has paid and dropped.
 - **Her word** at a place is kept just when she finished a reply there that keeps it, so never where a
   shortcut passed by. She holds a borrowed thing until then.
 - **Her name** follows from whether she got home, her load, and whether she settled every loan and
   promise or made none.
-- **The saga.** Every deed is listed in order. Its homeward verse and omen are those of the scene that
-  she faced when she replied, followed by the reply that she chose, unless noon cut that short. Nothing
-  that she does later changes them. In a finished saga, a deed that she never came back to has its
-  verse for that, and no omen.
-- **The chart's bands** cover each second from a deed until just before noon, with the omen that she'd
-  meet then. The second of noon itself has no band.
+- **The saga.** Every deed is listed in order. Beside it is the scene that she faced when she replied,
+  as help or trouble, and then her reply, unless noon cut that short. Nothing that she does later changes
+  them. In a finished saga, a deed that she never came back to has its verse for that, and is neither
+  help nor trouble.
+- **The chart's bands** say whether she'd meet help or trouble, for each second from a deed until just
+  before noon. The second of noon itself has no band.
 
-These are proved for every morning of the Sahara, the desert that the page plays in:
+These are **proved** for every morning of the Sahara, the desert that the page plays in:
 
-- **The digits** (site/src/trail.stet). No turn has more than nine cards, and every journey comes back
-  the same, on the same morning, from what's written for its link or its save. That's proved as an
-  induction: it's true of a new journey, and every choice keeps it true. That the mornings stay as they
-  are, so that old digits keep their meaning, and that other forms of link are refused, are only tested.
-- **The almanac** (site/src/almanac.stet). An entry's trail is a homecoming of its morning, with that
-  journey's name, crumbs and seconds. A homecoming is entered just when its morning has no entry or a
-  worse one, and no other morning's entry changes. Reading the saved lines gives only homecomings that
-  are among them, and the best of each morning's, whatever else they hold. Writing them out, and that
-  the page enters only her own journeys, are only tested.
+- **Links and saves** (site/src/trail.stet). No turn has more than nine cards, so a choice is one digit.
+  Reading the digits that were written for a journey gives the same journey, on the same morning. That
+  the mornings stay as they are, so that old digits keep their meaning, and that other forms of link are
+  refused, are only tested.
+- **The almanac** (site/src/almanac.stet). Each entry is a real homecoming of its morning, with that
+  journey's name, crumbs and seconds. It takes a homecoming just when that morning has no entry or a
+  worse one, and no other morning's entry changes. Reading a saved almanac keeps each morning's best and
+  invents nothing, however damaged its other lines are. Writing it out, and that the page hands it each
+  of her homecomings and no others, are only tested.
 
-The proofs stop at the values that the rules hand to the page. Apart from the offers and taking one,
-they say what a call gives if it returns, and not that it can't panic.
+Listing the choices and taking one are proved never to panic or loop forever. The other proofs say only
+that an answer is right if one is given.
 
 These are **only tested**:
 
