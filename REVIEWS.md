@@ -58,3 +58,52 @@ with `--disable-features=BackForwardCache`, where the first input below rightly 
 
 Not tried: another browser, a screen reader, and two tabs that come home in the same instant, which the
 owner has already let stand.
+
+## 2027-01-09, a second review, of commit cd03ece
+
+This one looked where the first didn't, on the built site in Chromium 156. It found one small bug, and no
+new way to lose a journey. The Back button's bug above is still there.
+
+### Bug: after a click on the picture or the verse, Enter doesn't take the road
+
+- Input: open the game and press keys 11, which leaves her at the thistle with 574 s and one card, the
+  20 s road. Click the picture, and press Enter. The same happens on the first screen, and after a click
+  on the verse.
+- Right answer: she runs to the pit, with 554 s left. README.md says "Enter takes the road", and excepts
+  only a card with a warning. This card has none, and no other button or field has the focus.
+- What it did: nothing, and she still has 574 s. Key 1 takes the road, and Enter's card has the focus
+  again at the next road.
+
+### For the owner to decide
+
+1. **The picture of borrowing the dew has no beetle.** After keys 111112, the verse says "The beetle lets
+   it slide" and she speaks, but the dune shows only a burrow with two feelers. The saga has that picture
+   beside "A beetle on a dune stands on her head", as in `?saga=14-121212111311121112111111121`. It's the
+   look of her early return scene, when she has gone to bed. README.md promises a match only for unmet
+   deeds. Less plainly, "Nine beetles in a row" is beside seven.
+2. **A slow double tap on "Keep going" plays the card behind it.** On a touch screen of 390 × 800, after
+   keys 111, tap "Start over" and then tap "Keep going" twice, 0.45 s apart. The second tap rolls the
+   pebble, for 22 s, and can't be undone. Taps up to 0.35 s apart played nothing.
+3. **The names don't fit a phone 320 pixels wide.** With the Well-Remembered, the Unbeholden, the Shade of
+   Her People and the Magnificent Thief earned (written into storage for this), a finished saga's page is
+   353 pixels wide, and the third column of names runs off the screen. All ten fit at 360.
+4. **The chart is hard to read in a dark high-contrast theme** (`forced-colors`). Her thread is nearly
+   black on black, and the key loses its two colors, so nothing says which band is help.
+
+### What was tried, and held
+
+- The saga's pictures against their verses, by eye: all 18 outward deeds and 48 of the 54 return scenes,
+  from 70 journeys that were played one after another in one tab, each on its own morning. All the hints
+  and verses were read again for words that another morning makes false, and none was found.
+- Those journeys' 69 homecomings in the almanac: its pages, a click on a row's other cells, and Back and
+  Forward from an entry. A digit that's typed in one of its menus plays no card.
+- Coming home on a page that Back has brought back keeps the almanac's newer entry.
+- The real clipboard, also over plain HTTP and from `/index.html` with a query and a fragment. Links
+  with a tracker's parameter, a fragment, a second `saga` or a broken escape. A damaged list of names,
+  which starts again from none, while the game and the almanac go on.
+- Enter after "Keep going", which never gives up the journey, and a digit typed with Shift, as on a French
+  keyboard. Dark mode, a phone on its side, and all four gifts at 320 pixels.
+- One turn's accessibility tree, which has the cards in order with their costs and notes. Three idle
+  minutes, in which the clock stood still and memory stayed under 3 MB.
+
+Not tried: another browser, a real phone, and a real screen reader.
