@@ -1,0 +1,62 @@
+#!/usr/bin/env python3
+"""Goes Back and Forward on the built site, in a Chromium with its usual settings.
+
+That keeps a page that's left, and brings it back as it was. A page test has no such cache.
+"""
+import chromium
+from playing import LINK, Player
+
+
+def back_keeps_the_newer_journey(player):
+    player.visit("/")
+    player.press("111")
+    player.visit(LINK)
+    player.click("Lead an ant of your own")
+    player.press("1" * 10)
+    player.go(-1)
+    player.go(-1)
+    player.expect_kept_page()
+    player.expect(place="The Fallen Locust", clock="420 s", costs=["4 s", "10 s", "18 s"])
+    player.press("1")
+    player.expect(clock="416 s")
+    player.go(+1)
+    player.go(+1)
+    player.expect(clock="416 s")
+    player.reload()
+    player.expect(clock="416 s")
+    player.new_tab("/").expect(clock="416 s")
+
+
+def back_leaves_a_journey_given_up(player):
+    player.visit("/")
+    player.press("111")
+    player.visit(LINK)
+    for label in ["Lead an ant of your own", "Start over", "Send out another ant", "Next morning"]:
+        player.click(label)
+    player.press("1")
+    player.go(-1)
+    player.go(-1)
+    player.expect_kept_page()
+    player.expect(morning="2", place="The Antlion's Pit", clock="580 s", costs=["4 s", "12 s"])
+
+
+def trying_a_morning_asks_after_back(player):
+    player.visit(LINK)
+    player.visit("/")
+    player.press("111")
+    player.go(-1)
+    player.expect_kept_page()
+    player.click("Try this morning")
+    player.click("Keep my ant")
+    player.click("Lead an ant of your own")
+    player.expect(place="The Antlion's Pit", clock="554 s")
+
+
+for case in [
+    back_keeps_the_newer_journey,
+    back_leaves_a_journey_given_up,
+    trying_a_morning_asks_after_back,
+]:
+    print(case.__name__, flush=True)
+    with chromium.first_tab() as tab:
+        case(Player(tab))

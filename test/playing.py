@@ -1,0 +1,81 @@
+"""Plays the game in a real tab. Each step waits until the page has taken it."""
+import json
+
+import chromium
+
+LINK = "/?saga=1313131112121311111111211"
+
+# What a player can read off the page.
+SHOWN = {
+    "morning": "document.querySelector('.stage hgroup p')?.textContent.split(' ')[1]",
+    "place": "document.querySelector('.story h2')?.textContent",
+    "clock": "document.querySelector('.clock strong')?.textContent",
+    "costs": "[...document.querySelectorAll('.cost')].map(cost => cost.textContent)",
+}
+
+
+class Player:
+    def __init__(self, tab):
+        self.tab = tab
+        tab.call("Page.enable")
+        tab.call(
+            "Page.addScriptToEvaluateOnNewDocument",
+            source="addEventListener('pageshow', event => window.wasKept = event.persisted)",
+        )
+
+    def new_tab(self, address):
+        other = Player(chromium.Tab(self.tab.chromium, self.tab.site))
+        other.visit(address)
+        return other
+
+    def visit(self, address):
+        self.load(lambda: self.tab.visit(address))
+
+    def reload(self):
+        self.load(lambda: self.tab.call("Page.reload"))
+
+    def load(self, begin):
+        began = self.tab.value("performance.timeOrigin")
+        begin()
+        self.tab.expect(f"performance.timeOrigin > {began} && !!document.querySelector('h2')", True)
+
+    def go(self, steps):
+        """Presses Back for -1, and Forward for +1."""
+        history = self.tab.call("Page.getNavigationHistory")
+        index = history["currentIndex"] + steps
+        entry = history["entries"][index]
+        self.tab.call("Page.navigateToHistoryEntry", entryId=entry["id"])
+        # The tab's first entry is a blank page, which the site can't see.
+        self.tab.expect(
+            "[navigation.currentEntry?.index, !!document.querySelector('h2')]", [index - 1, True]
+        )
+
+    def press(self, keys):
+        for key in keys:
+            self.tab.expect("!!document.querySelector('.choice:enabled')", True)
+            self.tab.value("window.lastCard = document.querySelector('.choice')")
+            self.tab.key_down(key)
+            self.tab.key_up(key)
+            self.tab.expect(
+                "!lastCard.isConnected && !!document.querySelector('.choice:enabled, .book')", True
+            )
+
+    def click(self, label):
+        control = f"""[...(document.querySelector('dialog') ?? document).querySelectorAll('a, button')]
+          .find(control => control.textContent == {json.dumps(label)})"""
+        self.tab.expect(f"!!{control}", True)
+        x, y = self.tab.value(f"""(control => {{
+          control.scrollIntoView({{block: 'center'}})
+          const box = control.getBoundingClientRect()
+          return [box.x + box.width / 2, box.y + box.height / 2]
+        }})({control})""")
+        for kind in ["mousePressed", "mouseReleased"]:
+            self.tab.call("Input.dispatchMouseEvent", type=kind, x=x, y=y, button="left", clickCount=1)
+
+    def expect(self, **wanted):
+        for name, value in wanted.items():
+            self.tab.expect(SHOWN[name], value)
+
+    def expect_kept_page(self):
+        """Without this, a Chromium that loaded each page afresh would pass for the wrong reason."""
+        self.tab.expect("window.wasKept", True)
