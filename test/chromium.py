@@ -50,8 +50,10 @@ class Tab:
         self.call("Page.navigate", url=self.site + address)
 
     def value(self, script):
-        reply = self.call("Runtime.evaluate", expression=script, returnByValue=True)
-        return reply["result"].get("value")
+        """This is None if the script was cut short, as it is when the tab leaves a page."""
+        params = {"expression": script, "returnByValue": True}
+        reply = self.chromium.send({"method": "Runtime.evaluate", "params": params, **self.session})
+        return reply["result"]["result"].get("value") if "result" in reply else None
 
     def key_down(self, key, is_repeat=False):
         text = "\r" if key == "Enter" else key

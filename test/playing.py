@@ -13,6 +13,9 @@ SHOWN = {
     "costs": "[...document.querySelectorAll('.cost')].map(cost => cost.textContent)",
 }
 
+# This tells one entry of the tab's history from another.
+ENTRY = "(navigation.currentEntry?.key ?? performance.timeOrigin)"
+
 
 class Player:
     def __init__(self, tab):
@@ -31,6 +34,9 @@ class Player:
     def visit(self, address):
         self.load(lambda: self.tab.visit(address))
 
+    def visit_another_site(self):
+        self.load(lambda: self.tab.call("Page.navigate", url="data:text/html,<h2>Elsewhere</h2>"))
+
     def reload(self):
         self.load(lambda: self.tab.call("Page.reload"))
 
@@ -40,15 +46,12 @@ class Player:
         self.tab.expect(f"performance.timeOrigin > {began} && !!document.querySelector('h2')", True)
 
     def go(self, steps):
-        """Presses Back for -1, and Forward for +1."""
+        """Goes so many entries Forward, or Back if it's negative."""
         history = self.tab.call("Page.getNavigationHistory")
-        index = history["currentIndex"] + steps
-        entry = history["entries"][index]
+        entry = history["entries"][history["currentIndex"] + steps]
+        left = self.tab.value(ENTRY)
         self.tab.call("Page.navigateToHistoryEntry", entryId=entry["id"])
-        # The tab's first entry is a blank page, which the site can't see.
-        self.tab.expect(
-            "[navigation.currentEntry?.index, !!document.querySelector('h2')]", [index - 1, True]
-        )
+        self.tab.expect(f"{ENTRY} != '{left}' && !!document.querySelector('h2')", True)
 
     def press(self, keys):
         for key in keys:
