@@ -7,7 +7,7 @@ The finished saga is laid out as facing verses, each deed beside its homecoming.
 the desert each night, so there are 330 mornings to play, and an almanac of the best from each.
 
     stet run --watch     # serves it at http://127.0.0.1:8080 (needs Node 22.15 or later)
-    stet test --scripts  # the page tests need Chromium, and the script Python too
+    stet test --scripts  # the page tests need Chromium, and the scripts Python too
     stet prove
     stet release         # writes the site to site/dist
 
@@ -39,7 +39,8 @@ the places, and when each deed is help. Point at a card, or Tab to it, to previe
 - A borrowed thing helps until it's given back. Three deeds reveal shortcuts, and a loan or a promise
   that a shortcut passes by is broken.
 - Her load and her word earn her one of ten names. The browser keeps those, and the journey in hand.
-  Each tab keeps its own journey over a reload, and a new tab takes up the one that moved last.
+  Each tab keeps its own journey, and shows the newest after Back, Forward or a reload. A new tab takes up
+  the one that moved last. If the browser won't save, the page says so, and only that page has the journey.
 - In the saga, a deed that she never came back to is drawn pale and without her, as its verse tells it,
   whenever the journey ended. The picture of her end still shows whatever is in sight as it was then.
 - A finished saga can be shared as a link, and a copied link is the way to keep one. "Send out another
@@ -82,8 +83,7 @@ the places, and when each deed is help. Point at a card, or Tab to it, to previe
 ## The rules, and how they're checked
 
 The proofs are about the rules, and stop where the page takes over. **What the page shows, which card a
-key or a click plays, and what it saves and reads back are only tested.** REVIEWS.md has an open bug
-there: the browser's Back button can lose the journey in hand.
+key or a click plays, and what it saves and reads back are only tested.**
 
 These are **proved**, for every journey through any desert (site/src/rules):
 
@@ -165,6 +165,8 @@ These are **only tested**:
 - The browser's storage, up to three tabs at once, shared links, choosing a morning, the almanac's table,
   the keys, and that a second press can't take a choice whose cost is unread. A browser has no lock on its
   storage, so of two tabs that come home within a few milliseconds, one's entry could be lost.
+- That Back and Forward never undo a turn or bring back a journey that was given up. Scripts in test/ try
+  chosen and random ways through a tab's history, in a Chromium that keeps the pages that it leaves.
 - That a held Enter plays nothing more. The page cancels each repeat, and Stet would drop its click
   anyway, so a page test can't tell whether the page does. test/held_enter.py asks Chromium itself.
 

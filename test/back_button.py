@@ -15,7 +15,6 @@ def back_keeps_the_newer_journey(player):
     player.press("1" * 10)
     player.go(-1)
     player.go(-1)
-    player.expect_kept_page()
     player.expect(place="The Fallen Locust", clock="420 s", costs=["4 s", "10 s", "18 s"])
     player.press("1")
     player.expect(clock="416 s")
@@ -36,7 +35,6 @@ def back_leaves_a_journey_given_up(player):
     player.press("1")
     player.go(-1)
     player.go(-1)
-    player.expect_kept_page()
     player.expect(morning="2", place="The Antlion's Pit", clock="580 s", costs=["4 s", "12 s"])
 
 
@@ -45,17 +43,40 @@ def trying_a_morning_asks_after_back(player):
     player.visit("/")
     player.press("111")
     player.go(-1)
-    player.expect_kept_page()
     player.click("Try this morning")
     player.click("Keep my ant")
     player.click("Lead an ant of your own")
     player.expect(place="The Antlion's Pit", clock="554 s")
 
 
+def back_past_another_site(player):
+    """Chromium then gives the two pages a process each, and each process its own copy of storage."""
+    player.visit("/")
+    player.visit_another_site()
+    player.visit("/")
+    player.press("1")
+    player.go(-2)
+    player.expect(clock="580 s")
+    player.reload()
+    player.expect(clock="580 s")
+
+
+def back_keeps_what_could_not_be_saved(player):
+    """Only a kept page has this journey, so this also shows that Chromium does keep them."""
+    player.visit("/")
+    player.tab.value("Storage.prototype.setItem = () => { throw new DOMException() }")
+    player.press("1")
+    player.visit("/?another-page")
+    player.go(-1)
+    player.expect(clock="580 s")
+
+
 for case in [
     back_keeps_the_newer_journey,
     back_leaves_a_journey_given_up,
     trying_a_morning_asks_after_back,
+    back_past_another_site,
+    back_keeps_what_could_not_be_saved,
 ]:
     print(case.__name__, flush=True)
     with chromium.first_tab() as tab:

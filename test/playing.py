@@ -13,6 +13,10 @@ SHOWN = {
     "costs": "[...document.querySelectorAll('.cost')].map(cost => cost.textContent)",
 }
 
+# The game's words, and the size of each of the saga's pictures as a file.
+GAME = """[...document.querySelectorAll('.stage, .turn, .book header, .plate')]
+  .map(part => part.toDataURL?.().length ?? part.textContent)"""
+
 # This tells one entry of the tab's history from another.
 ENTRY = "(navigation.currentEntry?.key ?? performance.timeOrigin)"
 
@@ -39,6 +43,11 @@ class Player:
 
     def reload(self):
         self.load(lambda: self.tab.call("Page.reload"))
+
+    def reopen(self, trail):
+        """Reloads the game as if this tab had saved the trail."""
+        self.tab.value(f"""sessionStorage.own_trail = '"{trail}"'""")
+        self.reload()
 
     def load(self, begin):
         began = self.tab.value("performance.timeOrigin")
@@ -78,7 +87,3 @@ class Player:
     def expect(self, **wanted):
         for name, value in wanted.items():
             self.tab.expect(SHOWN[name], value)
-
-    def expect_kept_page(self):
-        """Without this, a Chromium that loaded each page afresh would pass for the wrong reason."""
-        self.tab.expect("window.wasKept", True)

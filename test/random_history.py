@@ -7,7 +7,7 @@ to show just what it showed after the last change, down to the saga's pictures.
 import random
 
 import chromium
-from playing import LINK, SHOWN, Player
+from playing import GAME, LINK, SHOWN, Player
 
 # Journeys to jump to, under way or finished. Each ends on a road, where a digit is its card's number.
 JOURNEYS = [
@@ -17,10 +17,6 @@ JOURNEYS = [
     "4-121211121312111321211112",
     "111111121111131221121",
 ]
-
-# The game's words, and the size of each of the saga's pictures as a file.
-GAME = """[...document.querySelectorAll('.stage, .turn, .book header, .plate')]
-  .map(part => part.toDataURL?.().length ?? part.textContent)"""
 
 
 class Walk:
@@ -97,8 +93,7 @@ class Walk:
             self.player.expect(morning=str(morning + 1))
         else:
             journey = self.random.choice(JOURNEYS)
-            self.tab.value(f"""sessionStorage.own_trail = '"{journey[:-1]}"'""")
-            self.player.reload()
+            self.player.reopen(journey[:-1])
             self.player.press(journey[-1])
         self.remember()
 

@@ -44,7 +44,11 @@ live shared = trail.follow_to_end(router.query("saga") else "")
 
 view Page() {
   <main class="light" on.keydown={if @shared is none { press(event) }}>
-    if @shared is some(trip) { <SharedSaga trip={trip} key={trail.of(trip)}/> } else { <Game/> }
+    if @shared is some(trip) {
+      <SharedSaga trip={trip} key={trail.of(trip)}/>
+    } else {
+      <Game key={game.times_caught_up}/>
+    }
     <dialog.ConfirmDialog/>
   </main>
 }

@@ -1,4 +1,5 @@
 // The journey that's being played, and the pause in which each choice is acted out.
+import browser
 import json { Json }
 import storage
 import ./almanac
@@ -11,7 +12,7 @@ import ./trail
 
 // Only the choices are saved. The rules play them again, so saved text can't bend a journey.
 // Each tab has its own journey, and a new tab takes up the one that moved last.
-live own_trail = storage.slot("own_trail", "", area: :tab)
+live own_trail = storage.slot("own_trail", "", area: :tab, on.outside_change: catch_up())
 live latest_trail = storage.slot("trail", "")
 
 fn saved_journey() -> Journey {
@@ -41,6 +42,9 @@ pub live is_new_best = @new_best.value == trail.of(@trip) and @best?.trail == @n
 
 pub var trip = saved_journey()
 
+// The game is drawn afresh when this changes, so that no picture or focus of the old journey stays.
+pub var times_caught_up = 0
+
 // This turn's cards as they lie. The page and the number keys both go by this list.
 pub live cards = layout.cards(@trip)
 
@@ -65,7 +69,7 @@ pub action choose(offer: Offer) {
   @trip.choose(offer) catch _ { return }
   @before = previous
   @progress = 0.0
-  @own_trail.set(trail.of(@trip))
+  save()
   @latest_trail.set(trail.of(@trip))
   if @trip.is_over() {
     remember(saga.name_earned(@trip))
@@ -140,5 +144,22 @@ fn begin(take next: Journey) {
   @trip = next
   @before = trail.rewind(@trip, @trip.steps.size - 1)
   @progress = 1.0
+  save()
+}
+
+// A browser keeps a page that's left, and Back or Forward brings it back as it was. By then another
+// page of this tab may have saved a newer journey.
+fn catch_up() {
+  if @own_trail.found is none { return }
+  begin(saved_journey())
+  @times_caught_up += 1
+}
+
+// Chromium may go on giving a kept page the tab's storage as it was, even after a reload. But it
+// drops a kept page that's sent a message, and Back then loads that one afresh.
+var kept_pages = BroadcastChannel("saves")
+
+fn save() {
   @own_trail.set(trail.of(@trip))
+  if not @own_trail.has_failed { @kept_pages.post_message(none) }
 }

@@ -1,7 +1,7 @@
 // Several tabs of one browser, against a model of which journey each should be showing.
 import random
-import test_tabs { BrowserTab, css, open_tab, wait }
-import ./playing { clock, nearly_home, open_game, play_last_of, to_the_locust }
+import test_tabs { BrowserTab, open_tab }
+import ./playing { clock, nearly_home, open_game, play_last_of }
 
 with test_tabs
 
@@ -54,41 +54,4 @@ fn use_at_random(edit opened: Opened, edit latest: Text, edit rng: random.Rng) {
       opened.digits = latest
     }
   }
-}
-
-// The page's words, the card that has the focus, and a point of each of the saga's skies.
-fn appearance(tab: BrowserTab) -> List<Text> {
-  wait(3s)
-  skies = List.filled_by(tab.count(css(".spread")), i => {
-    color = tab.color_at(css(".spread:nth-of-type({i + 1}) .back canvas"), 100.0, 10.0)
-    "{color.r} {color.g} {color.b}"
-  })
-
-  [tab.screen()] + tab.texts(css(".choice:focus")) + skies
-}
-
-// A page that Back has brought back hears in this way of what the tab's later pages saved.
-test "a page that hears of a newer journey is just as it would be after a reload" {
-  set_time_limit(180s)
-  (old_one, newer) = each(
-    ("131", "1312121111131"),
-    ("1312", "2-"),
-    // As many steps, but only the first has a road.
-    ("{to_the_locust}32", "{to_the_locust}11"),
-    ("13", "{nearly_home}1"),
-    ("{nearly_home}1", "4-121211121312111321211112"),
-  )
-  tab = open_game(after: old_one)
-  if not played(old_one).is_over() {
-    match each("still", "moving", "asking") {
-      "moving" => tab.press("1")
-      "asking" => tab.click("Start over")
-      else => {}
-    }
-  }
-
-  tab.store(:tab, "own_trail", "\"{newer}\"")
-  heard = appearance(tab)
-  tab.reload()
-  expect heard == appearance(tab) and clock(tab) == "{600 - played(newer).now} s"
 }

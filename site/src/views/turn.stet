@@ -47,6 +47,13 @@ action give_up() {
   }
 }
 
+// The question was about the ant who was shown when it was asked.
+task withdraw_question {
+  restart on game.times_caught_up
+
+  give_up.stop()
+}
+
 table deeds_in(weather: Weather) -> Str {
   :fair         => "topple, borrow, promise and leave things for later"
   :baked_ground => "borrow, promise and leave things for later"
