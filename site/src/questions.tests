@@ -1,6 +1,6 @@
 // What a tap, a click or a key does just after a question has closed.
 import test_tabs { BrowserTab, css, open_blank_tab, wait }
-import ./playing { clock, play }
+import ./playing { clock, nearly_home, open_game, play, reopen }
 
 with test_tabs
 
@@ -39,4 +39,64 @@ test "a key works straight after “Keep going”" {
   tab.press("1")
   wait(3s)
   expect clock(tab) == "550 s"
+}
+
+type Question = start_over | try_morning
+type Answer = accept | decline | escape
+
+// Answers a question, and gets to the cards with no time lost. Returns the clock as it is then.
+fn answer(tab: BrowserTab, question: Question, given: Answer) -> Text {
+  reopen(tab, "13")
+  if question == :try_morning { tab.visit("/?saga={nearly_home}1") }
+  tab.click(if question == :start_over { "Start over" } else { "Try this morning" })
+  match given {
+    :accept => tab.click("Send out another ant")
+    :decline => tab.click(if question == :start_over { "Keep going" } else { "Keep my ant" })
+    :escape => tab.press("escape")
+  }
+
+  if question == :try_morning and given != :accept { tab.click("Lead an ant of your own") }
+  clock(tab)
+}
+
+test "for a second after any question closes, only a key plays a card" {
+  set_time_limit(180s)
+  (question, given) = (each(Question.all), each(Answer.all))
+  tab = open_game()
+  road = css(".choice")
+  for (press, delay, plays) in [
+    ("click", 0ms, false),
+    ("tap", 990ms, false),
+    ("long press", 900ms, false),  // It ends after the second is up.
+    ("click", 1010ms, true),
+    ("enter", 0ms, true),
+    ("space", 0ms, true),
+  ] {
+    before = answer(tab, question, given)
+    wait(delay)
+    match press {
+      "click" => tab.click(road)
+      "tap" => tab.tap(road)
+      "long press" => {
+        tab.hover(road)
+        tab.pointer_down()
+        wait(300ms)
+        tab.pointer_up()
+      }
+      else => tab.press_in(road, press)
+    }
+
+    wait(3s)
+    expect (press, clock(tab) != before) == (press, plays)
+  }
+}
+
+test "a click that played nothing doesn't leave its card for Enter to play" {
+  set_time_limit(120s)
+  tab = keep_going()
+  tab.click(css(pebble))
+  wait(2s)
+  tab.press("enter")
+  wait(3s)
+  expect clock(tab) == "554 s"
 }
