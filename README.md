@@ -20,6 +20,8 @@ one. If that card has a warning that it leaves no way home, and another card has
 nothing. A click, its number, or Tab and then Enter still plays it. The chart shows her thread through
 the places, and when each deed is help. Point at a card, or Tab to it, to preview it there.
 
+- For one second after any question closes, however it was answered, a tap or a click plays no card, then
+  or later. Keys work at once. A double tap that's slower than that does play the card under it.
 - There are 600 seconds. They pass only when you choose, so reading is free. Home at exactly noon
   counts. If noon comes partway through a choice, nothing comes of it, and the saga is an elegy.
 - At a place, out or home, and at the locust, the cards are laid out cheapest first, by the seconds
@@ -163,8 +165,9 @@ These are **only tested**:
   scenes and all ten names can be reached, and, over random journeys, that a wait leaves a way home.
 - That each name's hint is true, and, over random journeys, that an elegy says where noon caught her.
 - The browser's storage, up to three tabs at once, shared links, choosing a morning, the almanac's table,
-  the keys, and that a second press can't take a choice whose cost is unread. A browser has no lock on its
-  storage, so of two tabs that come home within a few milliseconds, one's entry could be lost.
+  the keys, and that a second press can't take a choice whose cost is unread, or one that a question
+  covered. A browser has no lock on its storage, so of two tabs that come home within a few milliseconds,
+  one's entry could be lost.
 - That Back and Forward never undo a turn or bring back a journey that was given up. Scripts in test/ try
   chosen and random ways through a tab's history, in a Chromium that keeps the pages that it leaves.
 - That a held Enter plays nothing more. The page cancels each repeat, and Stet would drop its click
@@ -182,6 +185,7 @@ the rules. It's dropped if one of them isn't a choice on offer.
 | art/ | The canvas. staging.stet decides where things stand, and the rest paint them |
 | views/ | The cards, the gauges, the chart, the book, the choice of a morning and the almanac's table |
 | game.stet, trail.stet | The page's state, and a journey written as digits for saving and sharing |
+| questions.stet | The page's questions, and the second after one in which a tap plays no card |
 | almanac.stet | The best homecoming of each morning |
 
 Of Stet's parts it uses the look, dialog, shortcuts and, for the almanac, extra/data_table. The facing

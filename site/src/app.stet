@@ -4,6 +4,7 @@ import widgets/shortcuts
 import ./art/plates
 import ./art/staging
 import ./game
+import ./questions
 import ./rules/calendar { Morning }
 import ./rules/journey { Journey }
 import ./trail
@@ -18,6 +19,9 @@ import ./views/turn { Turn }
 import ./views/wording
 
 with afterword.Copier = afterword.BrowserCopier {}
+
+// The cards know of every question's closing.
+claim never uses dialog.confirm except [questions.confirm]
 
 // Each card has the number key that's printed on it.
 live commands = List.filled_by(game.cards.size, position => shortcuts.Command {
@@ -105,7 +109,7 @@ action try_morning(morning: Morning) {
   skip if running
 
   if game.is_under_way()
-      and not await dialog.confirm(
+      and not await questions.confirm(
         "Try morning {morning}?",
         detail: "You have an ant on her way, and her saga will never be sung.",
         accept: "Send out another ant",

@@ -1,6 +1,6 @@
 // Several tabs of one browser, against a model of which journey each should be showing.
 import random
-import test_tabs { BrowserTab, open_tab }
+import test_tabs { BrowserTab, open_tab, wait }
 import ./playing { clock, nearly_home, open_game, play_last_of }
 
 with test_tabs
@@ -45,6 +45,7 @@ fn use_at_random(edit opened: Opened, edit latest: Text, edit rng: random.Rng) {
     2 if not digits.is_empty() => {
       opened.tab.click("Start over")
       opened.tab.click("Send out another ant")
+      wait(1s)
       opened.digits = ""
       if latest == digits { latest = "" }
     }

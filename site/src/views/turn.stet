@@ -1,7 +1,7 @@
 // The turn in hand: where she is, what she finds, and what she can do about it.
-import widgets/dialog
 import ../game
 import ../places/sahara
+import ../questions
 import ../rules/calendar { Weather }
 import ../rules/desert { Couplet }
 import ../rules/journey { Journey, Offer }
@@ -37,7 +37,7 @@ pub view Turn() {
 action give_up() {
   skip if running
 
-  if await dialog.confirm(
+  if await questions.confirm(
     "Start over?",
     detail: "This ant's saga will never be sung.",
     accept: "Send out another ant",
@@ -112,12 +112,23 @@ fn lines(trip: Journey) -> List<Couplet> {
 view Card(offer: Offer, number: Int) {
   live card = wording.card(game.trip, offer)
 
+  // A tap or a click that begins just after a question plays nothing, however long it's held. Nor
+  // does it give the card the focus, which would leave it for Enter to play.
+  var began_astray = false
+
+  // A key's click has no count.
+  fn is_stray(event: PointerEvent) -> Bool {
+    event.click_count > 0 and (@began_astray or questions.has_just_closed(event.time_stamp))
+  }
+
   <button
     class="plain choice"
     data-kind={@card.kind}
     disabled={game.is_moving}
     autofocus={@played_by_enter == offer and not game.is_moving}
-    on.click={game.choose(offer)}
+    on.pointerdown={@began_astray = questions.has_just_closed(event.time_stamp)}
+    on.mousedown={if is_stray(event) { event.prevent_default() }}
+    on.click={if not is_stray(event) { game.choose(offer) }}
     on.pointermove={@considered = offer}
     on.pointerleave={@considered = none}
     on.focus={@considered = offer}
