@@ -1,6 +1,6 @@
 // Enter is pressed on the page, and what it plays is held to the slow model.
-import test_tabs { wait }
-import ../playing { clock, open_game, play_last_of, reopen }
+import test_tabs { BrowserTab, css, wait }
+import ../playing { clock, open_game, play, play_last_of, reopen }
 import ../trail
 import ../wandering
 
@@ -42,4 +42,35 @@ test "Enter plays its usual card unless another would save her, after a choice o
   }
 
   expect counts.size == 6
+}
+
+// Presses Enter, and returns the clock once she has stopped.
+fn enter(tab: BrowserTab) -> Text {
+  tab.press("enter")
+  wait(3s)
+  clock(tab)
+}
+
+test "Enter takes the road after a click on the picture or the verse, but picks no deed" {
+  set_time_limit(120s)
+  tab = open_game()
+  for _ in 0..2 {
+    tab.click(css(".picture"))
+    expect enter(tab) == "580 s"
+  }
+
+  play(tab, "1")
+  tab.click(css(".verse"))
+  expect enter(tab) == "554 s"
+}
+
+test "after a click on the picture, Enter drops another crumb, or holds back from a warned road" {
+  set_time_limit(120s)
+  (keys, before, after) =
+    each(("13131313131112112", "289 s", "288 s"), ("1113131111121312", "272 s", "272 s"))
+  tab = open_game()
+  play(tab, keys)
+  expect clock(tab) == before
+  tab.click(css(".picture"))
+  expect enter(tab) == after
 }
