@@ -1,6 +1,6 @@
 // Enter is pressed on the page, and what it plays is held to the slow model.
 import test_tabs { BrowserTab, css, wait }
-import ../playing { clock, open_game, play, play_last_of, reopen }
+import ../playing { clock, nearly_home, open_game, play, play_last_of, reopen }
 import ../trail
 import ../wandering
 
@@ -20,10 +20,15 @@ fn expected(trip: Journey) -> (Text, Int) {
   ("no {kind}", 600 - trip.now)
 }
 
-test "Enter plays its usual card unless another would save her, after a choice or a reload" {
+// The parts of a turn that aren't controls.
+const scenery: List<Text> = [
+  ".picture", "h1", ".clock", ".load", ".story h2", ".verse", ".chart svg", ".forecast",
+]
+
+test "Enter plays its usual card unless another would save her, wherever the player last clicked" {
   set_time_limit(180s)
-  is_just_played = each(true, false)
-  var counts = Map<Text, Int>()
+  (is_just_played, is_clicked) = each((true, false), (false, false), (true, true))
+  var counts = Map<Text, Int>(), tries = 0
   tab = open_game()
   for seed in 0..600 {
     for trip in wandering.moments(u64(seed)) {
@@ -31,17 +36,17 @@ test "Enter plays its usual card unless another would save her, after a choice o
       (kind, left) = expected(trip)
       counts.get_or_insert(kind, 0) += 1
       if (counts.get(kind) else 0) > 2 { continue }
+      tries += 1
       cards = trail.of(trip)
       saved = if is_just_played { cards.size - 1 } else { cards.size }
       reopen(tab, cards[..saved])
       if is_just_played { play_last_of(tab, cards) }
-      tab.press("enter")
-      wait(3s)
-      expect clock(tab) == "{left} s"
+      if is_clicked { tab.click(css(scenery[tries % scenery.size])) }
+      expect enter(tab) == "{left} s"
     }
   }
 
-  expect counts.size == 6
+  expect counts.size == 6 and tries >= scenery.size
 }
 
 // Presses Enter, and returns the clock once she has stopped.
@@ -73,4 +78,47 @@ test "after a click on the picture, Enter drops another crumb, or holds back fro
   expect clock(tab) == before
   tab.click(css(".picture"))
   expect enter(tab) == after
+}
+
+test "Enter takes the first road from any part of the page that isn't a control" {
+  set_time_limit(120s)
+  tab = open_game()
+  tab.store(:local, "almanac", "{nearly_home}1")
+  for part in [".briefing", ".today", ".almanac h3", ".almanac [role=region]"] {
+    reopen(tab, "")
+    if part.contains("region") { tab.focus(css(part)) } else { tab.click(css(part)) }
+    expect enter(tab) == "580 s"
+  }
+}
+
+test "Enter is left to a button, link, field or menu that has the focus" {
+  set_time_limit(120s)
+  tab = open_game()
+  tab.resize(390, 800)  // The almanac has a menu on a phone.
+  tab.store(:local, "almanac", "{nearly_home}1")
+  for control in ["Go", "Next morning", css("input"), css("select"), "Morning 1"] {
+    tab.press_in(control, "enter")
+    wait(3s)
+    expect tab.stored(:tab, "own_trail") is some("\"\"" | "\"2-\"")
+  }
+
+  expect tab.address() == "/?saga={nearly_home}1"
+}
+
+test "Enter plays no card behind a question, nor when it answers one, nor when it's held" {
+  set_time_limit(120s)
+  tab = open_game(after: "13")
+  tab.click("Start over")
+  tab.click(css("dialog p"))
+  expect enter(tab) == "574 s"
+  tab.focus("Keep going")
+  expect enter(tab) == "574 s" and tab.count(css("dialog")) == 0
+  tab.click(css(".picture"))
+  tab.key_down("enter")
+  wait(3s)
+  play(tab, "1")
+  tab.click(css(".picture"))
+  tab.key_repeat("enter")
+  wait(3s)
+  expect clock(tab) == "550 s"
 }
