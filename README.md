@@ -16,9 +16,10 @@ It's written in Stet, whose pages are experimental. It has only been tried in Ch
 ## Playing
 
 Click a card, or press its number. Enter takes the road, or drops another crumb if she has just dropped
-one. If that card has a warning that it leaves no way home, and another card has none, Enter plays
-nothing. A click, its number, or Tab and then Enter still plays it. The chart shows her thread through
-the places, and when each deed is help. Point at a card, or Tab to it, to preview it there.
+one. It does that wherever you last clicked, unless a button, link, field or menu has the focus, or a
+question is open. If that card has a warning that it leaves no way home, and another card has none, Enter
+plays nothing. A click, its number, or Tab and then Enter still plays it. The chart shows her thread
+through the places, and when each deed is help. Point at a card, or Tab to it, to preview it there.
 
 - For one second after any question closes, however it was answered, a tap or a click plays no card, then
   or later. Keys work at once. A double tap that's slower than that does play the card under it.

@@ -1,3 +1,4 @@
+import browser
 import router
 import widgets/dialog
 import widgets/shortcuts
@@ -12,6 +13,7 @@ import ./views/afterword
 import ./views/book { Book }
 import ./views/chart { Chart }
 import ./views/chooser { Chooser }
+import ./views/enter
 import ./views/gauges { Gauges }
 import ./views/records { Records }
 import ./views/stage { Picture }
@@ -39,8 +41,19 @@ fn press(event: KeyEvent) {
     return
   }
 
+  if shortcuts.keys_of(event) == "enter" and not is_on_control(event) {
+    if enter.plays(game.trip) is some(offer) { game.choose(offer) }
+    return
+  }
+
   position = @listener.press(event, @commands) else return
   game.choose(game.cards[position])
+}
+
+// A control has its own use for Enter. That includes a card, which plays itself.
+fn is_on_control(event: KeyEvent) -> Bool {
+  target = browser.event_of(event.handle)?.target?.as<Element>() else return false
+  target.matches("button, a, input, select")
 }
 
 // A link can carry someone else's finished saga. Reading it leaves this browser's own game alone.
