@@ -157,23 +157,23 @@ test "every card's notes are what happens if it's played" (seed: u64, morning: M
 }
 
 // A road's running, glare and load, by the figures in README.md and on the gifts' cards.
-fn road_parts(trip: Journey, length: Int) -> [Int; 3] {
+fn road_parts(trip: Journey, length: Int, holds: fn(Gift) -> Bool) -> [Int; 3] {
   shadow = (600 - trip.now) / 6
   [
-    if trip.holds(:dew) { length - 4 } else { length },
-    if trip.holds(:parasol) { 0 } else { (100 - shadow) / 10 },
-    if trip.holds(:sling) { trip.load * 3 / 2 } else { trip.load * 3 },
+    if holds(:dew) { length - 4 } else { length },
+    if holds(:parasol) { 0 } else { (100 - shadow) / 10 },
+    if holds(:sling) { trip.load * 3 / 2 } else { trip.load * 3 },
   ]
 }
 
-fn price(trip: Journey, offer: Offer) -> Int {
+fn price(trip: Journey, offer: Offer, holds: fn(Gift) -> Bool) -> Int {
   match offer.choice {
     :act(deed) => deed.seconds
-    :lift(burden) => if trip.holds(:blade) { (burden.seconds + 1) / 2 } else { burden.seconds }
+    :lift(burden) => if holds(:blade) { (burden.seconds + 1) / 2 } else { burden.seconds }
     :reply(reply) => reply.seconds
     :wait(seconds) => seconds
-    :run => road_parts(trip, 20).sum()
-    :cut(way) => road_parts(trip, way.seconds).sum()
+    :run => road_parts(trip, 20, holds).sum()
+    :cut(way) => road_parts(trip, way.seconds, holds).sum()
     :shed => 1
   }
 }
@@ -185,10 +185,11 @@ test "every card has the right price, and a road's says where it leads and why i
   set_time_limit(120s)
   for trip in wandering.moments(seed, morning: morning) {
     for offer in trip.offers() {
-      expect offer.seconds == price(trip, offer)
+      expect offer.seconds == price(trip, offer, gift => trip.holds(gift))
       if offer.choice is not :run | :cut(_) { continue }
       shown = card(trip, offer)
-      parts = road_parts(trip, if offer.choice is :cut(way) { way.seconds } else { 20 })
+      length = if offer.choice is :cut(way) { way.seconds } else { 20 }
+      parts = road_parts(trip, length, gift => trip.holds(gift))
       var causes = List<Text>()
       for i, cause in ["running", "glare", "load"] {
         if parts[i] > 0 { causes.push("{parts[i]} s of {cause}") }
@@ -200,6 +201,47 @@ test "every card has the right price, and a road's says where it leads and why i
         or shown.label.ends_with(" to {sahara.the(after.desert, after.stop)}")
     }
   }
+}
+
+// The cards that a player would expect a gift to make cheaper, going only by its words.
+fn is_promised(note: Str, shown: Card, trip: Journey) -> Bool {
+  is_road = shown.kind is "Road" | "Shortcut"
+  if note.contains("road") { return is_road }
+  if note.contains("load") { return is_road and trip.load > 0 }
+  if note.ends_with("at {sahara.the(trip.desert, trip.stop)}") {
+    return not is_road and shown.kind != "Lighten"
+  }
+
+  // Any other note begins with a verb, and so does each card's label.
+  note.starts_with("{shown.label.cut(' ').0}s ")
+}
+
+// What a card would cost now if she had never had the gift.
+fn price_without(gift: Gift, trip: Journey, offer: Offer) -> Int {
+  price(trip, offer, other => other != gift and trip.holds(other))
+}
+
+test "a gift makes just the cards cheaper that its note tells of" {
+  set_time_limit(120s)
+  var helpful = Set<Text>()
+  for seed in 0..200 {
+    for trip in wandering.moments(u64(seed), morning: seed % 330 + 1) {
+      for gift in Gift.all.filter(gift => trip.holds(gift)) {
+        for offer in trip.offers() {
+          shown = describe(trip, offer)
+          is_cheaper = offer.seconds < price_without(gift, trip, offer)
+          if is_cheaper { helpful.add(gift.name) }
+
+          // There's no glare to save in her first minute.
+          if gift == :parasol and trip.now < 60 { continue }
+          expect (gift.effect, shown.label, is_cheaper)
+            == (gift.effect, shown.label, is_promised(gift.effect, shown, trip))
+        }
+      }
+    }
+  }
+
+  expect helpful.size == Gift.all.size
 }
 
 test "a card warns her if the help ahead, or keeping her word, will be beyond her means" {
