@@ -149,9 +149,9 @@ These are **only tested**:
 - Each of the 330 mornings' order, seasons, shortcuts and deeds, against the rules above, and that
   morning 1 is the desert as it was. Which words count on the order was found by reading them.
 - Each card's price and notes, against what happens when it's played, over thousands of random journeys,
-  on random mornings. That includes what the gifts do, the figures in its hint, and the warning that
-  she'll be too poor to keep her word. Each deed's "Help if she's back…" is tried at every second of
-  every morning.
+  on random mornings. That includes what the gifts do, which cards their notes tell of, the figures in its
+  hint, and the warning that she'll be too poor to keep her word. Each deed's "Help if she's back…" is
+  tried at every second of every morning.
 - That the page shows what the rules say: the cards, "No way home is left", the clock, the load, the
   chart, and the saga's verses, side by side. Eight random journeys, in all five weathers, are played
   through on the page, and chosen ones arrive a second either side of a season's turn and of noon. Her

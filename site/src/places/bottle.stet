@@ -109,7 +109,7 @@ const keep_blade = Reply {
 const borrow = Deed {
   verb: :borrow,
   label: "Borrow the cricket's glass blade",
-  hint: "It will speed your carving. He needs it when his song is over.",
+  hint: "It will speed your work at the locust. He needs it when his song is over.",
   seconds: 6,
   gift: :blade,
   verse: [

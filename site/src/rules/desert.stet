@@ -24,7 +24,7 @@ pub table Gift | label: Str    | effect: Str {
   parasol      | "Thistledown" | "No glare on any road"
   dew          | "Dewdrop"     | "Every road is 4 s quicker"
   sling        | "Silk sling"  | "Her load weighs half"
-  blade        | "Glass blade" | "Carves in half the time"
+  blade        | "Glass blade" | "Halves her time at the locust"
 }
 
 pub type Landmark = thistle | pit | dune | skull | cairn | bottle

@@ -208,9 +208,7 @@ fn is_promised(note: Str, shown: Card, trip: Journey) -> Bool {
   is_road = shown.kind is "Road" | "Shortcut"
   if note.contains("road") { return is_road }
   if note.contains("load") { return is_road and trip.load > 0 }
-  if note.ends_with("at {sahara.the(trip.desert, trip.stop)}") {
-    return not is_road and shown.kind != "Lighten"
-  }
+  if note.ends_with("at the locust") { return trip.stop == 7 and trip.phase == :scene }
 
   // Any other note begins with a verb, and so does each card's label.
   note.starts_with("{shown.label.cut(' ').0}s ")
