@@ -178,3 +178,12 @@ test "a lizard that she promised and passed by has his eye swollen shut" {
   expect color_in(tab, "{cairn} .there", -2.5, -37.0) == "#ffcf3a"
   expect color_in(tab, "{cairn} .back", -2.5, -37.0) == "#dfab99"
 }
+
+test "the beetle is beside the verse in which she lends the dew" {
+  tab = open_game(address: "/?saga=14-121212111311121112111111121")
+  tab.resize(1100, 900)
+  wait(2s)
+  dune = ".spread:nth-of-type(4) .there"
+  expect tab.has_text(css("{dune} .verse"), "The beetle lets it slide.")
+  expect color_in(tab, dune, 3.0, -137.0) == "#35324e"
+}

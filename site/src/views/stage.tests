@@ -1,5 +1,5 @@
 import test_tabs { css, wait }
-import ../playing { open_game, to_the_locust }
+import ../playing { clock, open_game, play, to_the_locust }
 
 with test_tabs
 
@@ -42,4 +42,18 @@ test "the grub is drawn raw, roasted or burnt, by how long she was away" {
   expect color_after("{to_the_locust}11", 142.0, -2.0) == "#fdf4e0"
   expect color_after("{to_the_locust}31", 142.0, -2.0) == "#cf8434"
   expect color_after("111111111113131", 142.0, -2.0) == "#3a2a2a"
+}
+
+test "the beetle stands on her dune when she has lent the dew, and an early return finds her in bed" {
+  set_time_limit(120s)
+  (beetle, drop, burrow) = ("#35324e", "#86d8f0", "#4a2a2e")
+  expect color_after("13121", 3.0, -137.0) == beetle and color_after("13121", -46.0, -107.0) == drop
+  expect color_after("131212", 3.0, -137.0) == beetle
+  expect color_after("131212", -46.0, -107.0) != drop
+
+  tab = open_game()
+  play(tab, "1113121111121211211")
+  expect clock(tab) == "253 s"
+  early = (tab.stored(:tab, "own_trail") else "").replace("\"", "")
+  expect color_after(early, 0.0, -77.0) == burrow and color_after(early, 3.0, -137.0) != beetle
 }
