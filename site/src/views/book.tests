@@ -1,6 +1,7 @@
 import test_tabs { BrowserTab, css, wait }
 import ../playing { clock, nearly_home, open_game, play }
 import ../rules/thread
+import ../trail
 import ../wandering
 
 with test_tabs
@@ -186,4 +187,44 @@ test "the beetle is beside the verse in which she lends the dew" {
   dune = ".spread:nth-of-type(4) .there"
   expect tab.has_text(css("{dune} .verse"), "The beetle lets it slide.")
   expect color_in(tab, dune, 3.0, -137.0) == "#35324e"
+}
+
+// Who or what each deed's verse tells of, as a point of the picture and its color.
+table subject(verse: Str) -> (F64, F64, Str) {
+  "She saws the stem. It groans. It starts to lean." => (114.0, 16.0, "#9a5aa8")
+  "“Lend me your last white child to shade my head.”" => (-96.0, -210.0, "#9a5aa8")
+  "A lost young sister shows a hidden stair."  => (122.0, -13.0, "#dfe6f0")
+  "She sets her shoulder to a stone, and shoves." => (0.0, -12.0, "#9a8c98")
+  "“I'm thin,” she says, “but I'll be back with more.”" => (0.0, -4.0, "#a8764a")
+  "She finds a barley grain, as hard as flint," => (139.0, -28.0, "#d9a441")
+  "She finds the grain on which the rest depend," => (103.0, -52.0, "#35324e")
+  "One drop is left. The beetle lets it slide." => (3.0, -137.0, "#35324e")
+  "“I'll bring you news of where the fog is from.”" => (3.0, -137.0, "#35324e")
+  "The spider knots a sling, and bites it free." => (40.0, -146.0, "#e88a3c")
+  "“I'll tie your web down when I'm passing back.”" => (40.0, -146.0, "#e88a3c")
+  "She stows a shred of date behind a tooth,"  => (96.0, -34.0, "#8a3f2a")
+  "She picks the keystone grain. The boulder drops," => (4.0, -30.0, "#9a8c98")
+  "“That tick,” she says. “I'll pull it, by and by.”" => (30.0, -25.0, "#7fa650")
+  "She hauls a moth up to the very sill,"      => (168.0, -6.0, "#9a8068")
+  "She digs beneath a pane as tall as day."    => (-60.0, 14.0, "#a5d6f8")
+  "A cricket in the neck lends her his knife." => (182.0, -114.0, "#8a5a34")
+  "She rolls a grub to where the bright spot lies," => (142.0, -2.0, "#fdf4e0")
+  else                                         => panic("this verse hasn't been looked at")
+}
+
+test "each deed's outward picture has whoever or whatever its verse tells of" {
+  set_time_limit(120s)
+
+  // She does the same one of each place's three deeds, and then takes the first choice to the end.
+  var trip = trail.follow("1{each(1..=3)}".repeat(6)) else panic("not a trail")
+  while trip.offers().first() is some(offer) { trip.choose(offer) }
+  tab = open_game(address: "/?saga={trail.of(trip)}")
+  tab.resize(1100, 900)
+  wait(2s)
+  for stop in 1..=6 {
+    there = ".spread:nth-of-type({stop + 1}) .there"
+    verse = tab.texts(css("{there} .verse span"))[2]
+    (x, y, color) = subject(verse)
+    expect (verse, color_in(tab, there, x, y)) == (verse, color)
+  }
 }
