@@ -161,7 +161,8 @@ These are **only tested**:
 - That each of the saga's pictures is of the right place and moment. What's handed to the painter is
   tested over random journeys, and the landmarks and suns are read from the pixels of one saga. Each
   unmet deed's picture is held to the look that was matched to its verse by eye, and four are read from
-  their pixels, as is each weather's sky. Most of the drawing was only checked by eye.
+  their pixels, as are each weather's sky and the subject of each deed's outward picture. Most of the
+  drawing was only checked by eye.
 - On morning 1, that no card on any of the 729 ways out has a warning, nor any burden, that all 54 return
   scenes and all ten names can be reached, and, over random journeys, that a wait leaves a way home.
 - That each name's hint is true, and, over random journeys, that an elegy says where noon caught her.

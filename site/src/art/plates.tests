@@ -28,7 +28,7 @@ test "the outward plates show her setting out, each deed just done, and the turn
   for stop in 1..=6 {
     plate = deed(whole, stop)
     expect_shows(plate, moments[2 * stop])
-    expect plate.looks[stop - 1] == staging.Look { verb: whole.marks[stop - 1].deed.verb }
+    expect plate.looks[stop - 1] == Look { verb: whole.marks[stop - 1].deed.verb, is_outward: true }
   }
 }
 

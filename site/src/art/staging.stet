@@ -13,6 +13,7 @@ pub data Look {
   verb: Verb? = none,
   done: F64 = 1.0,  // This rises from 0 to 1 while the deed is being done.
   season: Season = :early,
+  is_outward: Bool = false,  // She hasn't turned back, so even an early return is still to come.
   is_gathered: Bool = false,
   is_settled: Bool = false,
   is_unmet: Bool = false,  // It's drawn beside the verse for a deed that she never came back to.
@@ -78,6 +79,7 @@ fn look(shown: Journey, after: Journey, stop: Int, now: Int) -> Look {
   Look {
     verb: mark.deed.verb,
     season: mark.season_at(visit?.met_at else now),
+    is_outward: not shown.is_homeward(),
     is_gathered: (visit?.reply?.crumbs else 0) > 0,
     is_settled: shown.has_kept_word(stop),
   }
