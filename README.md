@@ -11,7 +11,8 @@ the desert each night, so there are 330 mornings to play, and an almanac of the 
     stet prove
     stet release         # writes the site to site/dist
 
-It's written in Stet, whose pages are experimental. It has only been tried in Chromium.
+It's written in Stet, whose pages are experimental. It has only been tried in Chromium. The page needs
+360 pixels of width, and the chart isn't made for high-contrast themes.
 
 ## Playing
 

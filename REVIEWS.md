@@ -1,5 +1,9 @@
 # Reviews
 
+Nothing below is still open. Both bugs are fixed, and so are the blade's words, the missing beetle and the
+slow double tap. The owner let the rest stand: forgotten tabs, discarded sagas, seven beetles for nine, a
+width of 360 pixels, and the chart in a high-contrast theme.
+
 ## 2027-01-09, of commit 2981575
 
 One bug was found, and it shows in two ways. "Keys" are the numbers on the cards, and LINK is
