@@ -8,9 +8,8 @@ const stray_milliseconds = 1000.0
 var closed_at: F64? = none
 
 pub fn confirm(title: Str, detail: Str, accept: Str, decline: Str) -> Bool {
-  is_accepted = await dialog.confirm(title, detail: detail, accept: accept, decline: decline)
-  @closed_at = window.performance.now()
-  is_accepted
+  closing = on_exit(() => @closed_at = window.performance.now())
+  await dialog.confirm(title, detail: detail, accept: accept, decline: decline)
 }
 
 // It goes by when the event happened, since a busy page may hear of it much later.

@@ -54,7 +54,8 @@ fn avalanche(paints: Brush, look: Look, time: F64) {
 }
 
 fn resident(paints: Brush, look: Look, time: F64) {
-  is_underground = look.is_in(:promise, :late) or (look.is_in(:borrow, :early) and not look.is_outward)
+  is_underground =
+    look.is_in(:promise, :late) or (look.is_in(:borrow, :early) and not look.is_outward)
   if is_underground {
     paints.oval("#4a2a2e", 0.0, 22.0, 20.0, 11.0)
     paints.line(ink, 2.0, "M-4 18 q-4 -14 -14 -16 M4 18 q4 -14 14 -16")
