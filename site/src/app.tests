@@ -1,12 +1,15 @@
 import test_tabs { BrowserTab, css, open_tab, wait }
-import ./playing { clock, nearly_home, open_game, play, play_last_of, reopen, to_the_locust }
+import ./playing {
+  click_cards, click_last_of, clock, nearly_home, open_game, press_key, press_keys, reopen,
+  to_the_locust,
+}
 
 with test_tabs
 
 test "a card shows its cost, and the clock loses just that much" {
   tab = open_game()
   expect clock(tab) == "600 s" and tab.texts(css(".cost")) == ["20 s"]
-  play(tab, "1")
+  click_cards(tab, "1")
   expect clock(tab) == "580 s" and tab.texts(css("h2")) == ["The Thistle"]
   expect tab.texts(css(".cost")) == ["6 s", "18 s", "24 s"]
   expect tab.texts(css(".note")) == [
@@ -15,7 +18,7 @@ test "a card shows its cost, and the clock loses just that much" {
     "No glare on any road",
     "Help if she's back 420–529 s later",
   ]
-  play(tab, "2")
+  click_cards(tab, "2")
   expect clock(tab) == "562 s"
   expect tab.texts(css(".gauges li")) == ["Thistledown: no glare on any road"]
   expect tab.is_visible("“Until the wind comes,” the old thistle said.")
@@ -23,7 +26,7 @@ test "a card shows its cost, and the clock loses just that much" {
 
 test "time spent reading is free" {
   tab = open_game()
-  play(tab, "1")
+  click_cards(tab, "1")
   wait(15s)
   expect clock(tab) == "580 s"
 }
@@ -37,36 +40,36 @@ test "nothing can be chosen until the last choice has been acted out" {
 }
 
 test "the road home says what it costs, and what she'll find" {
-  tab = open_game(after: to_the_locust)
+  tab = open_game(trail: to_the_locust)
   expect clock(tab) == "394 s"
-  play(tab, "3")
+  click_cards(tab, "3")
   expect tab.texts(css(".hint")) == ["16 s of running + 4 s of glare + 13 s of load"]
   expect tab.texts(css(".note")) == ["She'll find help there", "−1 crumb"]
-  play(tab, "1")
+  click_cards(tab, "1")
   expect tab.texts(css(".cause span")) == ["88 s ago: Put a grub under the burning spot"]
   expect tab.texts(css(".omen")) == ["help"]
-  play(tab, "1")
+  click_cards(tab, "1")
   expect tab.texts(css(".load")) == ["12 crumbs"]
 }
 
 test "a shortcut names the places and the debts that it skips" {
-  tab = open_game(after: "{to_the_locust}11211")
+  tab = open_game(trail: "{to_the_locust}11211")
   expect tab.texts(css(".label"))[1] == "Take the jerboa's tunnel to the Antlion's Pit"
   expect tab.texts(css("[data-kind=Shortcut] .note")) == [
     "She'll find trouble there",
     "Skips the Camel's Skull, and breaks her word",
     "Skips the Beetle's Dune, and breaks her word",
   ]
-  play(tab, "2")
+  click_cards(tab, "2")
   expect tab.texts(css("h2")) == ["The Antlion's Pit"]
 }
 
 test "the skull's shadow is long on the way out, and has shrunk on the way home" {
-  tab = open_game(after: "1312121")
+  tab = open_game(trail: "1312121")
   tab.resize(1280, 800)
   wait(1s)
   expect tab.texts(css("h2")) == ["The Camel's Skull"] and is_shaded(tab, 879.0, 401.0)
-  reopen(tab, "{to_the_locust}311111")
+  reopen(tab, trail: "{to_the_locust}311111")
   wait(1s)
   expect tab.texts(css("h2")) == ["The Camel's Skull"] and not is_shaded(tab, 879.0, 401.0)
   expect is_shaded(tab, 736.0, 365.0)
@@ -78,20 +81,20 @@ fn is_shaded(tab: BrowserTab, x: F64, y: F64) -> Bool {
 
 test "a reload carries on from the same turn, even while she's moving" {
   tab = open_game()
-  play(tab, "11")
+  click_cards(tab, "11")
   tab.click(css(".choice"))
   tab.reload()
   expect clock(tab) == "554 s" and tab.texts(css("h2")) == ["The Antlion's Pit"]
 }
 
 test "a saved trail that breaks the rules is dropped" {
-  expect clock(open_game(after: "19")) == "600 s"
+  expect clock(open_game(trail: "19")) == "600 s"
 }
 
 test "she goes on when nothing can be saved" {
   tab = open_game()
   tab.set_storage_full(true)
-  play(tab, "11")
+  click_cards(tab, "11")
   expect clock(tab) == "574 s"
 }
 
@@ -99,14 +102,14 @@ test "with nothing saved, going back to a friend's saga doesn't lose her own jou
   tab = open_game(address: "/?saga={nearly_home}1")
   tab.set_storage_full(true)
   tab.click("Lead an ant of your own")
-  play(tab, "11")
+  click_cards(tab, "11")
   tab.back()
   tab.forward()
   expect clock(tab) == "574 s"
 }
 
 test "a number key plays its card, but not if it's pressed twice or held" {
-  tab = open_game(after: "1")
+  tab = open_game(trail: "1")
   tab.press("4")
   tab.press("2")
   tab.press("1")
@@ -120,7 +123,7 @@ test "a number key plays its card, but not if it's pressed twice or held" {
 }
 
 test "the chart shows her thread, and when each deed is help" {
-  tab = open_game(after: "1312")
+  tab = open_game(trail: "1312")
   expect tab.attribute(css(".actual polyline"), "points") == "0,0 20,42 26,42 46,84 50,84"
 
   // The antlion was promised at 50 s, and is help from 345 s to 430 s after that.
@@ -129,7 +132,7 @@ test "the chart shows her thread, and when each deed is help" {
 }
 
 test "a card under the pointer is previewed on the chart, and costs nothing" {
-  tab = open_game(after: "1")
+  tab = open_game(trail: "1")
   expect tab.count(css(".preview")) == 0
   tab.hover(css(".choice:nth-child(3)"))
   expect tab.attribute(css(".preview rect.help"), "x") == "464" and clock(tab) == "580 s"
@@ -139,26 +142,26 @@ test "a card under the pointer is previewed on the chart, and costs nothing" {
 
 test "the chart adds up the roads home" {
   // Seven roads of 29 s, from 242 s, and glare of 4, 4, 5, 5, 6, 6 and 7 s.
-  tab = open_game(after: "{to_the_locust}3")
+  tab = open_game(trail: "{to_the_locust}3")
   expect tab.texts(css(".forecast"))
     == ["With this load, the roads home take 240 s if she keeps what she borrowed"]
 }
 
 test "the roads home say so when they count on something borrowed" {
   set_time_limit(120s)
-  (cards, is_counted_on) = each(
+  (saved, is_counted_on) = each(
     ("11111113111111", false),  // She has borrowed nothing.
     ("11111113111211", false),  // The blade.
     ("12111113111111", true),   // The thistledown.
     ("11111213111111", true),   // The dew.
     ("11111111111111", true),   // The sling.
   )
-  tab = open_game(after: cards)
+  tab = open_game(trail: saved)
   expect tab.has_text(css(".forecast"), " s if she keeps what she borrowed") == is_counted_on
 }
 
 test "starting over asks first, and can interrupt a run" {
-  tab = open_game(after: "13")
+  tab = open_game(trail: "13")
   tab.click("Start over")
   tab.press("1")
   tab.click("Keep going")
@@ -168,12 +171,12 @@ test "starting over asks first, and can interrupt a run" {
   tab.click("Send out another ant")
   wait(3s)
   expect clock(tab) == "600 s"
-  play(tab, "1")
+  click_cards(tab, "1")
   expect clock(tab) == "580 s"
 }
 
 test "Enter goes on dropping crumbs, and doesn't set her running" {
-  tab = open_game(after: "{to_the_locust}3")
+  tab = open_game(trail: "{to_the_locust}3")
   tab.press_in(css("[data-kind=Lighten]"), "enter")
   wait(2s)
   tab.press("enter")
@@ -182,9 +185,9 @@ test "Enter goes on dropping crumbs, and doesn't set her running" {
 }
 
 test "on a phone, a choice brings the picture back into view" {
-  tab = open_game(after: "1")
+  tab = open_game(trail: "1")
   tab.resize(360, 560)
-  play(tab, "3")
+  click_cards(tab, "3")
   expect tab.bounding_box(css(".stage")).y == 0.0 and not tab.overflows_horizontally(css("html"))
 }
 
@@ -199,55 +202,55 @@ test "with less motion, a road is over in a moment" {
 
 test "random clicks and keys don't break the page" {
   set_time_limit(120s)
-  open_game(after: each("", to_the_locust, "4-12121112131211132121111")).run_random_steps(30)
+  open_game(trail: each("", to_the_locust, "4-12121112131211132121111")).run_random_steps(30)
 }
 
 test "a reply says what it does to her load, her word and her gifts" {
-  tab = open_game(after: "{to_the_locust}311111")
+  tab = open_game(trail: "{to_the_locust}311111")
   expect tab.texts(css(".cause span")) == ["267 s ago: Borrow a sling of silk"]
   expect tab.texts(css(".omen")) == ["trouble"]
   expect tab.texts(css(".note"))
     == ["−2 crumbs", "Keeps her word", "Gives up the silk sling", "Breaks her word"]
-  play(tab, "1")
+  click_cards(tab, "1")
   expect tab.texts(css(".gauges li")) == ["13 crumbs", "Dewdrop: every road is 4 s quicker"]
   expect tab.is_visible("She pays the loan, and then she pays the fee.")
 }
 
 test "waiting lets a deed ripen, and changes the scene" {
   // With the wing she's back at the grub in 49 s, and it's done in 65.
-  tab = open_game(after: "{to_the_locust}11")
+  tab = open_game(trail: "{to_the_locust}11")
   expect tab.texts(css(".omen")) == ["trouble"]
   expect tab.texts(css("[data-kind=Wait] .cost")) == ["16 s"]
-  play(tab, "2")
+  click_cards(tab, "2")
   expect tab.texts(css(".omen")) == ["help"] and tab.is_visible("Take the roast")
 }
 
 test "two tabs each play their own journey, and a reload brings back each one's own" {
-  one = open_game(after: "1")
-  other = open_game(after: "1")
+  one = open_game(trail: "1")
+  other = open_game(trail: "1")
   one.press("3")
   other.press("1")
   wait(3s)
   expect (clock(one), clock(other)) == ("556 s", "574 s")
-  play(one, "1")
+  click_cards(one, "1")
   expect (clock(one), clock(other)) == ("536 s", "574 s")
   other.reload()
   expect clock(other) == "574 s" and clock(open_tab("/")) == "536 s"
 }
 
 test "sending out another ant in one tab doesn't lose the journey in another" {
-  finished = open_game(after: "{nearly_home}1")
-  other = open_game(after: "1")
-  play(other, "1")
+  finished = open_game(trail: "{nearly_home}1")
+  other = open_game(trail: "1")
+  click_cards(other, "1")
   finished.click("Send out another ant")
   other.reload()
   expect clock(other) == "574 s" and clock(open_tab("/")) == "574 s"
 }
 
 test "a tab that was left on a friend's saga goes on from where her ant is now" {
-  other = open_game(after: "1")
-  reading = open_game(after: "1", address: "/?saga={nearly_home}1")
-  play(other, "1")
+  other = open_game(trail: "1")
+  reading = open_game(trail: "1", address: "/?saga={nearly_home}1")
+  click_cards(other, "1")
   reading.click("Lead an ant of your own")
   expect clock(reading) == "574 s"
 }
@@ -255,33 +258,32 @@ test "a tab that was left on a friend's saga goes on from where her ant is now" 
 test "a wait for help that she's too poor to take says so" {
   // With one crumb she can't pay the antlion in any season, so the wait changes none of her
   // replies.
-  tab = open_game(after: "11121113111211122122")
+  tab = open_game(trail: "11121113111211122122")
   expect tab.texts(css(".label")) == ["Run the rim without paying", "Crouch in what shade is left"]
   expect tab.texts(css("[data-kind=Wait] .note"))
     == ["Until this ripens", "Too few crumbs to keep her word"]
-  play(tab, "2")
+  click_cards(tab, "2")
   expect tab.texts(css(".label")) == ["Run the rim without paying"]
 }
 
 test "with the sling, a burden's card gives the weight that she'll really feel" {
-  tab = open_game(after: to_the_locust)
+  tab = open_game(trail: to_the_locust)
   expect tab.texts(css(".hint"))[2]
     == "Each crumb adds 1.5 s to a road while she has the sling, and then 3 s."
-  play(tab, "3")
+  click_cards(tab, "3")
   expect tab.has_text(css(".hint"), "13 s of load") and tab.texts(css(".load")) == ["9 crumbs"]
 }
 
 test "Enter takes the road, and does nothing where there's a deed to choose" {
-  tab = open_game(after: "13")
+  tab = open_game(trail: "13")
   for _ in 0..2 {
-    tab.press("enter")
-    wait(3s)
+    press_key(tab, "enter")
     expect clock(tab) == "554 s"
   }
 }
 
 test "a card that's reached by Tab is previewed on the chart too" {
-  tab = open_game(after: "1")
+  tab = open_game(trail: "1")
   for _ in 0..3 { tab.press("tab") }
   expect tab.attribute(css(".preview rect.help"), "x") == "464"
 }
@@ -289,18 +291,11 @@ test "a card that's reached by Tab is previewed on the chart too" {
 // She's one road from home, with 46 s left and 8 crumbs. It takes 53 s, or 41 s with four crumbs.
 const overladen = "1113111211111311122211"
 
-fn press_keys(tab: BrowserTab, keys: [Str]) {
-  for key in keys {
-    tab.press(key)
-    wait(3s)
-  }
-}
-
-// Opens the game after these cards, the last of which has just been played, or else was saved.
-fn open_turn(cards: Str, is_just_played: Bool) -> BrowserTab {
-  if not is_just_played { return open_game(after: cards) }
-  tab = open_game(after: cards[..cards.size - 1])
-  play_last_of(tab, cards)
+// Opens the game on a trail whose last choice has just been played, or else was saved.
+fn open_turn(saved: Str, is_just_played: Bool) -> BrowserTab {
+  if not is_just_played { return open_game(trail: saved) }
+  tab = open_game(trail: saved[..saved.size - 1])
+  click_last_of(tab, saved)
   tab
 }
 
@@ -309,12 +304,12 @@ test "Enter doesn't run her into noon when dropping crumbs would get her home" {
   tab = open_turn(overladen, each(true, false))
   expect tab.texts(css(".cost")) == ["53 s", "1 s"] and tab.texts(css(".load")) == ["8 crumbs"]
   expect tab.texts(css("[data-kind=Road] .note")) == ["Noon will catch her"]
-  press_keys(tab, ["enter"])
+  press_key(tab, "enter")
   expect clock(tab) == "46 s"
-  press_keys(tab, ["2", "2", "2", "2"])
+  press_keys(tab, "2222")
   expect clock(tab) == "42 s" and tab.texts(css("[data-kind=Road] .cost")) == ["41 s"]
   expect tab.count(css("[data-kind=Road] .note")) == 0
-  press_keys(tab, ["1"])
+  press_keys(tab, "1")
   expect tab.has_text(css(".summary"), "Home with 4 crumbs and 1 s to spare.")
 }
 
@@ -322,9 +317,9 @@ test "a click, its number, or Tab and Enter still plays the card that Enter won'
   set_time_limit(120s)
   tab = open_turn(overladen, each(true, false))
   match each("click", "number", "tab") {
-    "click" => play(tab, "1")
-    "number" => press_keys(tab, ["enter", "1"])
-    else => press_keys(tab, ["enter", "tab", "enter"])
+    "click" => click_cards(tab, "1")
+    "number" => for key in ["enter", "1"] { press_key(tab, key) }
+    else => for key in ["enter", "tab", "enter"] { press_key(tab, key) }
   }
 
   expect tab.texts(css(".book h2")) == ["Argenta the Sun-Taken"]
@@ -332,29 +327,29 @@ test "a click, its number, or Tab and Enter still plays the card that Enter won'
 
 test "Enter is held back only from a warned card, and only if another has no warning" {
   set_time_limit(120s)
-  (cards, left) = each(
+  (saved, left) = each(
     ("111111121313131221", "173 s"),       // The road is warned, and the drop isn't.
     ("131112131311131112221111", "87 s"),  // The drop is, and the road isn't.
     ("1111121312131311111212", "0 s"),     // Both are.
   )
-  tab = open_game(after: cards)
-  press_keys(tab, ["enter"])
+  tab = open_game(trail: saved)
+  press_key(tab, "enter")
   expect clock(tab) == left and tab.count(css(".book")) == 0
 }
 
 test "Enter brings her home on the stroke of noon" {
-  tab = open_game(after: "131113131212121111111121")
-  press_keys(tab, ["enter"])
+  tab = open_game(trail: "131113131212121111111121")
+  press_key(tab, "enter")
   expect tab.has_text(css(".summary"), "Home with 15 crumbs and 0 s to spare.")
 }
 
 test "Enter doesn't lose a journey that a tab has just taken up from another" {
   // The journey that was saved when the link was opened has as many steps, and a safe road.
-  tab = open_game(after: "1311121312131211111212", address: "/?saga={nearly_home}1")
+  tab = open_game(trail: "1311121312131211111212", address: "/?saga={nearly_home}1")
   tab.store(:local, "trail", "\"{overladen}\"")
   tab.click("Lead an ant of your own")
   wait(1s)
-  press_keys(tab, ["enter"])
+  press_key(tab, "enter")
   expect clock(tab) == "46 s"
 }
 
@@ -365,7 +360,7 @@ test "a held Enter doesn't play a card whose cost is unread" {
   tab.key_down("enter")
   wait(3s)
   expect tab.texts(css("h2")) == ["The Thistle"]
-  press_keys(tab, ["3"])
+  press_keys(tab, "3")
   expect clock(tab) == "556 s" and tab.is_focused(css("[data-kind=Road]"))
   for _ in 0..3 {
     tab.key_repeat("enter")
@@ -374,6 +369,6 @@ test "a held Enter doesn't play a card whose cost is unread" {
   }
 
   tab.key_up("enter")
-  press_keys(tab, ["enter"])
+  press_key(tab, "enter")
   expect clock(tab) == "536 s"
 }

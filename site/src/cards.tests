@@ -1,20 +1,12 @@
 // The order of the cards on the page, and which card a key or a click plays.
-import test_tabs { BrowserTab, css, wait }
-import ./playing { clock, open_game, play }
+import test_tabs { BrowserTab, css }
+import ./playing { click_cards, clock, open_game, press_key, press_keys }
 
 with test_tabs
 
-// Presses a number key for each turn. The spaces are only for reading.
-fn press_numbers(tab: BrowserTab, keys: Str) {
-  for key in keys.replace(" ", "").chars {
-    tab.press("{key}")
-    wait(3s)
-  }
-}
-
 fn new_ant(morning: Int, keys: Str) -> BrowserTab {
-  tab = open_game(after: "{morning}-")
-  press_numbers(tab, keys)
+  tab = open_game(trail: "{morning}-")
+  press_keys(tab, keys)
   tab
 }
 
@@ -48,7 +40,7 @@ test "a key or a click plays the card with that number, and saves the digit that
   set_time_limit(120s)
   (number, left, saved) = each(("1", "574 s", "\"13\""), ("3", "556 s", "\"11\""))
   tab = new_ant(1, "1")
-  if each("key", "click") == "key" { press_numbers(tab, number) } else { play(tab, number) }
+  if each("key", "click") == "key" { press_keys(tab, number) } else { click_cards(tab, number) }
   expect clock(tab) == left and tab.stored(:local, "trail") == saved
   tab.reload()
   expect clock(tab) == left
@@ -74,7 +66,7 @@ test "a wait comes first if it's the quickest" {
     "2. Keep the drop, and hurry over, 14 s",
     "3. Dig down and give the drop back, 30 s",
   ]
-  press_numbers(tab, "1")
+  press_keys(tab, "1")
   expect standing(tab) == "The Beetle's Dune, 368 s, 2 crumbs"
 }
 
@@ -104,8 +96,7 @@ test "a warning stays on its own card, and Enter plays neither" {
   expect laid_out(tab) == ["1. Hop over the pebble while you can, 5 s", "2. Rob his larder, 15 s"]
   expect tab.texts(css(".choice:nth-child(1) .note")).is_empty()
   expect tab.texts(css(".choice:nth-child(2) .note")).first() == "No way home after this"
-  tab.press("enter")
-  wait(3s)
+  press_key(tab, "enter")
   expect clock(tab) == "87 s"
 }
 
@@ -119,8 +110,7 @@ test "between places the road is first, though it costs most, and Enter takes it
     "3. Take the slip face to the Camel's Skull, 38 s",
     "4. Drop a crumb, 1 s",
   ]
-  tab.press("enter")
-  wait(3s)
+  press_key(tab, "enter")
   expect clock(tab) == "257 s"
 }
 
@@ -129,7 +119,7 @@ test "key 1 at every turn takes the quickest card at each place, and gets her ho
   tab = new_ant(1, "1".repeat(13))
   expect standing(tab) == "The Fallen Locust, 420 s"
   expect tab.texts(css(".cost")) == ["4 s", "10 s", "18 s"]
-  press_numbers(tab, "1".repeat(14))
+  press_keys(tab, "1".repeat(14))
   expect tab.texts(css(".book h2")) == ["Argenta the Empty-Worded"]
   expect tab.has_text(css(".summary"), "Home with 2 crumbs and 134 s to spare.")
   expect tab.texts(css(".there .rubric"))

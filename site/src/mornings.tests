@@ -1,43 +1,43 @@
 // Journeys on other mornings than the first, as the page shows them.
 import test_tabs { BrowserTab, css }
-import ./playing { clock, dateline, nearly_home, open_game, play, reopen }
+import ./playing { click_cards, clock, dateline, nearly_home, open_game, reopen }
 
 with test_tabs
 
 fn chart_rows(tab: BrowserTab) -> Text { tab.texts(css(".chart text[text-anchor=end]")).join(" ") }
 
 test "a morning has its own order, its own seasons, and only the deeds that its weather allows" {
-  tab = open_game(after: "2-1")
+  tab = open_game(trail: "2-1")
   expect chart_rows(tab) == "Nest Pit Skull Cairn Thistle Bottle Dune Locust"
   expect clock(tab) == "580 s" and tab.texts(css(".kind")) == ["1 Promise", "2 Leave for later"]
   expect tab.texts(css(".cost")) == ["4 s", "12 s"]
   expect tab.texts(css(".note"))
     == ["Help if she's back 415–499 s later", "Help if she's back 425–509 s later"]
-  reopen(tab, "2-1111111")
+  reopen(tab, trail: "2-1111111")
   expect clock(tab) == "496 s" and tab.texts(css("h2")) == ["The Thistle"]
   expect tab.texts(css(".label"))
     == ["Promise a lost sister you'll lead her home", "Borrow its last seed for a parasol"]
   expect tab.texts(css(".good-note"))
     == ["Help if she's back up to 294 s later", "Help if she's back 200–289 s later"]
-  reopen(tab, "330-")
+  reopen(tab, trail: "330-")
   expect chart_rows(tab) == "Nest Skull Pit Bottle Cairn Dune Thistle Locust"
 }
 
 test "a grub that's five stops nearer the nest is done 350 s later, to the second" {
-  tab = open_game(after: "3-1")
+  tab = open_game(trail: "3-1")
   expect chart_rows(tab) == "Nest Bottle Thistle Pit Skull Cairn Dune Locust"
   expect tab.texts(css(".hint"))[0] == "The glass will roast it, given time. Don't overdo it."
-  reopen(tab, "3-1212121111121212222111121")
+  reopen(tab, trail: "3-1212121111121212222111121")
   expect clock(tab) == "157 s" and tab.texts(css(".omen")) == ["help"]
   expect tab.texts(css(".cause span")) == ["415 s ago: Put a grub under the burning spot"]
-  reopen(tab, "3-121212121212111223121122111")
+  reopen(tab, trail: "3-121212121212111223121122111")
   expect clock(tab) == "158 s" and tab.texts(css(".omen")) == ["trouble"]
   expect tab.texts(css(".cause span")) == ["414 s ago: Put a grub under the burning spot"]
   expect tab.texts(css(".kind"))[0] == "1 Wait" and tab.texts(css(".cost"))[0] == "1 s"
 }
 
 test "two shortcuts from one stop are offered in the order that she learned them" {
-  tab = open_game(after: "3-1111121111121212")
+  tab = open_game(trail: "3-1111121111121212")
   expect clock(tab) == "297 s" and tab.texts(css(".load")) == ["5 crumbs"]
   expect tab.texts(css("h2")) == ["The Beetle's Dune"]
   expect tab.texts(css(".cost")) == ["40 s", "38 s", "38 s", "1 s"]
@@ -47,19 +47,19 @@ test "two shortcuts from one stop are offered in the order that she learned them
     "Take the slip face to the Camel's Skull",
     "Drop a crumb",
   ]
-  play(tab, each("2", "3"))
+  click_cards(tab, each("2", "3"))
   expect clock(tab) == "259 s" and tab.texts(css("h2")) == ["The Camel's Skull"]
 }
 
 test "a shortcut may end at the nest" {
-  tab = open_game(after: "4-12121112131211132121111")
+  tab = open_game(trail: "4-12121112131211132121111")
   expect clock(tab) == "220 s" and tab.texts(css(".load")) == ["2 crumbs"]
   expect tab.texts(css("h2")) == ["The Lizard's Cairn"]
   expect tab.texts(css(".label"))[1] == "Take the jerboa's tunnel to the Nest"
   expect tab.texts(css(".cost"))[1] == "36 s"
   expect tab.texts(css("[data-kind=Shortcut] .note"))
     == ["Skips the Camel's Skull", "Skips the Thistle, and breaks her word"]
-  play(tab, "2")
+  click_cards(tab, "2")
   expect tab.texts(css(".book h2")) == ["Argenta the Empty-Worded"]
   expect tab.has_text(css(".summary"), "Home with 2 crumbs and 184 s to spare.")
   expect tab.texts(css(".spread h3")) == [
@@ -75,36 +75,36 @@ test "a shortcut may end at the nest" {
 }
 
 test "a shortcut may start at the locust" {
-  tab = open_game(after: "10-12121213121312")
+  tab = open_game(trail: "10-12121213121312")
   expect chart_rows(tab) == "Nest Pit Bottle Cairn Dune Skull Thistle Locust"
   expect clock(tab) == "410 s" and tab.texts(css(".load")) == ["5 crumbs"]
   expect tab.texts(css("h2")) == ["The Fallen Locust"]
   expect tab.texts(css(".cost")) == ["38 s", "36 s", "1 s"]
   expect tab.texts(css(".label"))[1] == "Take the spider's dragline to the Camel's Skull"
   expect tab.texts(css("[data-kind=Shortcut] .note")).has("Skips the Thistle, and breaks her word")
-  play(tab, "2")
+  click_cards(tab, "2")
   expect clock(tab) == "374 s" and tab.texts(css(".kind")) == ["1 Act", "2 Wait"]
   expect tab.texts(css(".cost")) == ["4 s", "14 s"]
 }
 
 test "morning 1's saga has two links, and the plain one is copied" {
-  tab = open_game(after: nearly_home, address: "/?saga={nearly_home}1")
+  tab = open_game(trail: nearly_home, address: "/?saga={nearly_home}1")
   plain = tab.texts(css("main")).join("")
   expect plain.contains("Home with 16 crumbs and 3 s to spare.")
   tab.visit("/?saga=1-{nearly_home}1")
   expect tab.texts(css("main")) == [plain]
   tab.click("Lead an ant of your own")
-  play(tab, "1")
+  click_cards(tab, "1")
   tab.click("Copy a link to this saga")
   expect (tab.copied() else "").ends_with("/?saga=1313131112121311111111211")
 }
 
 test "another morning's link names it, and opens the same saga" {
-  tab = open_game(after: "4-121211121312111321211112")
+  tab = open_game(trail: "4-121211121312111321211112")
   verses = tab.texts(css(".pages"))
   tab.click("Copy a link to this saga")
   expect (tab.copied() else "").ends_with("/?saga=4-121211121312111321211112")
-  reopen(tab, "")
+  reopen(tab, trail: "")
   tab.visit("/?saga=4-121211121312111321211112")
   expect verses.size == 1 and tab.texts(css(".pages")) == verses
 }
@@ -122,7 +122,7 @@ test "any other form is a bad link" {
 
 test "starting over and sending out another ant stay on the morning, in a new tab too" {
   is_finished = each(true, false)
-  tab = open_game(after: if is_finished { "4-121211121312111321211112" } else { "4-1" })
+  tab = open_game(trail: if is_finished { "4-121211121312111321211112" } else { "4-1" })
   if not is_finished { tab.click("Start over") }
   tab.click("Send out another ant")
   tab.reload()
@@ -167,22 +167,22 @@ test "the game names its morning and weather, and says what that forbids until h
       "topple, borrow and promise",
     ),
   ] {
-    reopen(tab, saved)
+    reopen(tab, trail: saved)
     expect tab.texts(css("[aria-live] .weather")) == [rule]
     expect tab.has_text(css(".briefing"), "On the way out you'll {deeds}. Then")
-    play(tab, "1")
+    click_cards(tab, "1")
     expect dateline(tab) == heading and tab.count(css(".weather")) == 0
   }
 }
 
 test "a linked saga names its own morning, and not the reader's" {
-  tab = open_game(after: "2-1", address: "/?saga=4-121211121312111321211112")
+  tab = open_game(trail: "2-1", address: "/?saga=4-121211121312111321211112")
   expect tab.texts(css(".dateline")) == ["Morning 4 · Ill will"]
   expect not tab.screen().contains("Morning 2")
 }
 
 test "the longest dateline keeps clear of the gauges on a phone" {
-  tab = open_game(after: "327-11111111111113")
+  tab = open_game(trail: "327-11111111111113")
   tab.resize(320, 640)
   expect dateline(tab) == "Morning 327 · Baked ground"
   title = tab.bounding_box(css(".stage hgroup"))
@@ -194,7 +194,7 @@ const friends_link = "/?saga=4-121211121312111321211112"
 test "trying a friend's morning asks first, if her own ant is on her way" {
   set_time_limit(120s)
   tab = open_game()
-  play(tab, "111")
+  click_cards(tab, "111")
   tab.visit(friends_link)
   tab.click("Try this morning")
   tab.click("Keep my ant")
@@ -209,7 +209,7 @@ test "trying a friend's morning asks first, if her own ant is on her way" {
 }
 
 test "it doesn't ask if her ant hasn't set out, or is done" {
-  tab = open_game(after: each("", "2-", "{nearly_home}1"), address: friends_link)
+  tab = open_game(trail: each("", "2-", "{nearly_home}1"), address: friends_link)
   tab.click("Try this morning")
   for opened in [tab, test_tabs.open_tab("/")] {
     expect (dateline(opened), clock(opened)) == ("Morning 4 · Ill will", "600 s")
@@ -219,7 +219,7 @@ test "it doesn't ask if her ant hasn't set out, or is done" {
 test "a tab that has shown only the link asks about the journey that it would take up" {
   set_time_limit(120s)
   (other, reading) = (open_game(), open_game(address: friends_link))
-  play(other, "1")
+  click_cards(other, "1")
   reading.click("Try this morning")
   expect reading.is_visible("Try morning 4?")
   reading.click("Send out another ant")

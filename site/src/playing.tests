@@ -1,44 +1,64 @@
-// What the page tests share.
+// What the page tests share. They write a journey in one of two ways, which look alike:
+// - A `trail` is what the game saves and links (trail.stet).
+// - `keys` are the numbers on the cards, as a player presses or clicks them.
+// The two differ at a place, where the cards are sorted by their cost.
 import test_tabs { BrowserTab, css, open_blank_tab, wait }
 import ./rules/layout
-import ./trail
+import ./trail as trails
 
-// Few frames are drawn, so that a whole journey is quick to play.
-// The game opens as if the trail in `after` had been saved on an earlier visit.
-pub fn open_game(after: Str = "", address: Str = "/") -> BrowserTab {
+// The game opens as if the trail had been saved on an earlier visit. Few frames are drawn, so that
+// a whole journey is quick to play.
+pub fn open_game(trail: Str = "", address: Str = "/") -> BrowserTab {
   tab = open_blank_tab()
-  tab.store(:local, "trail", "\"{after}\"")
+  tab.store(:local, "trail", "\"{trail}\"")
   tab.set_frame_rate(2)
   tab.visit(address)
   tab
 }
 
-// Reloads the game as if this tab had saved the trail in `after`.
-pub fn reopen(tab: BrowserTab, after: Str) {
-  tab.store(:tab, "own_trail", "\"{after}\"")
+// Reloads the game as if this tab had saved the trail.
+pub fn reopen(tab: BrowserTab, trail: Str = "") {
+  tab.store(:tab, "own_trail", "\"{trail}\"")
   tab.reload()
 }
 
-// Each digit is the number on a card, which needn't be its digit in a trail.
-pub fn play(tab: BrowserTab, cards: Str) {
-  for number in cards.chars {
-    tab.click(css(".choice:nth-child({number})"))
+// Presses one key, such as "2" or "enter", and waits until she has stopped.
+pub fn press_key(tab: BrowserTab, key: Str) {
+  tab.press(key)
+  wait(3s)
+}
+
+// Presses a number key for each turn. Any spaces are only for reading.
+pub fn press_keys(tab: BrowserTab, keys: Str) {
+  for key in keys.replace(" ", "").chars { press_key(tab, "{key}") }
+}
+
+// Clicks the card that each key is printed on.
+pub fn click_cards(tab: BrowserTab, keys: Str) {
+  for key in keys.chars {
+    tab.click(css(".choice:nth-child({key})"))
     wait(3s)
   }
 }
 
-// Plays the card that makes a trail's last choice, wherever it lies.
-pub fn play_last_of(tab: BrowserTab, saved: Str) {
-  trip = trail.follow(saved) else panic("a choice wasn't on offer")
+// Clicks the card that makes a trail's last choice, wherever it lies.
+pub fn click_last_of(tab: BrowserTab, trail: Str) {
+  trip = trails.follow(trail) else panic("a choice wasn't on offer")
   last = trip.steps.size - 1
-  cards = layout.cards(trail.rewind(trip, last))
+  cards = layout.cards(trails.rewind(trip, last))
   position = cards.find(trip.steps[last].offer) else panic("a card was lost")
-  play(tab, "{position + 1}")
+  click_cards(tab, "{position + 1}")
 }
 
 pub fn dateline(tab: BrowserTab) -> Text { tab.texts(css(".stage hgroup p")).join("") }
 
 pub fn clock(tab: BrowserTab) -> Text { tab.texts(css(".clock strong")).join("") }
+
+// The color at so many pixels from a canvas's top left, written as the drawings write it.
+pub fn pixel(tab: BrowserTab, canvas: Str, x: F64, y: F64) -> Text {
+  color = tab.color_at(css(canvas), x, y)
+  "#{color.r.hex(2)}{color.g.hex(2)}{color.b.hex(2)}"
+}
 
 // She promises at the thistle and the pit, borrows the dew and the sling, tips the cairn, and
 // leaves the grub. The deeds end at 26, 50, 84, 115, 161 and 187 s, and she's at the locust at 206.

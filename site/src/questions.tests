@@ -1,6 +1,6 @@
 // What a tap, a click or a key does just after a question has closed.
 import test_tabs { BrowserTab, css, open_blank_tab, wait }
-import ./playing { clock, nearly_home, open_game, play, reopen }
+import ./playing { click_cards, clock, nearly_home, open_game, press_key, reopen }
 
 with test_tabs
 
@@ -13,7 +13,7 @@ fn keep_going() -> BrowserTab {
   tab.resize(390, 800)
   tab.set_frame_rate(2)
   tab.visit("/")
-  play(tab, "111")
+  click_cards(tab, "111")
   tab.tap("Start over")
   (button, behind) = (tab.bounding_box("Keep going"), tab.bounding_box(css(pebble)))
   expect behind.y < button.y + button.height / 2.0 < behind.y + behind.height
@@ -36,8 +36,7 @@ test "a slow double tap on “Keep going” doesn't roll the pebble behind it" {
 test "a key works straight after “Keep going”" {
   set_time_limit(120s)
   tab = keep_going()
-  tab.press("1")
-  wait(3s)
+  press_key(tab, "1")
   expect clock(tab) == "550 s"
 }
 
@@ -46,7 +45,7 @@ type Answer = accept | decline | escape
 
 // Answers a question, and gets to the cards with no time lost. Returns the clock as it is then.
 fn answer(tab: BrowserTab, question: Question, given: Answer) -> Text {
-  reopen(tab, "13")
+  reopen(tab, trail: "13")
   if question == :try_morning { tab.visit("/?saga={nearly_home}1") }
   tab.click(if question == :start_over { "Start over" } else { "Try this morning" })
   match given {
@@ -96,7 +95,6 @@ test "a click that played nothing doesn't leave its card for Enter to play" {
   tab = keep_going()
   tab.click(css(pebble))
   wait(2s)
-  tab.press("enter")
-  wait(3s)
+  press_key(tab, "enter")
   expect clock(tab) == "554 s"
 }

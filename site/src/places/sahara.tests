@@ -3,6 +3,7 @@ import ../rules/journey { Journey, replay }
 import ../rules/saga { Name }
 import ../rules/desert { Landmark, Season }
 import ../rules/way_home
+import ../trail
 import ../wandering
 
 fn all_deeds() -> List<Deed> { whole.places.flat_map(place => place.deeds) }
@@ -46,23 +47,22 @@ test "whatever she does on the way out, she can get home with a wing" {
   }
 }
 
-table journey_to(name: Name) -> Str {
-  :poor_but_true       => "010000020002000210010000"
-  :light_footed        => "000200020200010001010001000"
-  :empty_worded        => "000001000100000000010101010"
-  :well_remembered     => "020000000201010001000000000"
-  :unbeholden          => "00000002000201010010000"
-  :slippery            => "02020201000201001100110"
-  :shade_of_her_people => "0202020001010200000000100"
-  :mountain_mover      => "00020002000001000010010"
-  :magnificent_thief   => "01020000000202000010010"
-  :sun_taken           => "0102020001020200000000000"
+table trail_to(name: Name) -> Str {
+  :poor_but_true       => "121111131113111321121111"
+  :light_footed        => "111311131311121112121112111"
+  :empty_worded        => "111112111211111111121212121"
+  :well_remembered     => "131111111312121112111111111"
+  :unbeholden          => "11111113111312121121111"
+  :slippery            => "13131312111312112211221"
+  :shade_of_her_people => "1313131112121311111111211"
+  :mountain_mover      => "11131113111112111121121"
+  :magnificent_thief   => "12131111111313111121121"
+  :sun_taken           => "1213131112131311111111111"
 }
 
 test "every name can be earned" {
   for name in Name.all {
-    picks = journey_to(name).bytes.map(digit => Int(digit - '0'))
-    trip = replay(whole, picks) else panic("a pick isn't offered")
+    trip = trail.follow(trail_to(name)) else panic("not a trail")
     expect trip.is_over() and saga.name_earned(trip) == name
   }
 }

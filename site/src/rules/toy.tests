@@ -47,6 +47,7 @@ fn place(name: Str, deeds: List<Deed>) -> Place {
   Place { landmark: :thistle, name, verse: sung(name), deeds }
 }
 
+// A pick is a position among its turn's offers, counted from 0.
 pub fn played(picks: [Int]) -> Journey {
   replay(toy_desert(), picks) else panic("a pick isn't offered")
 }

@@ -14,9 +14,9 @@ test "the search agrees with playing out every run of choices" (seed: u64, morni
 // Which of the turn's choices leave a way home.
 fn ways(trip: Journey) -> List<Bool> { trip.offers().map(offer => is_left_after(trip, offer)) }
 
-fn ways_after(cards: Str) -> List<Bool> { ways(trail.follow(cards) else panic("not a trail")) }
+fn ways_on_trail(saved: Str) -> List<Bool> { ways(trail.follow(saved) else panic("not a trail")) }
 
-test ways_after {
+test ways_on_trail {
   "111111121313131221"       => [false, true]        // She has to drop crumbs first.
   "131112131311131112221111" => [true, false]        // She has to keep them.
   "1313111213111312"         => [false, true, true]  // The shortcut will do, and the road won't.

@@ -1,35 +1,34 @@
 import test_tabs { css, role, wait }
-import ../playing { clock, nearly_home, open_game, play, reopen }
+import ../playing { click_cards, clock, nearly_home, open_game, press_key, reopen }
 
 with test_tabs
 
 test "a name is earned once, and is kept for the next ant" {
-  tab = open_game(after: nearly_home)
+  tab = open_game(trail: nearly_home)
   for _ in 0..2 {
-    play(tab, "1")
+    click_cards(tab, "1")
     expect tab.is_visible("Names earned: 1 of 10")
     expect tab.texts(css(".earned strong")) == ["the Shade of Her People"]
-    reopen(tab, nearly_home)
+    reopen(tab, trail: nearly_home)
   }
 
   // With two crumbs fewer, and the sister left behind, it's another story.
-  reopen(tab, "131313111212131111111122")
-  play(tab, "1")
+  reopen(tab, trail: "131313111212131111111122")
+  click_cards(tab, "1")
   expect tab.texts(css(".earned strong")) == ["the Shade of Her People", "the Magnificent Thief"]
 }
 
 test "the copied link names the whole journey" {
-  tab = open_game(after: "{nearly_home}1")
+  tab = open_game(trail: "{nearly_home}1")
   tab.click("Copy a link to this saga")
   expect tab.is_visible("The link is copied.")
   expect (tab.copied() else "").ends_with("/?saga={nearly_home}1")
 }
 
 test "a friend's saga can be read without losing one's own journey" {
-  tab = open_game(after: "13", address: "/?saga={nearly_home}1")
+  tab = open_game(trail: "13", address: "/?saga={nearly_home}1")
   expect tab.texts(css("h2")) == ["Argenta the Shade of Her People"]
-  tab.press("1")
-  wait(3s)
+  press_key(tab, "1")
   tab.click("Lead an ant of your own")
   expect clock(tab) == "574 s" and tab.stored(:local, "names") is none
 }
@@ -41,8 +40,8 @@ test "a link that's been cut short says so" {
 }
 
 test "two tabs that finish together keep both names" {
-  one = open_game(after: nearly_home)
-  other = open_game(after: "131313111212131111111122")
+  one = open_game(trail: nearly_home)
+  other = open_game(trail: "131313111212131111111122")
   one.press("1")
   other.press("1")
   wait(3s)
@@ -59,7 +58,7 @@ NoClipboard is Copier {
 }
 
 test "if the browser won't copy the link, the keyboard can reach it" with Copier = NoClipboard {} {
-  tab = open_game(after: "{nearly_home}1")
+  tab = open_game(trail: "{nearly_home}1")
   tab.press_in("Copy a link to this saga", "enter")
   expect tab.has_text(role(:status), "This browser wouldn't copy it.")
   tab.press("tab")

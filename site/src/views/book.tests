@@ -1,5 +1,5 @@
 import test_tabs { BrowserTab, css, wait }
-import ../playing { clock, nearly_home, open_game, play }
+import ../playing { click_cards, clock, nearly_home, open_game, pixel }
 import ../rules/thread
 import ../trail
 import ../wandering
@@ -7,8 +7,8 @@ import ../wandering
 with test_tabs
 
 test "the saga sets each deed beside its homecoming" {
-  tab = open_game(after: nearly_home)
-  play(tab, "1")
+  tab = open_game(trail: nearly_home)
+  click_cards(tab, "1")
   expect tab.texts(css(".book h2")) == ["Argenta the Shade of Her People"]
   expect tab.is_visible("Home with 16 crumbs and 3 s to spare. She kept her word 5 of 5 times.")
   expect tab.texts(css(".there .rubric"))
@@ -30,16 +30,16 @@ test "the saga sets each deed beside its homecoming" {
 }
 
 test "the summary counts a broken word, or says that she gave none" {
-  (cards, name, word) = each(
+  (saved, name, word) = each(
     ("1313131112121311111111221", "the Magnificent Thief", "She kept her word 4 of 5 times."),
     ("11111113111312121121111", "the Unbeholden", "She owed nothing to anyone."),
   )
-  tab = open_game(after: cards)
+  tab = open_game(trail: saved)
   expect tab.texts(css(".book h2")) == ["Argenta {name}"] and tab.has_text(css(".summary"), word)
 }
 
 test "the verses face each other on a wide screen and on a phone" {
-  tab = open_game(after: "{nearly_home}1")
+  tab = open_game(trail: "{nearly_home}1")
   tab.resize(each(1280, 360), 800)
   backs = tab.bounding_boxes(css(".back"))
   expect backs.size == 7 and not tab.overflows_horizontally(css("html"))
@@ -51,9 +51,9 @@ test "the verses face each other on a wide screen and on a phone" {
 test "a card warns that noon will catch her, and the saga is then an elegy" {
   // She takes the long road from the dune at 436 s, and is at the pit at 505 s. Snatching the
   // barley takes 46 s and makes her load 17 crumbs, so the next road takes 80 s.
-  tab = open_game(after: "131313111212131111111111")
+  tab = open_game(trail: "131313111212131111111111")
   expect tab.is_visible("Noon will catch her")
-  play(tab, "1")
+  click_cards(tab, "1")
   expect clock(tab) == "0 s" and tab.texts(css(".book h2")) == ["Argenta the Sun-Taken"]
   expect tab.is_visible(
     "Noon caught her between the Antlion's Pit and the Thistle, under a load of 17 crumbs."
@@ -63,7 +63,7 @@ test "a card warns that noon will catch her, and the saga is then an elegy" {
 }
 
 test "another ant starts afresh, and a reload doesn't bring the old one back" {
-  tab = open_game(after: "{nearly_home}1")
+  tab = open_game(trail: "{nearly_home}1")
   tab.click("Send out another ant")
   expect clock(tab) == "600 s" and tab.count(css(".gauges li")) == 0
   tab.reload()
@@ -72,20 +72,19 @@ test "another ant starts afresh, and a reload doesn't bring the old one back" {
 
 test "a reply that noon cuts short isn't sung, and doesn't keep her word" {
   // At 587 s she begins to settle with the thistle, which would take 44 s.
-  tab = open_game(after: "131312111113131111331221212222221")
+  tab = open_game(trail: "131312111113131111331221212222221")
   scene = tab.texts(css(".story .verse span"))
   expect tab.texts(css(".cost"))[2] == "44 s"
-  play(tab, "3")
+  click_cards(tab, "3")
   expect scene.size == 2 and tab.texts(css(".spread:nth-of-type(2) .back .verse span")) == scene
   expect tab.texts(css(".back .rubric"))[0] == "Trouble · word broken"
 }
 
 // The color at a point of a plate, which is 660 units wide and has its origin 312 below the top.
 fn color_in(tab: BrowserTab, plate: Str, x: F64, y: F64) -> Text {
-  canvas = css("{plate} canvas")
-  scale = tab.bounding_box(canvas).width / 660.0
-  color = tab.color_at(canvas, (330.0 + x) * scale, (312.0 + y) * scale)
-  "#{color.r.hex(2)}{color.g.hex(2)}{color.b.hex(2)}"
+  canvas = "{plate} canvas"
+  scale = tab.bounding_box(css(canvas)).width / 660.0
+  pixel(tab, canvas, (330.0 + x) * scale, (312.0 + y) * scale)
 }
 
 // A plate tells the time by how far the sun has climbed.
@@ -96,7 +95,7 @@ fn has_sun_of(tab: BrowserTab, plate: Str, seconds: Int) -> Bool {
 
 test "each of the saga's pictures is of its own place, under the sun of its own moment" {
   set_time_limit(120s)
-  tab = open_game(after: "{nearly_home}1")
+  tab = open_game(trail: "{nearly_home}1")
   tab.resize(1100, 900)
   wait(2s)
 
@@ -123,7 +122,7 @@ test "each of the saga's pictures is of its own place, under the sun of its own 
 }
 
 test "an ant who's caught a second from the gate isn't said to be at the thistle" {
-  tab = open_game(after: "131313111113132121231222221122221")
+  tab = open_game(trail: "131313111113132121231222221122221")
   expect tab.texts(css(".summary"))
     == ["Noon caught her between the Thistle and the Nest, under a load of 1 crumb."]
   expect tab.name_of(css(".picture")) == "A silver ant between the Thistle and the Nest"
@@ -155,7 +154,7 @@ test "the places that an elegy names are those between which her thread ends" {
 }
 
 test "a bridge that she never reached lies across the gully, as its verse says" {
-  tab = open_game(after: "111111121111131221121")
+  tab = open_game(trail: "111111121111131221121")
   tab.resize(1100, 900)
   wait(2s)
 
@@ -171,7 +170,7 @@ test "a bridge that she never reached lies across the gully, as its verse says" 
 }
 
 test "a lizard that she promised and passed by has his eye swollen shut" {
-  tab = open_game(after: "1111111212111111211111111")
+  tab = open_game(trail: "1111111212111111211111111")
   tab.resize(1100, 900)
   wait(2s)
   cairn = ".spread:nth-of-type(6)"

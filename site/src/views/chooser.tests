@@ -1,5 +1,5 @@
 import test_tabs { BrowserTab, css, open_tab, role, wait }
-import ../playing { clock, dateline, nearly_home, open_game, play, reopen }
+import ../playing { click_cards, clock, dateline, nearly_home, open_game, reopen }
 
 with test_tabs
 
@@ -38,9 +38,9 @@ test "a morning can be chosen only before her first card, and under her finished
   set_time_limit(120s)
   tab = open_game()
   expect tab.is_visible("Next morning")
-  play(tab, "1")
+  click_cards(tab, "1")
   expect not tab.is_visible("Next morning")
-  reopen(tab, "4-121211121312111321211112")
+  reopen(tab, trail: "4-121211121312111321211112")
   enter_morning(tab, "0")
   expect tab.texts(css(".book h2")) == ["Argenta the Empty-Worded"]
   tab.click("Next morning")
@@ -50,7 +50,7 @@ test "a morning can be chosen only before her first card, and under her finished
 }
 
 test "the Enter that leaves a saga for another morning doesn't go on to take the road" {
-  tab = open_game(after: "{nearly_home}1")
+  tab = open_game(trail: "{nearly_home}1")
   tab.type("Morning", "11")
   tab.key_down("enter")
   wait(1s)
@@ -64,8 +64,8 @@ test "two tabs each keep their own morning over a reload" {
   set_time_limit(120s)
   (one, other) = (open_game(), open_game())
   one.click("Next morning")
-  play(one, "1")
-  play(other, "111")
+  click_cards(one, "1")
+  click_cards(other, "111")
   one.reload()
   other.reload()
   expect (dateline(one), clock(one)) == ("Morning 2 · Baked ground", "580 s")
@@ -74,12 +74,12 @@ test "two tabs each keep their own morning over a reload" {
 
 test "a new tab has the morning that was chosen last, unless another tab's ant has set out" {
   set_time_limit(120s)
-  (one, other) = (open_game(), open_game(after: "19"))
+  (one, other) = (open_game(), open_game(trail: "19"))
   enter_morning(one, "12")
   expect dateline(open_tab("/")) == "Morning 12 · Baked ground"
   other.click("Next morning")
   expect dateline(open_tab("/")) == "Morning 2 · Baked ground"
-  play(other, "1")
+  click_cards(other, "1")
   one.click("Next morning")
   latest = open_tab("/")
   expect (dateline(latest), clock(latest)) == ("Morning 2 · Baked ground", "580 s")

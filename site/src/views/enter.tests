@@ -1,6 +1,6 @@
 // Enter is pressed on the page, and what it plays is held to the slow model.
-import test_tabs { BrowserTab, css, wait }
-import ../playing { clock, nearly_home, open_game, play, play_last_of, reopen }
+import test_tabs { css, wait }
+import ../playing { click_cards, click_last_of, clock, nearly_home, open_game, press_key, reopen }
 import ../trail
 import ../wandering
 
@@ -37,23 +37,16 @@ test "Enter plays its usual card unless another would save her, wherever the pla
       counts.get_or_insert(kind, 0) += 1
       if (counts.get(kind) else 0) > 2 { continue }
       tries += 1
-      cards = trail.of(trip)
-      saved = if is_just_played { cards.size - 1 } else { cards.size }
-      reopen(tab, cards[..saved])
-      if is_just_played { play_last_of(tab, cards) }
+      saved = trail.of(trip)
+      reopen(tab, trail: saved[..if is_just_played { saved.size - 1 } else { saved.size }])
+      if is_just_played { click_last_of(tab, saved) }
       if is_clicked { tab.click(css(scenery[tries % scenery.size])) }
-      expect enter(tab) == "{left} s"
+      press_key(tab, "enter")
+      expect clock(tab) == "{left} s"
     }
   }
 
   expect counts.size == 6 and tries >= scenery.size
-}
-
-// Presses Enter, and returns the clock once she has stopped.
-fn enter(tab: BrowserTab) -> Text {
-  tab.press("enter")
-  wait(3s)
-  clock(tab)
 }
 
 test "Enter takes the road after a click on the picture or the verse, but picks no deed" {
@@ -61,12 +54,14 @@ test "Enter takes the road after a click on the picture or the verse, but picks 
   tab = open_game()
   for _ in 0..2 {
     tab.click(css(".picture"))
-    expect enter(tab) == "580 s"
+    press_key(tab, "enter")
+    expect clock(tab) == "580 s"
   }
 
-  play(tab, "1")
+  click_cards(tab, "1")
   tab.click(css(".verse"))
-  expect enter(tab) == "554 s"
+  press_key(tab, "enter")
+  expect clock(tab) == "554 s"
 }
 
 test "after a click on the picture, Enter drops another crumb, or holds back from a warned road" {
@@ -74,10 +69,11 @@ test "after a click on the picture, Enter drops another crumb, or holds back fro
   (keys, before, after) =
     each(("13131313131112112", "289 s", "288 s"), ("1113131111121312", "272 s", "272 s"))
   tab = open_game()
-  play(tab, keys)
+  click_cards(tab, keys)
   expect clock(tab) == before
   tab.click(css(".picture"))
-  expect enter(tab) == after
+  press_key(tab, "enter")
+  expect clock(tab) == after
 }
 
 test "Enter takes the first road from any part of the page that isn't a control" {
@@ -85,9 +81,10 @@ test "Enter takes the first road from any part of the page that isn't a control"
   tab = open_game()
   tab.store(:local, "almanac", "{nearly_home}1")
   for part in [".briefing", ".today", ".almanac h3", ".almanac [role=region]"] {
-    reopen(tab, "")
+    reopen(tab, trail: "")
     if part.contains("region") { tab.focus(css(part)) } else { tab.click(css(part)) }
-    expect enter(tab) == "580 s"
+    press_key(tab, "enter")
+    expect clock(tab) == "580 s"
   }
 }
 
@@ -107,16 +104,18 @@ test "Enter is left to a button, link, field or menu that has the focus" {
 
 test "Enter plays no card behind a question, nor when it answers one, nor when it's held" {
   set_time_limit(120s)
-  tab = open_game(after: "13")
+  tab = open_game(trail: "13")
   tab.click("Start over")
   tab.click(css("dialog p"))
-  expect enter(tab) == "574 s"
+  press_key(tab, "enter")
+  expect clock(tab) == "574 s"
   tab.focus("Keep going")
-  expect enter(tab) == "574 s" and tab.count(css("dialog")) == 0
+  press_key(tab, "enter")
+  expect clock(tab) == "574 s" and tab.count(css("dialog")) == 0
   tab.click(css(".picture"))
   tab.key_down("enter")
   wait(3s)
-  play(tab, "1")
+  click_cards(tab, "1")
   tab.click(css(".picture"))
   tab.key_repeat("enter")
   wait(3s)

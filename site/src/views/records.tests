@@ -1,5 +1,5 @@
-import test_tabs { BrowserTab, css, open_tab, wait }
-import ../playing { clock, dateline, nearly_home, open_game, play, play_last_of, reopen }
+import test_tabs { BrowserTab, css, wait }
+import ../playing { click_cards, click_last_of, clock, dateline, nearly_home, open_game, reopen }
 import ../trail
 import ../wandering
 
@@ -16,9 +16,9 @@ const old_best = "The best for this morning is 9 crumbs and 49 s to spare."
 fn verdict(tab: BrowserTab) -> Text { tab.texts(css(".verdict")).join("") }
 
 // Plays a journey's last card, and returns what its saga says of the best.
-fn finish(tab: BrowserTab, cards: Str) -> Text {
-  reopen(tab, cards[..cards.size - 1])
-  play_last_of(tab, cards)
+fn finish_trail(tab: BrowserTab, saved: Str) -> Text {
+  reopen(tab, trail: saved[..saved.size - 1])
+  click_last_of(tab, saved)
   expect tab.count(css(".book")) == 1
   verdict(tab)
 }
@@ -31,14 +31,14 @@ const quicker_row = "Morning 2, Baked ground, the Slippery, 9, 49 s"
 
 test "only a better homecoming replaces an entry, whichever tab plays it" {
   set_time_limit(120s)
-  (tab, second) = (open_game(), open_game(after: quicker[..quicker.size - 1]))
-  expect finish(tab, eight) == new_best
+  (tab, second) = (open_game(), open_game(trail: quicker[..quicker.size - 1]))
+  expect finish_trail(tab, eight) == new_best
   expect tab.has_text(css(".summary"), "Home with 8 crumbs and 70 s to spare.")
-  expect finish(tab, nine) == new_best
-  play(second, "1")
+  expect finish_trail(tab, nine) == new_best
+  click_cards(second, "1")
   expect verdict(second) == new_best and verdict(tab) == old_best
-  expect finish(tab, tie) == old_best and finish(tab, eight) == old_best
-  expect finish(tab, "111111121111131221121") == ""
+  expect finish_trail(tab, tie) == old_best and finish_trail(tab, eight) == old_best
+  expect finish_trail(tab, "111111121111131221121") == ""
   expect listed(tab) == [quicker_row] and listed(second) == [quicker_row]
 
   tab.click("Morning 2")
@@ -49,21 +49,21 @@ test "only a better homecoming replaces an entry, whichever tab plays it" {
 
 test "a new best is still new after a reload, but not when the same cards are played again" {
   tab = open_game()
-  expect finish(tab, quicker) == new_best
+  expect finish_trail(tab, quicker) == new_best
   tab.reload()
-  expect verdict(tab) == new_best and finish(tab, quicker) == old_best
+  expect verdict(tab) == new_best and finish_trail(tab, quicker) == old_best
 }
 
 test "an elegy gives its morning's best, and isn't one" {
   tab = open_game()
-  expect finish(tab, "{nearly_home}1") == new_best
-  expect finish(tab, "111111121111131221121")
+  expect finish_trail(tab, "{nearly_home}1") == new_best
+  expect finish_trail(tab, "111111121111131221121")
     == "The best for this morning is 16 crumbs and 3 s to spare."
 }
 
 test "two tabs that come home together keep the better, in either order" {
   set_time_limit(120s)
-  tabs = [nine, quicker, "{nearly_home}1"].map(cards => open_game(after: cards[..cards.size - 1]))
+  tabs = [nine, quicker, "{nearly_home}1"].map(saved => open_game(trail: saved[..saved.size - 1]))
   for i in each([0, 1, 2], [2, 1, 0]) { tabs[i].press("1") }
   wait(3s)
   expect tabs.map(tab => verdict(tab)) == [old_best, new_best, new_best]
@@ -81,7 +81,7 @@ test "a saga that's read from a link never counts, even if its morning is tried"
 }
 
 test "a damaged entry is dropped, and the rest stay, in the order of their mornings" {
-  tab = open_game(after: "12-")
+  tab = open_game(trail: "12-")
   lines = ["10-1212121312131221111111111", "\{\"", "4-121211121312111321211112", "3-1", quicker]
   tab.store(:local, "almanac", lines.join("\n"))
   fourth = "Morning 4, Ill will, the Empty-Worded, 2, 184 s"
@@ -89,13 +89,13 @@ test "a damaged entry is dropped, and the rest stay, in the order of their morni
   tab.click("Morning 4")
   tab.click("Lead an ant of your own")
   expect (dateline(tab), clock(tab)) == ("Morning 12 · Baked ground", "600 s")
-  expect finish(tab, "{nearly_home}1") == new_best and listed(tab).size == 4
+  expect finish_trail(tab, "{nearly_home}1") == new_best and listed(tab).size == 4
 }
 
 test "when nothing can be saved, her saga is still sung" {
-  tab = open_game(after: nearly_home)
+  tab = open_game(trail: nearly_home)
   tab.set_storage_full(true)
-  play(tab, "1")
+  click_cards(tab, "1")
   expect tab.texts(css(".book h2")) == ["Argenta the Shade of Her People"]
 }
 
@@ -111,7 +111,7 @@ fn homecoming_on(morning: Int) -> Text {
 
 test "a full almanac fits a phone, and its last entry opens at the top of its saga" {
   set_time_limit(120s)
-  tab = open_game(after: "327-")
+  tab = open_game(trail: "327-")
   tab.resize(320, 640)
   tab.store(:local, "almanac", List.filled_by(330, i => homecoming_on(330 - i)).join("\n"))
   var mornings = tab.texts(css(".almanac a"))

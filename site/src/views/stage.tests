@@ -1,59 +1,62 @@
-import test_tabs { css, wait }
-import ../playing { clock, open_game, play, to_the_locust }
+import test_tabs { wait }
+import ../playing { click_cards, clock, open_game, pixel, to_the_locust }
 
 with test_tabs
 
 // The color at a point of the drawing, whose origin is on the ground in the middle of the picture.
-fn color_after(cards: Str, x: F64, y: F64) -> Text {
-  tab = open_game(after: cards)
+fn color_on_trail(saved: Str, x: F64, y: F64) -> Text {
+  tab = open_game(trail: saved)
   tab.resize(1280, 730)  // The picture is then 380 pixels high, so a pixel is one unit.
   wait(1s)
-  color = tab.color_at(css(".picture"), 640.0 + x, 296.0 + y)
+  color = pixel(tab, ".picture", 640.0 + x, 296.0 + y)
   tab.close()
-  "#{color.r.hex(2)}{color.g.hex(2)}{color.b.hex(2)}"
+  color
 }
 
 test "each stop is drawn as itself" {
   set_time_limit(120s)
-  expect color_after("1", -96.0, -210.0) == "#9a5aa8"             // The thistle's flower.
-  expect color_after("111", -120.0, -52.0) == "#9a8c98"           // The pebble by the pit.
-  expect color_after("11111", -40.0, 0.0) == "#e9a95e"            // The dune's sunny side.
-  expect color_after("1111111", 140.0, -140.0) == "#fbf3e0"       // Bone.
-  expect color_after("111111111", -90.0, -30.0) == "#b9705a"      // The cairn's lowest stone.
-  expect color_after("11111111111", 0.0, -70.0) == "#3f8fd8"      // Glass.
-  expect color_after("1111111111111", -28.0, -60.0) == "#9aa548"  // The locust's chest.
+  expect color_on_trail("1", -96.0, -210.0) == "#9a5aa8"             // The thistle's flower.
+  expect color_on_trail("111", -120.0, -52.0) == "#9a8c98"           // The pebble by the pit.
+  expect color_on_trail("11111", -40.0, 0.0) == "#e9a95e"            // The dune's sunny side.
+  expect color_on_trail("1111111", 140.0, -140.0) == "#fbf3e0"       // Bone.
+  expect color_on_trail("111111111", -90.0, -30.0) == "#b9705a"      // The cairn's lowest stone.
+  expect color_on_trail("11111111111", 0.0, -70.0) == "#3f8fd8"      // Glass.
+  expect color_on_trail("1111111111111", -28.0, -60.0) == "#9aa548"  // The locust's chest.
 }
 
 test "the pictures follow the morning's order" {
   set_time_limit(120s)
-  expect color_after("3-1", 0.0, -70.0) == "#3f8fd8"            // The glass is first,
-  expect color_after("3-111", -96.0, -210.0) == "#9a5aa8"       // and then the thistle.
-  expect color_after("3-11111111111", -40.0, 0.0) == "#e9a95e"  // The dune is last.
+  expect color_on_trail("3-1", 0.0, -70.0) == "#3f8fd8"            // The glass is first,
+  expect color_on_trail("3-111", -96.0, -210.0) == "#9a5aa8"       // and then the thistle.
+  expect color_on_trail("3-11111111111", -40.0, 0.0) == "#e9a95e"  // The dune is last.
 }
 
 test "each weather has a sky of its own, which comes round again" {
   set_time_limit(120s)
-  skies = ["", "2-", "3-", "4-", "5-", "6-", "7-"].map(saved => color_after(saved, 200.0, -280.0))
+  skies =
+    ["", "2-", "3-", "4-", "5-", "6-", "7-"].map(saved => color_on_trail(saved, 200.0, -280.0))
   expect Set.of(skies[..5]).size == 5 and skies[5..] == skies[..2]
 }
 
 test "the grub is drawn raw, roasted or burnt, by how long she was away" {
   set_time_limit(120s)
-  expect color_after("{to_the_locust}11", 142.0, -2.0) == "#fdf4e0"
-  expect color_after("{to_the_locust}31", 142.0, -2.0) == "#cf8434"
-  expect color_after("111111111113131", 142.0, -2.0) == "#3a2a2a"
+  expect color_on_trail("{to_the_locust}11", 142.0, -2.0) == "#fdf4e0"
+  expect color_on_trail("{to_the_locust}31", 142.0, -2.0) == "#cf8434"
+  expect color_on_trail("111111111113131", 142.0, -2.0) == "#3a2a2a"
 }
 
 test "the beetle stands on her dune when she has lent the dew, and an early return finds her in bed" {
   set_time_limit(120s)
   (beetle, drop, burrow) = ("#35324e", "#86d8f0", "#4a2a2e")
-  expect color_after("13121", 3.0, -137.0) == beetle and color_after("13121", -46.0, -107.0) == drop
-  expect color_after("131212", 3.0, -137.0) == beetle
-  expect color_after("131212", -46.0, -107.0) != drop
+  expect color_on_trail("13121", 3.0, -137.0) == beetle
+    and color_on_trail("13121", -46.0, -107.0) == drop
+  expect color_on_trail("131212", 3.0, -137.0) == beetle
+  expect color_on_trail("131212", -46.0, -107.0) != drop
 
   tab = open_game()
-  play(tab, "1113121111121211211")
+  click_cards(tab, "1113121111121211211")
   expect clock(tab) == "253 s"
   early = (tab.stored(:tab, "own_trail") else "").replace("\"", "")
-  expect color_after(early, 0.0, -77.0) == burrow and color_after(early, 3.0, -137.0) != beetle
+  expect color_on_trail(early, 0.0, -77.0) == burrow
+    and color_on_trail(early, 3.0, -137.0) != beetle
 }

@@ -1,7 +1,7 @@
 // The page is held to its own word: what it shows before a choice, against what it shows after.
 import random
-import test_tabs { BrowserTab, css, wait }
-import ../playing { clock, open_game, play }
+import test_tabs { BrowserTab, css }
+import ../playing { click_cards, clock, open_game, press_key }
 
 with test_tabs
 
@@ -34,33 +34,33 @@ test "the card, the chart and the scene all turn on the very second" {
   set_time_limit(120s)
 
   // Each of these topples the pane, which is help from 55 to 89 s later, and is one road from it.
-  (cards, age, omen) = each(
+  (saved, age, omen) = each(
     ("12121312121111", 54, "trouble"),
     ("131213111211112", 55, "help"),
     ("121311111211132", 89, "help"),
     ("13111212111113222222", 90, "trouble"),
   )
-  tab = open_game(after: cards)
+  tab = open_game(trail: saved)
   expect text(tab, "[data-kind=Road] .note") == "She'll find {omen} there"
-  play(tab, "1")
+  click_cards(tab, "1")
   expect leading_number(text(tab, ".cause span")) == age
   expect text(tab, ".omen") == omen and bands_under_her(tab) == [omen]
 }
 
 test "a road that ends on the stroke of noon has no warning, and brings her home" {
-  tab = open_game(after: "1311121312131211111212212213222")
+  tab = open_game(trail: "1311121312131211111212212213222")
   expect clock(tab) == "40 s" and text(tab, "[data-kind=Road] .cost") == "40 s"
   expect text(tab, "[data-kind=Road] .note") == "" and tab.count(css(".too-far")) == 0
-  play(tab, "1")
+  click_cards(tab, "1")
   expect tab.has_text(css(".summary"), " and 0 s to spare.")
 }
 
 test "a road that ends a second later has a warning, and noon catches her" {
-  tab = open_game(after: "13131311111313212123122222112222")
+  tab = open_game(trail: "13131311111313212123122222112222")
   expect clock(tab) == "29 s" and text(tab, "[data-kind=Road] .cost") == "30 s"
   expect text(tab, "[data-kind=Road] .note") == "Noon will catch her"
     and tab.count(css(".too-far")) == 1
-  play(tab, "1")
+  click_cards(tab, "1")
   expect text(tab, ".book h2") == "Argenta the Sun-Taken"
 }
 
@@ -82,7 +82,7 @@ fn play_as_promised(tab: BrowserTab, number: Int) {
   gains = notes.filter_map(note => note.replace("−", "-").cut_text(" crumb").0.to_int())
   load = tab.texts(css(".load")).sum(words => leading_number(words)) + gains.sum()
 
-  play(tab, "{number}")
+  click_cards(tab, "{number}")
   expect clock(tab) == "{max(left, 0)} s"
   expect tab.texts(css(".load")).sum(words => leading_number(words)) == load
   expect notes.has("Noon will catch her") == tab.is_visible("Argenta the Sun-Taken")
@@ -103,7 +103,7 @@ test "a journey goes as its cards said, and its saga sings what the page showed"
   (seed, morning) = each((1, 1), (2, 1), (3, 1), (4, 1), (5, 2), (6, 3), (7, 4), (8, 10))
   var rng = random.new(u64(seed))
   var outward = Map<Text, Text>(), homeward = Map<Text, Seen>()
-  tab = open_game(after: "{morning}-")
+  tab = open_game(trail: "{morning}-")
   while tab.count(css(".choice")) > 0 {
     (place, verse, omen) = (text(tab, "h2"), text(tab, ".story .verse span"), text(tab, ".omen"))
     cause = text(tab, ".cause span")
@@ -137,7 +137,7 @@ test "a journey goes as its cards said, and its saga sings what the page showed"
 }
 
 test "a road to help says first that it leaves no way home" {
-  tab = open_game(after: "111111121313131221")
+  tab = open_game(trail: "111111121313131221")
   expect clock(tab) == "173 s" and text(tab, ".load") == "11 crumbs"
   expect tab.texts(css(".cost")) == ["60 s", "1 s"]
   expect notes_by_card(tab) == ["No way home after this / She'll find help there", "−1 crumb"]
@@ -155,27 +155,26 @@ fn costs_headed(tab: BrowserTab, note: Str) -> List<Text> {
 
 test "a card of any kind says in red that it leaves no way home, and the others don't" {
   set_time_limit(120s)
-  (cards, left, costs, warned) = each(
+  (saved, left, costs, warned) = each(
     ("1313111213111312", "270 s", "52 s, 50 s, 1 s", "52 s"),      // A road, beside a shortcut.
     ("131111131211131", "288 s", "6 s, 26 s", "26 s"),             // A reply.
     ("131112131311131112221111", "124 s", "37 s, 1 s", "1 s"),     // A drop.
     ("1111121312131311111212", "55 s", "55 s, 1 s", "55 s, 1 s"),  // A road to the pit at noon.
     ("131113131212121111111121", "73 s", "73 s, 1 s", ""),         // A road to the nest at noon.
   )
-  tab = open_game(after: cards)
+  tab = open_game(trail: saved)
   expect clock(tab) == left and tab.texts(css(".cost")).join(", ") == costs
   expect costs_headed(tab, "No way home after this").join(", ") == warned
   expect costs_headed(tab, "Noon will catch her").is_empty()
 }
 
 test "once no card leaves a way home, the turn says so, once, where a screen reader hears it" {
-  tab = open_game(after: "131111131211131")
+  tab = open_game(trail: "131111131211131")
   expect tab.texts(css(".label"))
     == ["Ride a crumb across the griddle", "Pick a way round through the splinters"]
   expect notes_by_card(tab) == ["−1 crumb", "No way home after this"]
   expect not tab.screen().contains("No way home is left")
-  tab.press("2")
-  wait(3s)
+  press_key(tab, "2")
   expect clock(tab) == "262 s" and tab.texts(css(".kind")) == ["1 Road", "2 Lighten"]
   expect costs_headed(tab, "No way home after this") == tab.texts(css(".cost"))
   expect tab.screen().split_text("No way home is left").list().size == 2
@@ -183,7 +182,7 @@ test "once no card leaves a way home, the turn says so, once, where a screen rea
 }
 
 test "the warnings fit a phone" {
-  tab = open_game(after: "1311111312111312")
+  tab = open_game(trail: "1311111312111312")
   tab.resize(320, 640)
   expect tab.is_visible("No way home is left") and not tab.overflows_horizontally(css("html"))
   expect not tab.overflows_horizontally(css(".choice:nth-child(1)"))
