@@ -4,18 +4,17 @@
 It has to be just as it is after a reload, with nothing left of the old journey.
 """
 import chromium
-from playing import GAME, Player
+from playing import GAME, HOME, HOME_BY_TUNNEL, Player
 
 # The question that's open, and the card that has the focus.
 WAITING = "[...document.querySelectorAll('dialog, .choice:focus')].map(part => part.textContent)"
 
-HOME = "1313131112121311111111211"
 CASES = [
     ("131", "1312121111131", lambda player: player.tab.key_down("1")),  # She's still moving.
     ("1312", "2-", lambda player: player.click("Start over")),
     ("13", HOME, lambda player: player.click("Start over")),
     ("131212111113132", "131212111113111", lambda _: None),  # As many steps, but no road to focus.
-    (HOME, "4-121211121312111321211112", lambda _: None),
+    (HOME, HOME_BY_TUNNEL, lambda _: None),
 ]
 
 with chromium.first_tab() as tab:

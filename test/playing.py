@@ -3,7 +3,10 @@ import json
 
 import chromium
 
-LINK = "/?saga=1313131112121311111111211"
+# The trails of two homecomings, on mornings 1 and 4.
+HOME = "1313131112121311111111211"
+HOME_BY_TUNNEL = "4-121211121312111321211112"
+LINK = f"/?saga={HOME}"
 
 # What a player can read off the page.
 SHOWN = {

@@ -7,14 +7,14 @@ to show just what it showed after the last change, down to the saga's pictures.
 import random
 
 import chromium
-from playing import GAME, LINK, SHOWN, Player
+from playing import GAME, HOME, HOME_BY_TUNNEL, LINK, SHOWN, Player
 
 # Journeys to jump to, under way or finished. Each ends on a road, where a digit is its card's number.
 JOURNEYS = [
     "1312121111131",
     "3-11111211111212121",
-    "1313131112121311111111211",
-    "4-121211121312111321211112",
+    HOME,
+    HOME_BY_TUNNEL,
     "111111121111131221121",
 ]
 

@@ -1,11 +1,7 @@
 import random
+import ./known_trails { caught_by_noon, eight, home_by_tunnel, nearly_home, nine, quicker, tie }
 import ./rules/journey { Journey }
 import ./wandering
-
-const eight = "2-1112121111121312221212111"
-const nine = "2-11121211121213212111222121"
-const quicker = "2-11111212111213122112111221"
-const tie = "2-12121111111212112321211121"
 
 fn figures(line: Str) -> (Int, Text, Int, Int)? {
   entry = try entry_for(line)
@@ -16,7 +12,7 @@ expect figures(quicker) == (2, "the Slippery", 9, 49)
 expect [eight, nine, tie].map(line => entry_for(line)?.spare) == [70, 42, 49]
 
 test "an elegy, an unfinished journey and another morning's digits aren't entries" {
-  for line in ["111111121111131221121", "2-1", "2-", "", "2-1313131112121311111111211"] {
+  for line in [caught_by_noon, "2-1", "2-", "", "2-{nearly_home}1"] {
     expect entry_for(line) is none
   }
 }
@@ -33,8 +29,7 @@ test "saved and read back after each journey, it has the first of each morning's
   set_time_limit(120s)
   var rng = random.new(seed), saved = "", homecomings = List<Journey>()
   for _ in 0..12 {
-    moments = wandering.moments(u64(rng.below(1000)), morning: [1, 2, 10, 330][rng.below(4)])
-    trip = moments[moments.size - 1]
+    trip = wandering.finished(u64(rng.below(1000)), morning: [1, 2, 10, 330][rng.below(4)])
     var almanac = read(saved)
     if entry_for(trail.of(trip)) is some(entry) { _ = almanac.enter(entry) }
     saved = almanac.text()
@@ -51,7 +46,7 @@ test "saved and read back after each journey, it has the first of each morning's
 }
 
 test "whatever a damaged line holds, the others stay" (damage: Text, cut: u8) {
-  (first, last) = ("1313131112121311111111211", "4-121211121312111321211112")
+  (first, last) = ("{nearly_home}1", home_by_tunnel)
   damaged = quicker[..Int(cut) % quicker.size] + "?" + damage.replace("\n", "")
   expect read("{last}\n{damaged}\n{first}").text() == "{first}\n{last}"
 }

@@ -1,8 +1,6 @@
 import test_tabs { BrowserTab, css, open_tab, wait }
-import ./playing {
-  click_cards, click_last_of, clock, nearly_home, open_game, press_key, press_keys, reopen,
-  to_the_locust,
-}
+import ./known_trails { nearly_home, to_the_locust }
+import ./playing { click_cards, click_last_of, clock, open_game, press_key, press_keys, reopen }
 
 with test_tabs
 

@@ -1,7 +1,8 @@
 // Several tabs of one browser, against a model of which journey each should be showing.
 import random
 import test_tabs { BrowserTab, open_tab, wait }
-import ./playing { click_last_of, clock, nearly_home, open_game }
+import ./known_trails { nearly_home }
+import ./playing { click_last_of, clock, open_game }
 
 with test_tabs
 

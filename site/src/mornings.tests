@@ -1,6 +1,7 @@
 // Journeys on other mornings than the first, as the page shows them.
 import test_tabs { BrowserTab, css }
-import ./playing { click_cards, clock, dateline, nearly_home, open_game, reopen }
+import ./known_trails { home_by_tunnel, nearly_home }
+import ./playing { click_cards, clock, dateline, open_game, reopen }
 
 with test_tabs
 
@@ -96,16 +97,16 @@ test "morning 1's saga has two links, and the plain one is copied" {
   tab.click("Lead an ant of your own")
   click_cards(tab, "1")
   tab.click("Copy a link to this saga")
-  expect (tab.copied() else "").ends_with("/?saga=1313131112121311111111211")
+  expect (tab.copied() else "").ends_with("/?saga={nearly_home}1")
 }
 
 test "another morning's link names it, and opens the same saga" {
-  tab = open_game(trail: "4-121211121312111321211112")
+  tab = open_game(trail: home_by_tunnel)
   verses = tab.texts(css(".pages"))
   tab.click("Copy a link to this saga")
-  expect (tab.copied() else "").ends_with("/?saga=4-121211121312111321211112")
+  expect (tab.copied() else "").ends_with("/?saga={home_by_tunnel}")
   reopen(tab, trail: "")
-  tab.visit("/?saga=4-121211121312111321211112")
+  tab.visit("/?saga={home_by_tunnel}")
   expect verses.size == 1 and tab.texts(css(".pages")) == verses
 }
 
@@ -122,7 +123,7 @@ test "any other form is a bad link" {
 
 test "starting over and sending out another ant stay on the morning, in a new tab too" {
   is_finished = each(true, false)
-  tab = open_game(trail: if is_finished { "4-121211121312111321211112" } else { "4-1" })
+  tab = open_game(trail: if is_finished { home_by_tunnel } else { "4-1" })
   if not is_finished { tab.click("Start over") }
   tab.click("Send out another ant")
   tab.reload()
@@ -176,7 +177,7 @@ test "the game names its morning and weather, and says what that forbids until h
 }
 
 test "a linked saga names its own morning, and not the reader's" {
-  tab = open_game(trail: "2-1", address: "/?saga=4-121211121312111321211112")
+  tab = open_game(trail: "2-1", address: "/?saga={home_by_tunnel}")
   expect tab.texts(css(".dateline")) == ["Morning 4 · Ill will"]
   expect not tab.screen().contains("Morning 2")
 }
@@ -189,7 +190,7 @@ test "the longest dateline keeps clear of the gauges on a phone" {
   expect title.x + title.width <= tab.bounding_box(css(".gauges")).x
 }
 
-const friends_link = "/?saga=4-121211121312111321211112"
+const friends_link = "/?saga={home_by_tunnel}"
 
 test "trying a friend's morning asks first, if her own ant is on her way" {
   set_time_limit(120s)

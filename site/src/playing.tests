@@ -59,11 +59,3 @@ pub fn pixel(tab: BrowserTab, canvas: Str, x: F64, y: F64) -> Text {
   color = tab.color_at(css(canvas), x, y)
   "#{color.r.hex(2)}{color.g.hex(2)}{color.b.hex(2)}"
 }
-
-// She promises at the thistle and the pit, borrows the dew and the sling, tips the cairn, and
-// leaves the grub. The deeds end at 26, 50, 84, 115, 161 and 187 s, and she's at the locust at 206.
-pub const to_the_locust = "1312121111131"
-
-// She keeps five debts, takes the slip face past the pit, and is one road from home at 521 s, with
-// 16 crumbs. That road takes 76 s.
-pub const nearly_home = "131313111212131111111121"

@@ -1,6 +1,7 @@
 // What a tap, a click or a key does just after a question has closed.
 import test_tabs { BrowserTab, css, open_blank_tab, wait }
-import ./playing { click_cards, clock, nearly_home, open_game, press_key, reopen }
+import ./known_trails { nearly_home }
+import ./playing { click_cards, clock, open_game, press_key, reopen }
 
 with test_tabs
 

@@ -5,7 +5,7 @@ import ./wandering
 test "a journey comes back the same from its digits, at every turn" (seed: u64, morning: Morning) {
   set_time_limit(120s)
   moments = wandering.moments(seed, morning: morning)
-  whole = moments[moments.size - 1]
+  whole = wandering.end_of(moments)
   for turn, trip in moments {
     heading = if morning == 1 { "" } else { "{morning}-" }
     expect of(trip).strip_prefix(heading)?.size == turn and follow(of(trip)) == trip
@@ -23,7 +23,7 @@ test "only the digit of a choice that's on offer can come next in a trail" (
 ) {
   set_time_limit(120s)
   moments = wandering.moments(seed, morning: morning)
-  for trip in [moments[Int(turn) % moments.size], moments[moments.size - 1]] {
+  for trip in [moments[Int(turn) % moments.size], wandering.end_of(moments)] {
     for number in 0..=9 {
       expect (follow("{of(trip)}{number}") is not none) == (1 <= number <= trip.offers().size)
     }

@@ -17,6 +17,13 @@ pub fn moments(seed: u64, morning: Morning = 1) -> List<Journey> {
   found
 }
 
+pub fn end_of(moments: [Journey]) -> Journey { moments[moments.size - 1] }
+
+// The same journey, once it's over.
+pub fn finished(seed: u64, morning: Morning = 1) -> Journey {
+  end_of(moments(seed, morning: morning))
+}
+
 // A slow model, which plays out every run of choices on the journey itself until one gets her home.
 pub fn can_get_home(trip: Journey) -> Bool {
   if trip.is_over() { return trip.phase == :home }

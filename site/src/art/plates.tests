@@ -1,3 +1,4 @@
+import ../known_trails { home_by_tunnel }
 import ../rules/calendar { Morning }
 import ../rules/desert { Gift, Season }
 import ../rules/saga
@@ -20,7 +21,7 @@ test "the outward plates show her setting out, each deed just done, and the turn
 ) {
   set_time_limit(120s)
   moments = wandering.moments(seed, morning: morning)
-  whole = moments[moments.size - 1]
+  whole = wandering.end_of(moments)
   expect_shows(setting_out(whole), moments[0])
 
   // Each stop takes two choices: the road to it, and what she does there.
@@ -38,7 +39,7 @@ test "a homeward plate shows the scene that she answered, or the place without h
 ) {
   set_time_limit(120s)
   moments = wandering.moments(seed, morning: morning)
-  whole = moments[moments.size - 1]
+  whole = wandering.end_of(moments)
   for i, mark in whole.marks {
     plate = homecoming(whole, i + 1)
     faced = moments.last_where(trip => trip.stop == i + 1 and trip.return_scene() is not none)
@@ -55,7 +56,7 @@ test "a homeward plate shows the scene that she answered, or the place without h
 }
 
 test "the picture of her end has the places that she passed by as they then were" {
-  trip = trail.follow("4-121211121312111321211112") else panic("not a trail")
+  trip = trail.follow(home_by_tunnel) else panic("not a trail")
 
   // The thistle's loan is 378 s old when she's home, and the date 346 s. Their verses tell of
   // later.
@@ -65,8 +66,7 @@ test "the picture of her end has the places that she passed by as they then were
 
 test "the last plate shows her home, or where noon caught her" (seed: u64, morning: Morning) {
   set_time_limit(120s)
-  moments = wandering.moments(seed, morning: morning)
-  whole = moments[moments.size - 1]
+  whole = wandering.finished(seed, morning: morning)
   plate = ending(whole)
   if whole.phase == :home {
     expect_shows(plate, whole)

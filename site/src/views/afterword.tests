@@ -1,5 +1,6 @@
 import test_tabs { css, role, wait }
-import ../playing { click_cards, clock, nearly_home, open_game, press_key, reopen }
+import ../known_trails { nearly_home }
+import ../playing { click_cards, clock, open_game, press_key, reopen }
 
 with test_tabs
 

@@ -1,5 +1,6 @@
 import test_tabs { BrowserTab, css, wait }
-import ../playing { click_cards, clock, nearly_home, open_game, pixel }
+import ../known_trails { caught_by_noon, nearly_home }
+import ../playing { click_cards, clock, open_game, pixel }
 import ../rules/thread
 import ../trail
 import ../wandering
@@ -133,9 +134,7 @@ test "the places that an elegy names are those between which her thread ends" {
   var counts = Set<Int>()
   is_first_morning = each(true, false)
   for seed in 0..400 {
-    moments =
-      wandering.moments(u64(seed), morning: if is_first_morning { 1 } else { seed % 330 + 1 })
-    trip = moments[moments.size - 1]
+    trip = wandering.finished(u64(seed), morning: if is_first_morning { 1 } else { seed % 330 + 1 })
     if trip.phase != :caught { continue }
     end = thread.knots(trip).last()?.stop else panic("a thread has an end")
     named = List
@@ -154,7 +153,7 @@ test "the places that an elegy names are those between which her thread ends" {
 }
 
 test "a bridge that she never reached lies across the gully, as its verse says" {
-  tab = open_game(trail: "111111121111131221121")
+  tab = open_game(trail: caught_by_noon)
   tab.resize(1100, 900)
   wait(2s)
 

@@ -1,5 +1,6 @@
 import test_tabs { BrowserTab, css, open_tab, role, wait }
-import ../playing { click_cards, clock, dateline, nearly_home, open_game, reopen }
+import ../known_trails { home_by_tunnel, nearly_home }
+import ../playing { click_cards, clock, dateline, open_game, reopen }
 
 with test_tabs
 
@@ -40,7 +41,7 @@ test "a morning can be chosen only before her first card, and under her finished
   expect tab.is_visible("Next morning")
   click_cards(tab, "1")
   expect not tab.is_visible("Next morning")
-  reopen(tab, trail: "4-121211121312111321211112")
+  reopen(tab, trail: home_by_tunnel)
   enter_morning(tab, "0")
   expect tab.texts(css(".book h2")) == ["Argenta the Empty-Worded"]
   tab.click("Next morning")

@@ -1,6 +1,7 @@
 // Enter is pressed on the page, and what it plays is held to the slow model.
 import test_tabs { css, wait }
-import ../playing { click_cards, click_last_of, clock, nearly_home, open_game, press_key, reopen }
+import ../known_trails { nearly_home }
+import ../playing { click_cards, click_last_of, clock, open_game, press_key, reopen }
 import ../trail
 import ../wandering
 

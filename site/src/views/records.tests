@@ -1,14 +1,10 @@
 import test_tabs { BrowserTab, css, wait }
-import ../playing { click_cards, click_last_of, clock, dateline, nearly_home, open_game, reopen }
+import ../known_trails { caught_by_noon, eight, home_by_tunnel, nearly_home, nine, quicker, tie }
+import ../playing { click_cards, click_last_of, clock, dateline, open_game, reopen }
 import ../trail
 import ../wandering
 
 with test_tabs
-
-const eight = "2-1112121111121312221212111"
-const nine = "2-11121211121213212111222121"
-const quicker = "2-11111212111213122112111221"
-const tie = "2-12121111111212112321211121"
 
 const new_best = "A new best for this morning"
 const old_best = "The best for this morning is 9 crumbs and 49 s to spare."
@@ -38,7 +34,7 @@ test "only a better homecoming replaces an entry, whichever tab plays it" {
   click_cards(second, "1")
   expect verdict(second) == new_best and verdict(tab) == old_best
   expect finish_trail(tab, tie) == old_best and finish_trail(tab, eight) == old_best
-  expect finish_trail(tab, "111111121111131221121") == ""
+  expect finish_trail(tab, caught_by_noon) == ""
   expect listed(tab) == [quicker_row] and listed(second) == [quicker_row]
 
   tab.click("Morning 2")
@@ -57,7 +53,7 @@ test "a new best is still new after a reload, but not when the same cards are pl
 test "an elegy gives its morning's best, and isn't one" {
   tab = open_game()
   expect finish_trail(tab, "{nearly_home}1") == new_best
-  expect finish_trail(tab, "111111121111131221121")
+  expect finish_trail(tab, caught_by_noon)
     == "The best for this morning is 16 crumbs and 3 s to spare."
 }
 
@@ -73,7 +69,7 @@ test "two tabs that come home together keep the better, in either order" {
 }
 
 test "a saga that's read from a link never counts, even if its morning is tried" {
-  tab = open_game(address: "/?saga=4-121211121312111321211112")
+  tab = open_game(address: "/?saga={home_by_tunnel}")
   expect tab.count(css(".verdict")) == 0
   tab.click("Try this morning")
   expect tab.is_visible("Each morning's best homecoming will be written here.")
@@ -82,7 +78,7 @@ test "a saga that's read from a link never counts, even if its morning is tried"
 
 test "a damaged entry is dropped, and the rest stay, in the order of their mornings" {
   tab = open_game(trail: "12-")
-  lines = ["10-1212121312131221111111111", "\{\"", "4-121211121312111321211112", "3-1", quicker]
+  lines = ["10-1212121312131221111111111", "\{\"", home_by_tunnel, "3-1", quicker]
   tab.store(:local, "almanac", lines.join("\n"))
   fourth = "Morning 4, Ill will, the Empty-Worded, 2, 184 s"
   expect listed(tab) == [quicker_row, fourth, "Morning 10, Crows, the Empty-Worded, 5, 112 s"]
@@ -102,8 +98,8 @@ test "when nothing can be saved, her saga is still sung" {
 // The trail of some random homecoming.
 fn homecoming_on(morning: Int) -> Text {
   for seed in 0..100 {
-    moments = wandering.moments(u64(seed), morning: morning)
-    if moments[moments.size - 1].phase == :home { return trail.of(moments[moments.size - 1]) }
+    trip = wandering.finished(u64(seed), morning: morning)
+    if trip.phase == :home { return trail.of(trip) }
   }
 
   panic("no ant got home")

@@ -1,5 +1,6 @@
 import test_tabs { wait }
-import ../playing { click_cards, clock, open_game, pixel, to_the_locust }
+import ../known_trails { to_the_locust }
+import ../playing { click_cards, clock, open_game, pixel }
 
 with test_tabs
 

@@ -43,7 +43,7 @@ test "that promise is kept when she comes back, even on the second that it begin
   var edges = Set<Text>()
   for seed in 0..400 {
     moments = wandering.moments(u64(seed))
-    steps = moments[moments.size - 1].steps
+    steps = wandering.end_of(moments).steps
     var promises = List<(Int, Int)>()
     for turn, step in steps {
       if step.offer.choice is :act(_) {
