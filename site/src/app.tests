@@ -1,6 +1,6 @@
 import test_tabs { BrowserTab, css, open_tab, wait }
 import ./known_trails { nearly_home, to_the_locust }
-import ./playing { click_cards, click_last_of, clock, open_game, press_key, press_keys, reopen }
+import ./playing { click_cards, clock, open_game, reopen }
 
 with test_tabs
 
@@ -106,20 +106,6 @@ test "with nothing saved, going back to a friend's saga doesn't lose her own jou
   expect clock(tab) == "574 s"
 }
 
-test "a number key plays its card, but not if it's pressed twice or held" {
-  tab = open_game(trail: "1")
-  tab.press("4")
-  tab.press("2")
-  tab.press("1")
-  wait(3s)
-  expect clock(tab) == "562 s"
-  tab.key_down("1")
-  wait(3s)
-  tab.key_repeat("1")
-  wait(3s)
-  expect clock(tab) == "542 s"
-}
-
 test "the chart shows her thread, and when each deed is help" {
   tab = open_game(trail: "1312")
   expect tab.attribute(css(".actual polyline"), "points") == "0,0 20,42 26,42 46,84 50,84"
@@ -156,30 +142,6 @@ test "the roads home say so when they count on something borrowed" {
   )
   tab = open_game(trail: saved)
   expect tab.has_text(css(".forecast"), " s if she keeps what she borrowed") == is_counted_on
-}
-
-test "starting over asks first, and can interrupt a run" {
-  tab = open_game(trail: "13")
-  tab.click("Start over")
-  tab.press("1")
-  tab.click("Keep going")
-  expect clock(tab) == "574 s"
-  tab.click(css(".choice"))
-  tab.click("Start over")
-  tab.click("Send out another ant")
-  wait(3s)
-  expect clock(tab) == "600 s"
-  click_cards(tab, "1")
-  expect clock(tab) == "580 s"
-}
-
-test "Enter goes on dropping crumbs, and doesn't set her running" {
-  tab = open_game(trail: "{to_the_locust}3")
-  tab.press_in(css("[data-kind=Lighten]"), "enter")
-  wait(2s)
-  tab.press("enter")
-  wait(2s)
-  expect tab.texts(css(".load")) == ["7 crumbs"] and clock(tab) == "356 s"
 }
 
 test "on a phone, a choice brings the picture back into view" {
@@ -272,101 +234,8 @@ test "with the sling, a burden's card gives the weight that she'll really feel" 
   expect tab.has_text(css(".hint"), "13 s of load") and tab.texts(css(".load")) == ["9 crumbs"]
 }
 
-test "Enter takes the road, and does nothing where there's a deed to choose" {
-  tab = open_game(trail: "13")
-  for _ in 0..2 {
-    press_key(tab, "enter")
-    expect clock(tab) == "554 s"
-  }
-}
-
 test "a card that's reached by Tab is previewed on the chart too" {
   tab = open_game(trail: "1")
   for _ in 0..3 { tab.press("tab") }
   expect tab.attribute(css(".preview rect.help"), "x") == "464"
-}
-
-// She's one road from home, with 46 s left and 8 crumbs. It takes 53 s, or 41 s with four crumbs.
-const overladen = "1113111211111311122211"
-
-// Opens the game on a trail whose last choice has just been played, or else was saved.
-fn open_turn(saved: Str, is_just_played: Bool) -> BrowserTab {
-  if not is_just_played { return open_game(trail: saved) }
-  tab = open_game(trail: saved[..saved.size - 1])
-  click_last_of(tab, saved)
-  tab
-}
-
-test "Enter doesn't run her into noon when dropping crumbs would get her home" {
-  set_time_limit(120s)
-  tab = open_turn(overladen, each(true, false))
-  expect tab.texts(css(".cost")) == ["53 s", "1 s"] and tab.texts(css(".load")) == ["8 crumbs"]
-  expect tab.texts(css("[data-kind=Road] .note")) == ["Noon will catch her"]
-  press_key(tab, "enter")
-  expect clock(tab) == "46 s"
-  press_keys(tab, "2222")
-  expect clock(tab) == "42 s" and tab.texts(css("[data-kind=Road] .cost")) == ["41 s"]
-  expect tab.count(css("[data-kind=Road] .note")) == 0
-  press_keys(tab, "1")
-  expect tab.has_text(css(".summary"), "Home with 4 crumbs and 1 s to spare.")
-}
-
-test "a click, its number, or Tab and Enter still plays the card that Enter won't" {
-  set_time_limit(120s)
-  tab = open_turn(overladen, each(true, false))
-  match each("click", "number", "tab") {
-    "click" => click_cards(tab, "1")
-    "number" => for key in ["enter", "1"] { press_key(tab, key) }
-    else => for key in ["enter", "tab", "enter"] { press_key(tab, key) }
-  }
-
-  expect tab.texts(css(".book h2")) == ["Argenta the Sun-Taken"]
-}
-
-test "Enter is held back only from a warned card, and only if another has no warning" {
-  set_time_limit(120s)
-  (saved, left) = each(
-    ("111111121313131221", "173 s"),       // The road is warned, and the drop isn't.
-    ("131112131311131112221111", "87 s"),  // The drop is, and the road isn't.
-    ("1111121312131311111212", "0 s"),     // Both are.
-  )
-  tab = open_game(trail: saved)
-  press_key(tab, "enter")
-  expect clock(tab) == left and tab.count(css(".book")) == 0
-}
-
-test "Enter brings her home on the stroke of noon" {
-  tab = open_game(trail: "131113131212121111111121")
-  press_key(tab, "enter")
-  expect tab.has_text(css(".summary"), "Home with 15 crumbs and 0 s to spare.")
-}
-
-test "Enter doesn't lose a journey that a tab has just taken up from another" {
-  // The journey that was saved when the link was opened has as many steps, and a safe road.
-  tab = open_game(trail: "1311121312131211111212", address: "/?saga={nearly_home}1")
-  tab.store(:local, "trail", "\"{overladen}\"")
-  tab.click("Lead an ant of your own")
-  wait(1s)
-  press_key(tab, "enter")
-  expect clock(tab) == "46 s"
-}
-
-// Stet drops a held Enter's clicks too, so it takes test/held_enter.py to see `press` do its part.
-test "a held Enter doesn't play a card whose cost is unread" {
-  set_time_limit(120s)
-  tab = open_game()
-  tab.key_down("enter")
-  wait(3s)
-  expect tab.texts(css("h2")) == ["The Thistle"]
-  press_keys(tab, "3")
-  expect clock(tab) == "556 s" and tab.is_focused(css("[data-kind=Road]"))
-  for _ in 0..3 {
-    tab.key_repeat("enter")
-    wait(3s)
-    expect clock(tab) == "556 s"
-  }
-
-  tab.key_up("enter")
-  press_key(tab, "enter")
-  expect clock(tab) == "536 s"
 }

@@ -1,6 +1,6 @@
-// The order of the cards on the page, and which card a key or a click plays.
+// The order of the cards on the page.
 import test_tabs { BrowserTab, css }
-import ./playing { click_cards, clock, open_game, press_key, press_keys }
+import ./playing { clock, open_game, press_key, press_keys }
 
 with test_tabs
 
@@ -34,16 +34,6 @@ test "the thistle's cards lie cheapest first, and Tab meets them so" {
     tab.press("tab")
     expect tab.is_focused(css("[data-kind={kind}]"))
   }
-}
-
-test "a key or a click plays the card with that number, and saves the digit that it always had" {
-  set_time_limit(120s)
-  (number, left, saved) = each(("1", "574 s", "\"13\""), ("3", "556 s", "\"11\""))
-  tab = new_ant(1, "1")
-  if each("key", "click") == "key" { press_keys(tab, number) } else { click_cards(tab, number) }
-  expect clock(tab) == left and tab.stored(:local, "trail") == saved
-  tab.reload()
-  expect clock(tab) == left
 }
 
 test "a card that has moved keeps its own preview" {

@@ -1,5 +1,5 @@
 // Journeys on other mornings than the first, as the page shows them.
-import test_tabs { BrowserTab, css }
+import test_tabs { BrowserTab, css, open_tab }
 import ./known_trails { home_by_tunnel, nearly_home }
 import ./playing { click_cards, clock, dateline, open_game, reopen }
 
@@ -127,7 +127,7 @@ test "starting over and sending out another ant stay on the morning, in a new ta
   if not is_finished { tab.click("Start over") }
   tab.click("Send out another ant")
   tab.reload()
-  for opened in [tab, test_tabs.open_tab("/")] {
+  for opened in [tab, open_tab("/")] {
     expect clock(opened) == "600 s"
     expect chart_rows(opened) == "Nest Thistle Skull Cairn Dune Bottle Pit Locust"
   }
@@ -188,43 +188,4 @@ test "the longest dateline keeps clear of the gauges on a phone" {
   expect dateline(tab) == "Morning 327 · Baked ground"
   title = tab.bounding_box(css(".stage hgroup"))
   expect title.x + title.width <= tab.bounding_box(css(".gauges")).x
-}
-
-const friends_link = "/?saga={home_by_tunnel}"
-
-test "trying a friend's morning asks first, if her own ant is on her way" {
-  set_time_limit(120s)
-  tab = open_game()
-  click_cards(tab, "111")
-  tab.visit(friends_link)
-  tab.click("Try this morning")
-  tab.click("Keep my ant")
-  tab.click("Lead an ant of your own")
-  expect (dateline(tab), clock(tab)) == ("Morning 1 · Fair", "554 s")
-  tab.back()
-  tab.click("Try this morning")
-  tab.click("Send out another ant")
-  expect (dateline(tab), clock(tab)) == ("Morning 4 · Ill will", "600 s")
-  tab.reload()
-  expect (dateline(tab), clock(tab)) == ("Morning 4 · Ill will", "600 s")
-}
-
-test "it doesn't ask if her ant hasn't set out, or is done" {
-  tab = open_game(trail: each("", "2-", "{nearly_home}1"), address: friends_link)
-  tab.click("Try this morning")
-  for opened in [tab, test_tabs.open_tab("/")] {
-    expect (dateline(opened), clock(opened)) == ("Morning 4 · Ill will", "600 s")
-  }
-}
-
-test "a tab that has shown only the link asks about the journey that it would take up" {
-  set_time_limit(120s)
-  (other, reading) = (open_game(), open_game(address: friends_link))
-  click_cards(other, "1")
-  reading.click("Try this morning")
-  expect reading.is_visible("Try morning 4?")
-  reading.click("Send out another ant")
-  other.reload()
-  expect (dateline(reading), clock(reading)) == ("Morning 4 · Ill will", "600 s")
-  expect (dateline(other), clock(other)) == ("Morning 1 · Fair", "580 s")
 }

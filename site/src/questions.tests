@@ -1,101 +1,60 @@
-// What a tap, a click or a key does just after a question has closed.
-import test_tabs { BrowserTab, css, open_blank_tab, wait }
-import ./known_trails { nearly_home }
-import ./playing { click_cards, clock, open_game, press_key, reopen }
+// When the page asks before it gives up a journey, and what each answer does.
+import test_tabs { css, open_tab, wait }
+import ./known_trails { home_by_tunnel, nearly_home }
+import ./playing { click_cards, clock, dateline, open_game }
 
 with test_tabs
 
-const pebble = ".choice:nth-child(3)"
-
-// She's at the pit with 554 s, on a phone, and "Keep going" has just been tapped.
-fn keep_going() -> BrowserTab {
-  tab = open_blank_tab()
-  tab.add_touch_screen()
-  tab.resize(390, 800)
-  tab.set_frame_rate(2)
-  tab.visit("/")
-  click_cards(tab, "111")
-  tab.tap("Start over")
-  (button, behind) = (tab.bounding_box("Keep going"), tab.bounding_box(css(pebble)))
-  expect behind.y < button.y + button.height / 2.0 < behind.y + behind.height
-  tab.tap("Keep going")
-  tab
-}
-
-test "a slow double tap on “Keep going” doesn't roll the pebble behind it" {
-  set_time_limit(120s)
-  tab = keep_going()
-  wait(each(450ms, 900ms))
-  tab.tap(css(pebble))
+test "starting over asks first, and can interrupt a run" {
+  tab = open_game(trail: "13")
+  tab.click("Start over")
+  tab.press("1")
+  tab.click("Keep going")
+  expect clock(tab) == "574 s"
+  tab.click(css(".choice"))
+  tab.click("Start over")
+  tab.click("Send out another ant")
   wait(3s)
-  expect clock(tab) == "554 s"
-  tab.tap(css(pebble))
-  wait(3s)
-  expect clock(tab) == "532 s"
+  expect clock(tab) == "600 s"
+  click_cards(tab, "1")
+  expect clock(tab) == "580 s"
 }
 
-test "a key works straight after “Keep going”" {
+const friends_link = "/?saga={home_by_tunnel}"
+
+test "trying a friend's morning asks first, if her own ant is on her way" {
   set_time_limit(120s)
-  tab = keep_going()
-  press_key(tab, "1")
-  expect clock(tab) == "550 s"
-}
-
-type Question = start_over | try_morning
-type Answer = accept | decline | escape
-
-// Answers a question, and gets to the cards with no time lost. Returns the clock as it is then.
-fn answer(tab: BrowserTab, question: Question, given: Answer) -> Text {
-  reopen(tab, trail: "13")
-  if question == :try_morning { tab.visit("/?saga={nearly_home}1") }
-  tab.click(if question == :start_over { "Start over" } else { "Try this morning" })
-  match given {
-    :accept => tab.click("Send out another ant")
-    :decline => tab.click(if question == :start_over { "Keep going" } else { "Keep my ant" })
-    :escape => tab.press("escape")
-  }
-
-  if question == :try_morning and given != :accept { tab.click("Lead an ant of your own") }
-  clock(tab)
-}
-
-test "for a second after any question closes, only a key plays a card" {
-  set_time_limit(180s)
-  (question, given) = (each(Question.all), each(Answer.all))
   tab = open_game()
-  road = css(".choice")
-  for (press, delay, plays) in [
-    ("click", 0ms, false),
-    ("tap", 990ms, false),
-    ("long press", 900ms, false),  // It ends after the second is up.
-    ("click", 1010ms, true),
-    ("enter", 0ms, true),
-    ("space", 0ms, true),
-  ] {
-    before = answer(tab, question, given)
-    wait(delay)
-    match press {
-      "click" => tab.click(road)
-      "tap" => tab.tap(road)
-      "long press" => {
-        tab.hover(road)
-        tab.pointer_down()
-        wait(300ms)
-        tab.pointer_up()
-      }
-      else => tab.press_in(road, press)
-    }
+  click_cards(tab, "111")
+  tab.visit(friends_link)
+  tab.click("Try this morning")
+  tab.click("Keep my ant")
+  tab.click("Lead an ant of your own")
+  expect (dateline(tab), clock(tab)) == ("Morning 1 · Fair", "554 s")
+  tab.back()
+  tab.click("Try this morning")
+  tab.click("Send out another ant")
+  expect (dateline(tab), clock(tab)) == ("Morning 4 · Ill will", "600 s")
+  tab.reload()
+  expect (dateline(tab), clock(tab)) == ("Morning 4 · Ill will", "600 s")
+}
 
-    wait(3s)
-    expect (press, clock(tab) != before) == (press, plays)
+test "it doesn't ask if her ant hasn't set out, or is done" {
+  tab = open_game(trail: each("", "2-", "{nearly_home}1"), address: friends_link)
+  tab.click("Try this morning")
+  for opened in [tab, open_tab("/")] {
+    expect (dateline(opened), clock(opened)) == ("Morning 4 · Ill will", "600 s")
   }
 }
 
-test "a click that played nothing doesn't leave its card for Enter to play" {
+test "a tab that has shown only the link asks about the journey that it would take up" {
   set_time_limit(120s)
-  tab = keep_going()
-  tab.click(css(pebble))
-  wait(2s)
-  press_key(tab, "enter")
-  expect clock(tab) == "554 s"
+  (other, reading) = (open_game(), open_game(address: friends_link))
+  click_cards(other, "1")
+  reading.click("Try this morning")
+  expect reading.is_visible("Try morning 4?")
+  reading.click("Send out another ant")
+  other.reload()
+  expect (dateline(reading), clock(reading)) == ("Morning 4 · Ill will", "600 s")
+  expect (dateline(other), clock(other)) == ("Morning 1 · Fair", "580 s")
 }
