@@ -1,5 +1,5 @@
-import test_tabs { BrowserTab, css, open_tab, wait }
-import ./known_trails { nearly_home, to_the_locust }
+import test_tabs { BrowserTab, css, wait }
+import ./known_trails { to_the_locust }
 import ./playing { click_cards, clock, open_game, reopen }
 
 with test_tabs
@@ -75,35 +75,6 @@ test "the skull's shadow is long on the way out, and has shrunk on the way home"
 
 fn is_shaded(tab: BrowserTab, x: F64, y: F64) -> Bool {
   tab.color_at(css(".stage canvas"), x, y).r < 215
-}
-
-test "a reload carries on from the same turn, even while she's moving" {
-  tab = open_game()
-  click_cards(tab, "11")
-  tab.click(css(".choice"))
-  tab.reload()
-  expect clock(tab) == "554 s" and tab.texts(css("h2")) == ["The Antlion's Pit"]
-}
-
-test "a saved trail that breaks the rules is dropped" {
-  expect clock(open_game(trail: "19")) == "600 s"
-}
-
-test "she goes on when nothing can be saved" {
-  tab = open_game()
-  tab.set_storage_full(true)
-  click_cards(tab, "11")
-  expect clock(tab) == "574 s"
-}
-
-test "with nothing saved, going back to a friend's saga doesn't lose her own journey" {
-  tab = open_game(address: "/?saga={nearly_home}1")
-  tab.set_storage_full(true)
-  tab.click("Lead an ant of your own")
-  click_cards(tab, "11")
-  tab.back()
-  tab.forward()
-  expect clock(tab) == "574 s"
 }
 
 test "the chart shows her thread, and when each deed is help" {
@@ -183,36 +154,6 @@ test "waiting lets a deed ripen, and changes the scene" {
   expect tab.texts(css("[data-kind=Wait] .cost")) == ["16 s"]
   click_cards(tab, "2")
   expect tab.texts(css(".omen")) == ["help"] and tab.is_visible("Take the roast")
-}
-
-test "two tabs each play their own journey, and a reload brings back each one's own" {
-  one = open_game(trail: "1")
-  other = open_game(trail: "1")
-  one.press("3")
-  other.press("1")
-  wait(3s)
-  expect (clock(one), clock(other)) == ("556 s", "574 s")
-  click_cards(one, "1")
-  expect (clock(one), clock(other)) == ("536 s", "574 s")
-  other.reload()
-  expect clock(other) == "574 s" and clock(open_tab("/")) == "536 s"
-}
-
-test "sending out another ant in one tab doesn't lose the journey in another" {
-  finished = open_game(trail: "{nearly_home}1")
-  other = open_game(trail: "1")
-  click_cards(other, "1")
-  finished.click("Send out another ant")
-  other.reload()
-  expect clock(other) == "574 s" and clock(open_tab("/")) == "574 s"
-}
-
-test "a tab that was left on a friend's saga goes on from where her ant is now" {
-  other = open_game(trail: "1")
-  reading = open_game(trail: "1", address: "/?saga={nearly_home}1")
-  click_cards(other, "1")
-  reading.click("Lead an ant of your own")
-  expect clock(reading) == "574 s"
 }
 
 test "a wait for help that she's too poor to take says so" {

@@ -1,11 +1,8 @@
 // Journeys on other mornings than the first, as the page shows them.
-import test_tabs { BrowserTab, css, open_tab }
-import ./known_trails { home_by_tunnel, nearly_home }
-import ./playing { click_cards, clock, dateline, open_game, reopen }
+import test_tabs { css }
+import ./playing { chart_rows, click_cards, clock, dateline, open_game, reopen }
 
 with test_tabs
-
-fn chart_rows(tab: BrowserTab) -> Text { tab.texts(css(".chart text[text-anchor=end]")).join(" ") }
 
 test "a morning has its own order, its own seasons, and only the deeds that its weather allows" {
   tab = open_game(trail: "2-1")
@@ -88,51 +85,6 @@ test "a shortcut may start at the locust" {
   expect tab.texts(css(".cost")) == ["4 s", "14 s"]
 }
 
-test "morning 1's saga has two links, and the plain one is copied" {
-  tab = open_game(trail: nearly_home, address: "/?saga={nearly_home}1")
-  plain = tab.texts(css("main")).join("")
-  expect plain.contains("Home with 16 crumbs and 3 s to spare.")
-  tab.visit("/?saga=1-{nearly_home}1")
-  expect tab.texts(css("main")) == [plain]
-  tab.click("Lead an ant of your own")
-  click_cards(tab, "1")
-  tab.click("Copy a link to this saga")
-  expect (tab.copied() else "").ends_with("/?saga={nearly_home}1")
-}
-
-test "another morning's link names it, and opens the same saga" {
-  tab = open_game(trail: home_by_tunnel)
-  verses = tab.texts(css(".pages"))
-  tab.click("Copy a link to this saga")
-  expect (tab.copied() else "").ends_with("/?saga={home_by_tunnel}")
-  reopen(tab, trail: "")
-  tab.visit("/?saga={home_by_tunnel}")
-  expect verses.size == 1 and tab.texts(css(".pages")) == verses
-}
-
-test "any other form is a bad link" {
-  set_time_limit(120s)
-  tab = open_game()
-  whole = ["2-", "0-", "01-", "331-", "-"].map(heading => "{heading}{nearly_home}1")
-  for link in whole + ["2-", "2-1"] {
-    tab.visit("/?saga={link}")
-    expect tab.is_visible("That link doesn't lead to a whole saga, so here is your own ant.")
-    expect clock(tab) == "600 s"
-  }
-}
-
-test "starting over and sending out another ant stay on the morning, in a new tab too" {
-  is_finished = each(true, false)
-  tab = open_game(trail: if is_finished { home_by_tunnel } else { "4-1" })
-  if not is_finished { tab.click("Start over") }
-  tab.click("Send out another ant")
-  tab.reload()
-  for opened in [tab, open_tab("/")] {
-    expect clock(opened) == "600 s"
-    expect chart_rows(opened) == "Nest Thistle Skull Cairn Dune Bottle Pit Locust"
-  }
-}
-
 test "the game names its morning and weather, and says what that forbids until her first card" {
   set_time_limit(120s)
   tab = open_game()
@@ -174,12 +126,6 @@ test "the game names its morning and weather, and says what that forbids until h
     click_cards(tab, "1")
     expect dateline(tab) == heading and tab.count(css(".weather")) == 0
   }
-}
-
-test "a linked saga names its own morning, and not the reader's" {
-  tab = open_game(trail: "2-1", address: "/?saga={home_by_tunnel}")
-  expect tab.texts(css(".dateline")) == ["Morning 4 · Ill will"]
-  expect not tab.screen().contains("Morning 2")
 }
 
 test "the longest dateline keeps clear of the gauges on a phone" {

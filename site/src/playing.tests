@@ -50,9 +50,21 @@ pub fn click_last_of(tab: BrowserTab, trail: Str) {
   click_cards(tab, "{position + 1}")
 }
 
+// Each key is pressed, so that the page's own keys have their chance to hear it.
+pub fn enter_morning(tab: BrowserTab, typed: Str) {
+  tab.type("Morning", "")
+  for key in typed.chars { tab.press_in("Morning", "{key}") }
+  tab.press_in("Morning", "enter")
+  wait(3s)
+}
+
 pub fn dateline(tab: BrowserTab) -> Text { tab.texts(css(".stage hgroup p")).join("") }
 
 pub fn clock(tab: BrowserTab) -> Text { tab.texts(css(".clock strong")).join("") }
+
+pub fn chart_rows(tab: BrowserTab) -> Text {
+  tab.texts(css(".chart text[text-anchor=end]")).join(" ")
+}
 
 // The color at so many pixels from a canvas's top left, written as the drawings write it.
 pub fn pixel(tab: BrowserTab, canvas: Str, x: F64, y: F64) -> Text {

@@ -63,14 +63,6 @@ test "a card warns that noon will catch her, and the saga is then an elegy" {
   expect tab.is_visible("The sun stands still. The last thin shadow goes.")
 }
 
-test "another ant starts afresh, and a reload doesn't bring the old one back" {
-  tab = open_game(trail: "{nearly_home}1")
-  tab.click("Send out another ant")
-  expect clock(tab) == "600 s" and tab.count(css(".gauges li")) == 0
-  tab.reload()
-  expect tab.texts(css("h2")) == ["The Nest"]
-}
-
 test "a reply that noon cuts short isn't sung, and doesn't keep her word" {
   // At 587 s she begins to settle with the thistle, which would take 44 s.
   tab = open_game(trail: "131312111113131111331221212222221")

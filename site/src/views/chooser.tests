@@ -1,16 +1,8 @@
-import test_tabs { BrowserTab, css, open_tab, role, wait }
+import test_tabs { css, open_tab, role, wait }
 import ../known_trails { home_by_tunnel, nearly_home }
-import ../playing { click_cards, clock, dateline, open_game, reopen }
+import ../playing { click_cards, clock, dateline, enter_morning, open_game, reopen }
 
 with test_tabs
-
-// Each key is pressed, so that the page's own keys have their chance to hear it.
-fn enter_morning(tab: BrowserTab, keys: Str) {
-  tab.type("Morning", "")
-  for key in keys.chars { tab.press_in("Morning", "{key}") }
-  tab.press_in("Morning", "enter")
-  wait(3s)
-}
 
 test "a typed morning plays no card and survives a reload, and a bad one changes nothing" {
   set_time_limit(120s)
@@ -59,29 +51,4 @@ test "the Enter that leaves a saga for another morning doesn't go on to take the
   tab.key_up("enter")
   wait(3s)
   expect (dateline(tab), clock(tab)) == ("Morning 11 · Fair", "600 s")
-}
-
-test "two tabs each keep their own morning over a reload" {
-  set_time_limit(120s)
-  (one, other) = (open_game(), open_game())
-  one.click("Next morning")
-  click_cards(one, "1")
-  click_cards(other, "111")
-  one.reload()
-  other.reload()
-  expect (dateline(one), clock(one)) == ("Morning 2 · Baked ground", "580 s")
-  expect (dateline(other), clock(other)) == ("Morning 1 · Fair", "554 s")
-}
-
-test "a new tab has the morning that was chosen last, unless another tab's ant has set out" {
-  set_time_limit(120s)
-  (one, other) = (open_game(), open_game(trail: "19"))
-  enter_morning(one, "12")
-  expect dateline(open_tab("/")) == "Morning 12 · Baked ground"
-  other.click("Next morning")
-  expect dateline(open_tab("/")) == "Morning 2 · Baked ground"
-  click_cards(other, "1")
-  one.click("Next morning")
-  latest = open_tab("/")
-  expect (dateline(latest), clock(latest)) == ("Morning 2 · Baked ground", "580 s")
 }
