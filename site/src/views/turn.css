@@ -32,6 +32,8 @@ h2 { font-size: 1.85rem; line-height: 1.15 }
 }
 .choice:disabled { opacity: .4; cursor: default }
 .choice:enabled:hover { translate: 0 -2px; box-shadow: 0 6px 16px #7a4a1a30 }
+/* This fills the gap that a lifted card leaves, so that a pointer on its edge doesn't lose it. */
+.choice:enabled:hover::after { content: ""; position: absolute; inset: 100% 0 -3px }
 .choice[data-kind="Topple"] { --accent: #a8431f }
 .choice[data-kind="Borrow"] { --accent: #25619e }
 .choice[data-kind="Promise"], .choice[data-kind="Shortcut"] { --accent: #7b3f8c }

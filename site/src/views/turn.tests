@@ -1,6 +1,6 @@
 // The page is held to its own word: what it shows before a choice, against what it shows after.
 import random
-import test_tabs { BrowserTab, css }
+import test_tabs { BrowserTab, css, wait }
 import ../playing { click_cards, clock, open_game, press_key }
 
 with test_tabs
@@ -186,4 +186,19 @@ test "the warnings fit a phone" {
   tab.resize(320, 640)
   expect tab.is_visible("No way home is left") and not tab.overflows_horizontally(css("html"))
   expect not tab.overflows_horizontally(css(".choice:nth-child(1)"))
+}
+
+test "a card that lifts stays under a pointer that rests on its bottom edge" {
+  tab = open_game(trail: "1")
+  tab.resize(1280, 800)
+  card = css(".choice:nth-child(1)")
+  wait(2s)
+  box = tab.bounding_box(card)
+  for inside in [0.2, 0.6, 1.0, 1.5] {
+    tab.hover(css("h2"))
+    wait(1s)
+    tab.point_at(card, box.width / 2.0, box.height - inside)
+    wait(3s)
+    expect tab.bounding_box(card).y == box.y - 2.0 and tab.count(css(".preview")) == 1
+  }
 }
