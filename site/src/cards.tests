@@ -1,8 +1,114 @@
-// The order of the cards on the page.
+// What the cards say on the page, and the order that they lie in.
 import test_tabs { BrowserTab, css }
-import ./playing { clock, open_game, press_key, press_keys }
+import ./known_trails { to_the_locust }
+import ./playing { click_cards, clock, open_game, press_key, press_keys, reopen }
 
 with test_tabs
+
+test "a card shows its cost, and the clock loses just that much" {
+  tab = open_game()
+  expect clock(tab) == "600 s" and tab.texts(css(".cost")) == ["20 s"]
+  click_cards(tab, "1")
+  expect clock(tab) == "580 s" and tab.texts(css("h2")) == ["The Thistle"]
+  expect tab.texts(css(".cost")) == ["6 s", "18 s", "24 s"]
+  expect tab.texts(css(".note")) == [
+    "Help if she's back up to 504 s later",
+    "Help if she's back 410–499 s later",
+    "No glare on any road",
+    "Help if she's back 420–529 s later",
+  ]
+  click_cards(tab, "2")
+  expect clock(tab) == "562 s"
+  expect tab.texts(css(".gauges li")) == ["Thistledown: no glare on any road"]
+  expect tab.is_visible("“Until the wind comes,” the old thistle said.")
+}
+
+test "the road home says what it costs, and what she'll find" {
+  tab = open_game(trail: to_the_locust)
+  expect clock(tab) == "394 s"
+  click_cards(tab, "3")
+  expect tab.texts(css(".hint")) == ["16 s of running + 4 s of glare + 13 s of load"]
+  expect tab.texts(css(".note")) == ["She'll find help there", "−1 crumb"]
+  click_cards(tab, "1")
+  expect tab.texts(css(".cause span")) == ["88 s ago: Put a grub under the burning spot"]
+  expect tab.texts(css(".omen")) == ["help"]
+  click_cards(tab, "1")
+  expect tab.texts(css(".load")) == ["12 crumbs"]
+}
+
+test "a shortcut names the places and the debts that it skips" {
+  tab = open_game(trail: "{to_the_locust}11211")
+  expect tab.texts(css(".label"))[1] == "Take the jerboa's tunnel to the Antlion's Pit"
+  expect tab.texts(css("[data-kind=Shortcut] .note")) == [
+    "She'll find trouble there",
+    "Skips the Camel's Skull, and breaks her word",
+    "Skips the Beetle's Dune, and breaks her word",
+  ]
+  click_cards(tab, "2")
+  expect tab.texts(css("h2")) == ["The Antlion's Pit"]
+}
+
+test "a reply says what it does to her load, her word and her gifts" {
+  tab = open_game(trail: "{to_the_locust}311111")
+  expect tab.texts(css(".cause span")) == ["267 s ago: Borrow a sling of silk"]
+  expect tab.texts(css(".omen")) == ["trouble"]
+  expect tab.texts(css(".note"))
+    == ["−2 crumbs", "Keeps her word", "Gives up the silk sling", "Breaks her word"]
+  click_cards(tab, "1")
+  expect tab.texts(css(".gauges li")) == ["13 crumbs", "Dewdrop: every road is 4 s quicker"]
+  expect tab.is_visible("She pays the loan, and then she pays the fee.")
+}
+
+test "waiting lets a deed ripen, and changes the scene" {
+  // With the wing she's back at the grub in 49 s, and it's done in 65.
+  tab = open_game(trail: "{to_the_locust}11")
+  expect tab.texts(css(".omen")) == ["trouble"]
+  expect tab.texts(css("[data-kind=Wait] .cost")) == ["16 s"]
+  click_cards(tab, "2")
+  expect tab.texts(css(".omen")) == ["help"] and tab.is_visible("Take the roast")
+}
+
+test "a wait for help that she's too poor to take says so" {
+  // With one crumb she can't pay the antlion in any season, so the wait changes none of her
+  // replies.
+  tab = open_game(trail: "11121113111211122122")
+  expect tab.texts(css(".label")) == ["Run the rim without paying", "Crouch in what shade is left"]
+  expect tab.texts(css("[data-kind=Wait] .note"))
+    == ["Until this ripens", "Too few crumbs to keep her word"]
+  click_cards(tab, "2")
+  expect tab.texts(css(".label")) == ["Run the rim without paying"]
+}
+
+test "with the sling, a burden's card gives the weight that she'll really feel" {
+  tab = open_game(trail: to_the_locust)
+  expect tab.texts(css(".hint"))[2]
+    == "Each crumb adds 1.5 s to a road while she has the sling, and then 3 s."
+  click_cards(tab, "3")
+  expect tab.has_text(css(".hint"), "13 s of load") and tab.texts(css(".load")) == ["9 crumbs"]
+}
+
+test "the blade says that it helps at the locust, and not that it carves" {
+  set_time_limit(180s)
+  tab = open_game()
+  click_cards(tab, "11111111111")
+  blade = "[data-kind=Borrow]"
+  expect clock(tab) == "448 s" and tab.texts(css("{blade} .cost")) == ["6 s"]
+  expect tab.texts(css("{blade} .note")).last() == "Halves her time at the locust"
+  expect tab.texts(css("{blade} .hint"))
+    == ["It will speed your work at the locust. He needs it when his song is over."]
+
+  reopen(tab, trail: "")
+  click_cards(tab, "1313131313111")
+  expect tab.texts(css(".cost")) == ["4 s", "10 s", "18 s"]
+  click_cards(tab, "2121")
+  expect tab.texts(css(".gauges li")).has("Glass blade: halves her time at the locust")
+  tail = tab.texts(css(".label")).find("Carve the tip off the tail") else panic("no such card")
+  expect tab.texts(css(".cost"))[tail] == "16 s"
+
+  reopen(tab, trail: "")
+  click_cards(tab, "1313131313121")
+  expect tab.texts(css(".cost")) == ["8 s", "20 s", "36 s"]
+}
 
 fn new_ant(morning: Int, keys: Str) -> BrowserTab {
   tab = open_game(trail: "{morning}-")

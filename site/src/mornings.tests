@@ -127,11 +127,3 @@ test "the game names its morning and weather, and says what that forbids until h
     expect dateline(tab) == heading and tab.count(css(".weather")) == 0
   }
 }
-
-test "the longest dateline keeps clear of the gauges on a phone" {
-  tab = open_game(trail: "327-11111111111113")
-  tab.resize(320, 640)
-  expect dateline(tab) == "Morning 327 · Baked ground"
-  title = tab.bounding_box(css(".stage hgroup"))
-  expect title.x + title.width <= tab.bounding_box(css(".gauges")).x
-}

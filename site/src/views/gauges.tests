@@ -1,27 +1,20 @@
-import test_tabs { css }
-import ../playing { click_cards, clock, open_game, reopen }
+// The clock, her load and her gifts, as they lie over the picture.
+import test_tabs { css, wait }
+import ../playing { click_cards, clock, dateline, open_game }
 
 with test_tabs
 
-test "the blade says that it helps at the locust, and not that it carves" {
-  set_time_limit(180s)
+test "time spent reading is free" {
   tab = open_game()
-  click_cards(tab, "11111111111")
-  blade = "[data-kind=Borrow]"
-  expect clock(tab) == "448 s" and tab.texts(css("{blade} .cost")) == ["6 s"]
-  expect tab.texts(css("{blade} .note")).last() == "Halves her time at the locust"
-  expect tab.texts(css("{blade} .hint"))
-    == ["It will speed your work at the locust. He needs it when his song is over."]
+  click_cards(tab, "1")
+  wait(15s)
+  expect clock(tab) == "580 s"
+}
 
-  reopen(tab, trail: "")
-  click_cards(tab, "1313131313111")
-  expect tab.texts(css(".cost")) == ["4 s", "10 s", "18 s"]
-  click_cards(tab, "2121")
-  expect tab.texts(css(".gauges li")).has("Glass blade: halves her time at the locust")
-  tail = tab.texts(css(".label")).find("Carve the tip off the tail") else panic("no such card")
-  expect tab.texts(css(".cost"))[tail] == "16 s"
-
-  reopen(tab, trail: "")
-  click_cards(tab, "1313131313121")
-  expect tab.texts(css(".cost")) == ["8 s", "20 s", "36 s"]
+test "the longest dateline keeps clear of the gauges on a phone" {
+  tab = open_game(trail: "327-11111111111113")
+  tab.resize(320, 640)
+  expect dateline(tab) == "Morning 327 · Baked ground"
+  title = tab.bounding_box(css(".stage hgroup"))
+  expect title.x + title.width <= tab.bounding_box(css(".gauges")).x
 }

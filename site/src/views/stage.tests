@@ -1,6 +1,6 @@
-import test_tabs { wait }
+import test_tabs { BrowserTab, css, wait }
 import ../known_trails { to_the_locust }
-import ../playing { click_cards, clock, open_game, pixel }
+import ../playing { click_cards, clock, open_game, pixel, reopen }
 
 with test_tabs
 
@@ -60,4 +60,19 @@ test "the beetle stands on her dune when she has lent the dew, and an early retu
   early = (tab.stored(:tab, "own_trail") else "").replace("\"", "")
   expect color_on_trail(early, 0.0, -77.0) == burrow
     and color_on_trail(early, 3.0, -137.0) != beetle
+}
+
+test "the skull's shadow is long on the way out, and has shrunk on the way home" {
+  tab = open_game(trail: "1312121")
+  tab.resize(1280, 800)
+  wait(1s)
+  expect tab.texts(css("h2")) == ["The Camel's Skull"] and is_shaded(tab, 879.0, 401.0)
+  reopen(tab, trail: "{to_the_locust}311111")
+  wait(1s)
+  expect tab.texts(css("h2")) == ["The Camel's Skull"] and not is_shaded(tab, 879.0, 401.0)
+  expect is_shaded(tab, 736.0, 365.0)
+}
+
+fn is_shaded(tab: BrowserTab, x: F64, y: F64) -> Bool {
+  tab.color_at(css(".stage canvas"), x, y).r < 215
 }
