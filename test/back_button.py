@@ -4,7 +4,7 @@
 That keeps a page that's left, and brings it back as it was. A page test has no such cache.
 """
 import chromium
-from playing import LINK, Player
+from playing import HOME, LINK, Player
 
 
 def back_keeps_the_newer_journey(player):
@@ -49,6 +49,23 @@ def trying_a_morning_asks_after_back(player):
     player.expect(place="The Antlion's Pit", clock="554 s")
 
 
+def back_keeps_each_tab_to_its_own_journey(player):
+    player.visit("/")
+    player.press("11")
+    second = player.new_tab("/")
+    second.press("11")
+    player.bring_forward()
+    player.visit(f"/?from=mail&saga={HOME}#top")
+    player.expect(saga="Argenta the Shade of Her People")
+    second.bring_forward()
+    second.press("1")
+    player.bring_forward()
+    player.go(-1)
+    player.expect(clock="574 s")
+    second.expect(clock="530 s")
+    player.new_tab("/").expect(clock="530 s")
+
+
 def back_past_another_site(player):
     """Chromium then gives the two pages a process each, and each process its own copy of storage."""
     player.visit("/")
@@ -75,6 +92,7 @@ for case in [
     back_keeps_the_newer_journey,
     back_leaves_a_journey_given_up,
     trying_a_morning_asks_after_back,
+    back_keeps_each_tab_to_its_own_journey,
     back_past_another_site,
     back_keeps_what_could_not_be_saved,
 ]:

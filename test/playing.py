@@ -13,6 +13,7 @@ SHOWN = {
     "morning": "document.querySelector('.stage hgroup p')?.textContent.split(' ')[1]",
     "place": "document.querySelector('.story h2')?.textContent",
     "clock": "document.querySelector('.clock strong')?.textContent",
+    "saga": "document.querySelector('.book h2')?.textContent",
     "costs": "[...document.querySelectorAll('.cost')].map(cost => cost.textContent)",
 }
 
@@ -37,6 +38,10 @@ class Player:
         other = Player(chromium.Tab(self.tab.chromium, self.tab.site))
         other.visit(address)
         return other
+
+    def bring_forward(self):
+        """A tab that's behind another draws no frames, so its ant would never finish a move."""
+        self.tab.call("Page.bringToFront")
 
     def visit(self, address):
         self.load(lambda: self.tab.visit(address))

@@ -1,7 +1,7 @@
 // What the browser keeps of her finished journeys: the names, and each morning's best.
 import test_tabs { BrowserTab, css, wait }
 import ./known_trails { caught_by_noon, eight, home_by_tunnel, nearly_home, nine, quicker, tie }
-import ./playing { click_cards, click_last_of, clock, dateline, open_game, reopen }
+import ./playing { click_cards, click_last_of, clock, dateline, open_game, press_keys, reopen }
 
 with test_tabs
 
@@ -119,4 +119,16 @@ test "when nothing can be saved, her saga is still sung" {
   tab.set_storage_full(true)
   click_cards(tab, "1")
   expect tab.texts(css(".book h2")) == ["Argenta the Shade of Her People"]
+}
+
+test "a damaged list of names starts again from none, and the almanac goes on" {
+  set_time_limit(120s)
+  tab = open_game()
+  tab.store(:local, "names", "\{\"na")
+  tab.store(:local, "almanac", home_by_tunnel)
+  tab.reload()
+  press_keys(tab, "1".repeat(27))
+  expect tab.is_visible("Names earned: 1 of 10")
+  expect tab.texts(css(".earned strong")) == ["the Empty-Worded"]
+  expect tab.texts(css(".almanac a")) == ["Morning 1", "Morning 4"]
 }

@@ -1,6 +1,6 @@
 import test_tabs { BrowserTab, css, wait }
 import ../known_trails { caught_by_noon, nearly_home }
-import ../playing { click_cards, clock, open_game, pixel }
+import ../playing { click_cards, clock, open_game, pixel, press_keys }
 import ../rules/thread
 import ../trail
 import ../wandering
@@ -217,4 +217,37 @@ test "each deed's outward picture has whoever or whatever its verse tells of" {
     (x, y, color) = subject(verse)
     expect (verse, color_in(tab, there, x, y)) == (verse, color)
   }
+}
+
+// Where her thread ends on the chart: the second, and the stop, whose rows are 42 units apart.
+fn end_of_thread(tab: BrowserTab) -> (F64, F64) {
+  [x, y] = ["cx", "cy"].filter_map(name => tab.attribute(css(".actual circle"), name)?.to_float())
+    else panic("the thread has no end")
+  (x, y / 42.0)
+}
+
+test "an ant who's caught on a shortcut is between its two ends" {
+  set_time_limit(120s)
+  tab = open_game()
+  press_keys(tab, "11111 11212 12131 21212 11")
+  expect clock(tab) == "51 s" and tab.texts(css(".cost")) == ["59 s", "57 s", "1 s"]
+  expect tab.texts(css(".label"))[1] == "Take the slip face to the Thistle"
+  press_keys(tab, "2")
+  expect tab.texts(css(".summary"))
+    == ["Noon caught her between the Beetle's Dune and the Thistle, under a load of 10 crumbs."]
+  (second, stop) = end_of_thread(tab)
+  expect second == 600.0 and (stop - (3.0 - 2.0 * 51.0 / 57.0)).abs() < 0.000001
+}
+
+test "an ant who takes a road on the stroke of noon never sets out" {
+  set_time_limit(120s)
+  tab = open_game()
+  press_keys(tab, "13131 31112 12131 21211 12")
+  expect clock(tab) == "0 s" and tab.texts(css(".cost")) == ["57 s", "1 s"]
+  expect tab.texts(css(".kind"))[0] == "1 Road"
+  expect tab.texts(css(".note")) == ["Noon will catch her", "Noon will catch her"]
+  press_keys(tab, "1")
+  expect tab.texts(css(".summary"))
+    == ["Noon caught her at the Beetle's Dune, under a load of 9 crumbs."]
+  expect end_of_thread(tab) == (600.0, 3.0)
 }

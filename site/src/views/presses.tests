@@ -124,3 +124,19 @@ test "a click that played nothing doesn't leave its card for Enter to play" {
   press_key(tab, "enter")
   expect clock(tab) == "554 s"
 }
+
+test "a key that's pressed with Ctrl or Alt plays nothing" {
+  set_time_limit(120s)
+  tab = open_game()
+  for key in ["1", "ctrl+1", "alt+1"] {
+    press_key(tab, key)
+    expect clock(tab) == "580 s"
+  }
+
+  press_key(tab, "1")
+  tab.click(css(".picture"))
+  press_key(tab, "ctrl+enter")
+  expect clock(tab) == "574 s"
+  press_key(tab, "enter")
+  expect clock(tab) == "554 s"
+}

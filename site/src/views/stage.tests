@@ -1,15 +1,19 @@
 import test_tabs { BrowserTab, css, wait }
 import ../known_trails { to_the_locust }
-import ../playing { click_cards, clock, open_game, pixel, reopen }
+import ../playing { click_cards, clock, open_game, pixel, press_keys, reopen }
 
 with test_tabs
 
 // The color at a point of the drawing, whose origin is on the ground in the middle of the picture.
-fn color_on_trail(saved: Str, x: F64, y: F64) -> Text {
-  tab = open_game(trail: saved)
+fn color_at(tab: BrowserTab, x: F64, y: F64) -> Text {
   tab.resize(1280, 730)  // The picture is then 380 pixels high, so a pixel is one unit.
   wait(1s)
-  color = pixel(tab, ".picture", 640.0 + x, 296.0 + y)
+  pixel(tab, ".picture", 640.0 + x, 296.0 + y)
+}
+
+fn color_on_trail(saved: Str, x: F64, y: F64) -> Text {
+  tab = open_game(trail: saved)
+  color = color_at(tab, x, y)
   tab.close()
   color
 }
@@ -75,4 +79,27 @@ test "the skull's shadow is long on the way out, and has shrunk on the way home"
 
 fn is_shaded(tab: BrowserTab, x: F64, y: F64) -> Bool {
   tab.color_at(css(".stage canvas"), x, y).r < 215
+}
+
+test "she carries the piece that she chose, and the locust has the other two" {
+  set_time_limit(120s)
+  (key, left, load, taken) = each(
+    ("1", "416 s", "2 crumbs", "wing"),
+    ("2", "410 s", "5 crumbs", "haunch"),
+    ("3", "402 s", "9 crumbs", "head"),
+  )
+  tab = open_game()
+  press_keys(tab, "11111 11111 111{key}")
+  expect clock(tab) == left and tab.texts(css(".load")) == [load]
+
+  // Each piece has a color, a point on her back and a point on the locust.
+  for (piece, color, on_her, on_locust) in [
+    ("wing", "#f7e9c8", (-145.0, -33.0), (170.0, -126.0)),
+    ("haunch", "#b3b552", (-151.0, -51.0), (14.0, -36.0)),
+    ("head", "#8f9444", (-196.0, -62.0), (-111.0, -75.0)),
+  ] {
+    is_on_her = color_at(tab, on_her.0, on_her.1) == color
+    is_on_locust = color_at(tab, on_locust.0, on_locust.1) == color
+    expect (piece, is_on_her, is_on_locust) == (piece, piece == taken, piece != taken)
+  }
 }

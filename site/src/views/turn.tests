@@ -1,7 +1,7 @@
 // The page is held to its own word: what it shows before a choice, against what it shows after.
 import random
 import test_tabs { BrowserTab, css, wait }
-import ../playing { click_cards, clock, open_game, press_key }
+import ../playing { click_cards, clock, open_game, press_key, press_keys }
 
 with test_tabs
 
@@ -200,5 +200,19 @@ test "a card that lifts stays under a pointer that rests on its bottom edge" {
     tab.point_at(card, box.width / 2.0, box.height - inside)
     wait(3s)
     expect tab.bounding_box(card).y == box.y - 2.0 and tab.count(css(".preview")) == 1
+  }
+}
+
+test "the line over the place's name says how far she has come" {
+  set_time_limit(120s)
+  tab = open_game()
+  for (keys, line) in [
+    ("", "Ten minutes to noon"),
+    ("1", "The way out · place 1 of 6"),
+    ("11111 11111 11", "The turning"),
+    ("11", "The way home · place 6 of 6"),
+  ] {
+    press_keys(tab, keys)
+    expect text(tab, ".story .eyebrow") == line
   }
 }
