@@ -1,13 +1,12 @@
 // The journey that's being played, and the pause in which each choice is acted out.
 import browser
-import json { Json }
 import storage
-import ./almanac
+import ./honors
+import ./kept_pages
 import ./places/sahara
 import ./rules/calendar { Morning }
 import ./rules/journey { Choice, Journey, Offer }
 import ./rules/layout
-import ./rules/saga { Name }
 import ./trail
 
 // Only the choices are saved. The rules play them again, so saved text can't bend a journey.
@@ -18,27 +17,6 @@ live latest_trail = storage.slot("trail", "")
 fn saved_journey() -> Journey {
   trail.follow(@own_trail.found else @latest_trail.value) else Journey(sahara.whole)
 }
-
-data Earned { names: List<Text> = [] }
-Earned is Json
-
-live saved_names = storage.slot("names", Earned {})
-
-// The names that her sagas have earned in this browser.
-pub live names = @saved_names.value.names.filter_map(word => Name.from_name(word))
-
-// This is kept as plain lines, since one slip in a JSON text would lose all of it.
-live saved_almanac =
-  storage.slot<Text>("almanac", "", from_text: text => some(text), to_text: text => text)
-
-pub live records = almanac.read(@saved_almanac.value)
-
-// The trail of this tab's last journey, if it was a new best. The same trail played again isn't.
-live new_best = storage.slot("new_best", "", area: :tab)
-
-// The almanac's entry for this morning, and whether it's the journey that she has just made.
-pub live best = @records.best.get(@trip.desert.morning)
-pub live is_new_best = @new_best.value == trail.of(@trip) and @best?.trail == @new_best.value
 
 pub var trip = saved_journey()
 
@@ -71,28 +49,8 @@ pub action choose(offer: Offer) {
   @progress = 0.0
   save()
   @latest_trail.set(trail.of(@trip))
-  if @trip.is_over() {
-    remember(saga.name_earned(@trip))
-    record(trail.of(@trip))
-  }
-
+  if @trip.is_over() { honors.award(@trip) }
   await act_out(if @is_calm { 500.0 } else { milliseconds_for(offer.choice) })
-}
-
-fn remember(name: Name) {
-  @saved_names.change(earned => if not earned.names.has(name.name) { earned.names.push(name.name) })
-}
-
-fn record(line: Text) {
-  entry = almanac.entry_for(line) else return
-  is_best = @saved_almanac.change(saved => {
-    var newest = almanac.read(saved)
-    is_entered = newest.enter(entry)
-    saved = newest.text()
-    is_entered
-  })
-
-  @new_best.set(if is_best { line } else { "" })
 }
 
 fn act_out(milliseconds: F64) {
@@ -155,11 +113,7 @@ fn catch_up() {
   @times_caught_up += 1
 }
 
-// Chromium may go on giving a kept page the tab's storage as it was, even after a reload. But it
-// drops a kept page that's sent a message, and Back then loads that one afresh.
-var kept_pages = BroadcastChannel("saves")
-
 fn save() {
   @own_trail.set(trail.of(@trip))
-  if not @own_trail.has_failed { @kept_pages.post_message(none) }
+  if not @own_trail.has_failed { kept_pages.drop_all() }
 }

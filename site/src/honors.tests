@@ -32,8 +32,8 @@ test "two tabs that finish together keep both names" {
   }
 }
 
-const new_best = "A new best for this morning"
-const old_best = "The best for this morning is 9 crumbs and 49 s to spare."
+const says_new_best = "A new best for this morning"
+const says_old_best = "The best for this morning is 9 crumbs and 49 s to spare."
 
 fn verdict(tab: BrowserTab) -> Text { tab.texts(css(".verdict")).join("") }
 
@@ -54,12 +54,12 @@ const quicker_row = "Morning 2, Baked ground, the Slippery, 9, 49 s"
 test "only a better homecoming replaces an entry, whichever tab plays it" {
   set_time_limit(120s)
   (tab, second) = (open_game(), open_game(trail: quicker[..quicker.size - 1]))
-  expect finish_trail(tab, eight) == new_best
+  expect finish_trail(tab, eight) == says_new_best
   expect tab.has_text(css(".summary"), "Home with 8 crumbs and 70 s to spare.")
-  expect finish_trail(tab, nine) == new_best
+  expect finish_trail(tab, nine) == says_new_best
   click_cards(second, "1")
-  expect verdict(second) == new_best and verdict(tab) == old_best
-  expect finish_trail(tab, tie) == old_best and finish_trail(tab, eight) == old_best
+  expect verdict(second) == says_new_best and verdict(tab) == says_old_best
+  expect finish_trail(tab, tie) == says_old_best and finish_trail(tab, eight) == says_old_best
   expect finish_trail(tab, caught_by_noon) == ""
   expect listed(tab) == [quicker_row] and listed(second) == [quicker_row]
 
@@ -71,14 +71,14 @@ test "only a better homecoming replaces an entry, whichever tab plays it" {
 
 test "a new best is still new after a reload, but not when the same cards are played again" {
   tab = open_game()
-  expect finish_trail(tab, quicker) == new_best
+  expect finish_trail(tab, quicker) == says_new_best
   tab.reload()
-  expect verdict(tab) == new_best and finish_trail(tab, quicker) == old_best
+  expect verdict(tab) == says_new_best and finish_trail(tab, quicker) == says_old_best
 }
 
 test "an elegy gives its morning's best, and isn't one" {
   tab = open_game()
-  expect finish_trail(tab, "{nearly_home}1") == new_best
+  expect finish_trail(tab, "{nearly_home}1") == says_new_best
   expect finish_trail(tab, caught_by_noon)
     == "The best for this morning is 16 crumbs and 3 s to spare."
 }
@@ -88,7 +88,7 @@ test "two tabs that come home together keep the better, in either order" {
   tabs = [nine, quicker, "{nearly_home}1"].map(saved => open_game(trail: saved[..saved.size - 1]))
   for i in each([0, 1, 2], [2, 1, 0]) { tabs[i].press("1") }
   wait(3s)
-  expect tabs.map(tab => verdict(tab)) == [old_best, new_best, new_best]
+  expect tabs.map(tab => verdict(tab)) == [says_old_best, says_new_best, says_new_best]
   for tab in tabs {
     expect listed(tab) == ["Morning 1, Fair, the Shade of Her People, 16, 3 s", quicker_row]
   }
@@ -111,7 +111,7 @@ test "a damaged entry is dropped, and the rest stay, in the order of their morni
   tab.click("Morning 4")
   tab.click("Lead an ant of your own")
   expect (dateline(tab), clock(tab)) == ("Morning 12 · Baked ground", "600 s")
-  expect finish_trail(tab, "{nearly_home}1") == new_best and listed(tab).size == 4
+  expect finish_trail(tab, "{nearly_home}1") == says_new_best and listed(tab).size == 4
 }
 
 test "when nothing can be saved, her saga is still sung" {

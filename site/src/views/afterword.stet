@@ -1,6 +1,7 @@
 // What there is to do once a saga is sung: play again, pass it on, and see the names still to earn.
 import browser
 import ../game
+import ../honors
 import ../rules/saga { Name }
 import ../trail
 
@@ -18,9 +19,9 @@ pub BrowserCopier is Copier {
 }
 
 pub view Verdict() {
-  if game.is_new_best {
+  if honors.is_new_best(game.trip) {
     <p class="verdict new">"A new best for this morning"</p>
-  } else if game.best is some(entry) {
+  } else if honors.records.best.get(game.trip.desert.morning) is some(entry) {
     crumbs = entry.crumbs.with_noun("crumb", "crumbs")
     <p class="verdict">"The best for this morning is {crumbs} and {entry.spare} s to spare."</p>
   }
@@ -48,15 +49,15 @@ pub view Buttons() {
 }
 
 pub view Names() {
-  live count = Name.all.count(name => game.names.has(name))
+  live count = Name.all.count(name => honors.names.has(name))
 
   <section class="names">
     <h2>"Names earned: {@count} of {Name.all.size}"</h2>
     <ul>
       for name in Name.all key name.name {
-        <li class.earned={game.names.has(name)}>
+        <li class.earned={honors.names.has(name)}>
           <strong>
-            if game.names.has(name) { {name.title} } else { "not yet sung" }
+            if honors.names.has(name) { {name.title} } else { "not yet sung" }
           </strong>
           <span>{name.how}</span>
         </li>

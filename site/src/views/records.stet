@@ -1,14 +1,14 @@
 // The almanac, as a table whose rows open their sagas.
 import fields
 import extra/data_table
-import ../game
+import ../honors
 import ../rules/calendar
 
 data Row { morning: Int, weather: Text, name: Text, crumbs: Int, spare: Int, trail: Text }
 Row is fields.Fields
 
 pub view Records() {
-  live rows = game.records.by_morning().map(entry => Row {
+  live rows = honors.records.by_morning().map(entry => Row {
     morning: entry.morning,
     weather: calendar.weather(entry.morning).label,
     name: entry.name.title,
