@@ -5,6 +5,7 @@ import widgets/shortcuts
 import ./art/plates
 import ./art/staging
 import ./game
+import ./motion
 import ./questions
 import ./rules/calendar { Morning }
 import ./rules/journey { Journey }
@@ -82,7 +83,7 @@ view Game() {
 
   <div class="stage" id="top">
     <Picture
-      shot={staging.shot(game.before, game.trip, if game.is_calm { 1.0 } else { game.progress })}
+      shot={staging.shot(game.before, game.trip, if motion.is_calm { 1.0 } else { motion.progress })}
       trip={game.trip}
     />
     <hgroup><h1>"There and Back by Noon"</h1><p>{wording.dateline(game.trip.desert)}</p></hgroup>
@@ -94,7 +95,7 @@ view Game() {
   if not game.trip.is_over() {
     <div class="table"><Turn/></div>
     if game.trip.steps.is_empty() { <Mornings/> }
-  } else if not game.is_moving {
+  } else if not motion.is_moving {
     <Book trip={game.trip}><afterword.Verdict/><afterword.Buttons/></Book>
     <Mornings/>
     <div class="table"><afterword.Names/><Chart trip={game.trip}/></div>
@@ -131,7 +132,6 @@ action try_morning(morning: Morning) {
     return
   }
 
-  game.take_up_journey()
-  game.start_on(morning)
+  game.start_from_link(morning)
   router.push("?")
 }

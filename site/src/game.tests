@@ -58,6 +58,16 @@ test "starting over and sending out another ant stay on the morning, in a new ta
   }
 }
 
+test "with nothing saved, trying a friend's morning still asks about her own journey" {
+  tab = open_game(address: "/?saga={nearly_home}1")
+  tab.set_storage_full(true)
+  tab.click("Lead an ant of your own")
+  click_cards(tab, "11")
+  tab.back()
+  tab.click("Try this morning")
+  expect tab.is_visible("Try morning 1?")
+}
+
 test "two tabs each play their own journey, and a reload brings back each one's own" {
   one = open_game(trail: "1")
   other = open_game(trail: "1")

@@ -57,4 +57,7 @@ test "a tab that has shown only the link asks about the journey that it would ta
   other.reload()
   expect (dateline(reading), clock(reading)) == ("Morning 4 · Ill will", "600 s")
   expect (dateline(other), clock(other)) == ("Morning 1 · Fair", "580 s")
+
+  // That journey is the one that was given up, so a new tab doesn't bring it back.
+  expect dateline(open_tab("/")) == "Morning 4 · Ill will"
 }

@@ -2,7 +2,7 @@
 import browser
 import ../art/staging { Shot }
 import ../art/world
-import ../game
+import ../motion
 import ../rules/journey { Journey }
 import ./wording
 
@@ -13,7 +13,7 @@ pub view Picture(shot: Shot, trip: Journey) {
     loop {
       milliseconds = await Window.next_frame()
       fit(canvas)
-      world.paint(canvas, @latest, if game.is_calm { 0.0 } else { milliseconds / 1000.0 })
+      world.paint(canvas, @latest, if motion.is_calm { 0.0 } else { milliseconds / 1000.0 })
     }
   }
 

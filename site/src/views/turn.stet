@@ -1,5 +1,6 @@
 // The turn in hand: where she is, what she finds, and what she can do about it.
 import ../game
+import ../motion
 import ../places/sahara
 import ../questions
 import ../rules/calendar { Weather }
@@ -124,8 +125,8 @@ view Card(offer: Offer, number: Int) {
   <button
     class="plain choice"
     data-kind={@card.kind}
-    disabled={game.is_moving}
-    autofocus={@played_by_enter == offer and not game.is_moving}
+    disabled={motion.is_moving}
+    autofocus={@played_by_enter == offer and not motion.is_moving}
     on.pointerdown={@began_astray = questions.has_just_closed(event.time_stamp)}
     on.mousedown={if is_stray(event) { event.prevent_default() }}
     on.click={if not is_stray(event) { game.choose(offer) }}
