@@ -1,21 +1,18 @@
-import browser
 import router
 import widgets/dialog
-import widgets/shortcuts
 import ./art/plates
 import ./art/staging
 import ./game
 import ./motion
 import ./questions
-import ./rules/calendar { Morning }
 import ./rules/journey { Journey }
 import ./trail
 import ./views/afterword
 import ./views/book { Book }
 import ./views/chart { Chart }
 import ./views/chooser { Chooser }
-import ./views/enter
 import ./views/gauges { Gauges }
+import ./views/presses
 import ./views/records { Records }
 import ./views/stage { Picture }
 import ./views/turn { Turn }
@@ -26,42 +23,11 @@ with afterword.Copier = afterword.BrowserCopier {}
 // The cards know of every question's closing.
 claim never uses dialog.confirm except [questions.confirm]
 
-// Each card has the number key that's printed on it.
-live commands = List.filled_by(game.cards.size, position => shortcuts.Command {
-  id: position,
-  label: "Choice {position + 1}",
-  keys: "{position + 1}",
-})
-
-var listener = shortcuts.Listener()
-
-fn press(event: KeyEvent) {
-  // A key that's held down would go on to take choices that haven't been read.
-  if event.repeat {
-    if event.key == "Enter" { event.prevent_default() }
-    return
-  }
-
-  if shortcuts.keys_of(event) == "enter" and not is_on_control(event) {
-    if enter.plays(game.trip) is some(offer) { game.choose(offer) }
-    return
-  }
-
-  position = @listener.press(event, @commands) else return
-  game.choose(game.cards[position])
-}
-
-// A control has its own use for Enter. That includes a card, which plays itself.
-fn is_on_control(event: KeyEvent) -> Bool {
-  target = browser.event_of(event.handle)?.target?.as<Element>() else return false
-  target.matches("button, a, input, select")
-}
-
 // A link can carry someone else's finished saga. Reading it leaves this browser's own game alone.
 live shared = trail.follow_to_end(router.query("saga") else "")
 
 view Page() {
-  <main class="light" on.keydown={if @shared is none { press(event) }}>
+  <main class="light" on.keydown={if @shared is none { presses.hear(event) }}>
     if @shared is some(trip) {
       <SharedSaga trip={trip} key={trail.of(trip)}/>
     } else {
@@ -83,7 +49,11 @@ view Game() {
 
   <div class="stage" id="top">
     <Picture
-      shot={staging.shot(game.before, game.trip, if motion.is_calm { 1.0 } else { motion.progress })}
+      shot={staging.shot(
+        game.before,
+        game.trip,
+        if motion.is_calm { 1.0 } else { motion.progress },
+      )}
       trip={game.trip}
     />
     <hgroup><h1>"There and Back by Noon"</h1><p>{wording.dateline(game.trip.desert)}</p></hgroup>
@@ -114,24 +84,7 @@ view SharedSaga(trip: Journey) {
   <Book trip={trip}>
     <div class="row centered">
       <a class="button primary" href="?">"Lead an ant of your own"</a>
-      <button on.click={try_morning(trip.desert.morning)}>"Try this morning"</button>
+      <button on.click={questions.try_morning(trip.desert.morning)}>"Try this morning"</button>
     </div>
   </Book>
-}
-
-action try_morning(morning: Morning) {
-  skip if running
-
-  if game.is_under_way()
-      and not await questions.confirm(
-        "Try morning {morning}?",
-        detail: "You have an ant on her way, and her saga will never be sung.",
-        accept: "Send out another ant",
-        decline: "Keep my ant",
-      ) {
-    return
-  }
-
-  game.start_from_link(morning)
-  router.push("?")
 }

@@ -1,18 +1,49 @@
-// The page's questions. One lies over the cards, so the second half of a double tap on its button
-// would fall on a card.
-import browser
+// The page's two questions, each of which is asked before a journey that's under way is given up.
+import router
 import widgets/dialog
+import ./game
+import ./rules/calendar { Morning }
+import ./views/presses
 
-const stray_milliseconds = 1000.0
+pub action start_over() {
+  skip if running
 
-var closed_at: F64? = none
-
-pub fn confirm(title: Str, detail: Str, accept: Str, decline: Str) -> Bool {
-  closing = on_exit(() => @closed_at = window.performance.now())
-  await dialog.confirm(title, detail: detail, accept: accept, decline: decline)
+  if await confirm(
+    "Start over?",
+    detail: "This ant's saga will never be sung.",
+    accept: "Send out another ant",
+    decline: "Keep going",
+  ) {
+    game.start_over()
+  }
 }
 
-// It goes by when the event happened, since a busy page may hear of it much later.
-pub fn has_just_closed(time_stamp: F64) -> Bool {
-  @closed_at is some(closed) and time_stamp < closed + stray_milliseconds
+// The question was about the ant who was shown when it was asked.
+task withdraw_start_over {
+  restart on game.times_caught_up
+
+  start_over.stop()
+}
+
+// Leaves a linked saga for a new ant on its morning.
+pub action try_morning(morning: Morning) {
+  skip if running
+
+  if game.is_under_way()
+      and not await confirm(
+        "Try morning {morning}?",
+        detail: "You have an ant on her way, and her saga will never be sung.",
+        accept: "Send out another ant",
+        decline: "Keep my ant",
+      ) {
+    return
+  }
+
+  game.start_from_link(morning)
+  router.push("?")
+}
+
+pub fn confirm(title: Str, detail: Str, accept: Str, decline: Str) -> Bool {
+  closing = on_exit(() => presses.note_question_closed())
+  await dialog.confirm(title, detail: detail, accept: accept, decline: decline)
 }

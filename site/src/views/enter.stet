@@ -1,4 +1,4 @@
-// What Enter does when the player hasn't moved the focus to a card.
+// The card that Enter plays when the player hasn't chosen one. presses.stet has the key itself.
 import ../rules/journey { Choice, Journey, Offer }
 import ../rules/way_home
 

@@ -205,7 +205,7 @@ test "Enter plays no card behind a question, nor when it answers one, nor when i
   expect clock(tab) == "550 s"
 }
 
-// Stet drops a held Enter's clicks too, so it takes test/held_enter.py to see `press` do its part.
+// Stet drops a held Enter's clicks too, so it takes test/held_enter.py to see `hear` do its part.
 test "a held Enter doesn't play a card whose cost is unread" {
   set_time_limit(120s)
   tab = open_game()

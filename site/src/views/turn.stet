@@ -1,6 +1,5 @@
 // The turn in hand: where she is, what she finds, and what she can do about it.
 import ../game
-import ../motion
 import ../places/sahara
 import ../questions
 import ../rules/calendar { Weather }
@@ -8,7 +7,7 @@ import ../rules/desert { Couplet }
 import ../rules/journey { Journey, Offer }
 import ../rules/way_home
 import ./chart { Chart }
-import ./enter
+import ./presses { CardButton }
 import ./verse { Verse }
 import ./wording
 
@@ -16,8 +15,6 @@ import ./wording
 var considered: Offer? = none
 
 live preview = if @considered is some(offer) { game.trip.after(offer) } else { none }
-
-live played_by_enter = enter.plays(game.trip)
 
 pub view Turn() {
   <section class="turn" tabindex="-1" aria-label="This turn">
@@ -30,29 +27,9 @@ pub view Turn() {
   <aside>
     <Chart trip={game.trip} preview={@preview}/>
     if not game.trip.steps.is_empty() {
-      <button class="link small" on.click={give_up()}>"Start over"</button>
+      <button class="link small" on.click={questions.start_over()}>"Start over"</button>
     }
   </aside>
-}
-
-action give_up() {
-  skip if running
-
-  if await questions.confirm(
-    "Start over?",
-    detail: "This ant's saga will never be sung.",
-    accept: "Send out another ant",
-    decline: "Keep going",
-  ) {
-    game.start_over()
-  }
-}
-
-// The question was about the ant who was shown when it was asked.
-task withdraw_question {
-  restart on game.times_caught_up
-
-  give_up.stop()
 }
 
 table deeds_in(weather: Weather) -> Str {
@@ -113,23 +90,10 @@ fn lines(trip: Journey) -> List<Couplet> {
 view Card(offer: Offer, number: Int) {
   live card = wording.card(game.trip, offer)
 
-  // A tap or a click that begins just after a question plays nothing, however long it's held. Nor
-  // does it give the card the focus, which would leave it for Enter to play.
-  var began_astray = false
-
-  // A key's click has no count.
-  fn is_stray(event: PointerEvent) -> Bool {
-    event.click_count > 0 and (@began_astray or questions.has_just_closed(event.time_stamp))
-  }
-
-  <button
+  <CardButton
+    offer={offer}
     class="plain choice"
     data-kind={@card.kind}
-    disabled={motion.is_moving}
-    autofocus={@played_by_enter == offer and not motion.is_moving}
-    on.pointerdown={@began_astray = questions.has_just_closed(event.time_stamp)}
-    on.mousedown={if is_stray(event) { event.prevent_default() }}
-    on.click={if not is_stray(event) { game.choose(offer) }}
     on.pointermove={@considered = offer}
     on.pointerleave={@considered = none}
     on.focus={@considered = offer}
@@ -144,5 +108,5 @@ view Card(offer: Offer, number: Int) {
         <span class="note {note.tone.name}-note">{note.text}</span>
       }
     </span>
-  </button>
+  </CardButton>
 }
