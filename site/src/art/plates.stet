@@ -28,7 +28,7 @@ pub fn homecoming(trip: Journey, stop: Int) -> Shot {
   }
 
   unmet = trip.marks[stop - 1].deed
-  shot.looks[stop - 1] = Look { verb: unmet.verb, season: unmet.unmet_season, is_unmet: true }
+  shot.looks[stop - 1] = Look { verb: unmet.verb, occasion: :unmet(unmet.unmet_season) }
   shot
 }
 

@@ -29,7 +29,8 @@ test "the outward plates show her setting out, each deed just done, and the turn
   for stop in 1..=6 {
     plate = deed(whole, stop)
     expect_shows(plate, moments[2 * stop])
-    expect plate.looks[stop - 1] == Look { verb: whole.marks[stop - 1].deed.verb, is_outward: true }
+    expect plate.looks[stop - 1]
+      == Look { verb: whole.marks[stop - 1].deed.verb, occasion: :just_done }
   }
 }
 
@@ -44,11 +45,12 @@ test "a homeward plate shows the scene that she answered, or the place without h
     plate = homecoming(whole, i + 1)
     faced = moments.last_where(trip => trip.stop == i + 1 and trip.return_scene() is not none)
     if faced is some(then) {
-      expect plate.looks[i] == Look { verb: mark.deed.verb, season: mark.season_at(then.now) }
+      expect plate.looks[i]
+        == Look { verb: mark.deed.verb, occasion: :returning(mark.season_at(then.now)) }
       expect_shows(plate, then)
     } else {
       season = season_told(mark.deed.unmet[0])
-      expect plate.looks[i] == Look { verb: mark.deed.verb, season, is_unmet: true }
+      expect plate.looks[i] == Look { verb: mark.deed.verb, occasion: :unmet(season) }
       expect plate.camera == staging.center(i + 1) and plate.seconds == F64(min(whole.now, 600))
       expect plate.ant.opacity == 0.0 and plate.blaze == 0.7
     }
@@ -60,8 +62,12 @@ test "the picture of her end has the places that she passed by as they then were
 
   // The thistle's loan is 378 s old when she's home, and the date 346 s. Their verses tell of
   // later.
-  expect ending(trip).looks[..2] == [Look { verb: :borrow }, Look { verb: :leave }]
-  expect [1, 2].map(stop => homecoming(trip, stop).looks[stop - 1].season) == [:late, :ripe]
+  expect ending(trip).looks[..2] == [
+    Look { verb: :borrow, occasion: :returning(:early) },
+    Look { verb: :leave, occasion: :returning(:early) },
+  ]
+  expect [1, 2].map(stop => homecoming(trip, stop).looks[stop - 1].occasion)
+    == [:unmet(:late), :unmet(:ripe)]
 }
 
 test "the last plate shows her home, or where noon caught her" (seed: u64, morning: Morning) {
@@ -112,7 +118,7 @@ test "a deed that she never came back to looks as its verse tells, whenever the 
         if not trip.is_homeward() or facing.visit is not none { continue }
         verse = facing.homeward_verse()[0][0]
         look = homecoming(trip, facing.stop).looks[facing.stop - 1]
-        expect (look.verb, look.season) == (some(facing.mark.deed.verb), season_told(verse))
+        expect look.verb == facing.mark.deed.verb and look.occasion == :unmet(season_told(verse))
         expect look.done == 1.0 and not look.is_gathered and not look.is_settled
         verses.add(verse)
       }

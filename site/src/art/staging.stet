@@ -8,18 +8,35 @@ import ./brush { ease, mix }
 
 pub const stop_spacing = 1100.0
 
+// Which moment in a deed's story is drawn.
+pub type Occasion =
+  | just_done          // She has yet to turn back, and it has yet to ripen.
+  | returning(Season)  // It's as she finds it, or would find it, on coming back in this season.
+  | unmet(Season)      // She never came back, and the verse for that tells of this season.
+
 // How a place looks, which follows from the deed that was done there and how it has ripened.
 pub data Look {
-  verb: Verb? = none,
-  done: F64 = 1.0,  // This rises from 0 to 1 while the deed is being done.
-  season: Season = :early,
-  is_outward: Bool = false,  // She hasn't turned back, so even an early return is still to come.
+  verb: Verb? = none,  // This is none until a deed is done there.
+  done: F64 = 1.0,     // This rises from 0 to 1 while the deed is being done.
+  occasion: Occasion = :just_done,
   is_gathered: Bool = false,
   is_settled: Bool = false,
-  is_unmet: Bool = false,  // It's drawn beside the verse for a deed that she never came back to.
 }
 
-pub fn Look.is_in(self, verb: Verb, season: Season) -> Bool { @verb == verb and @season == season }
+// A deed that's just done is in no season yet, so `:early` only ever means too soon.
+pub fn Look.season(self) -> Season? {
+  match @occasion {
+    :just_done => none
+    :returning(season) | :unmet(season) => season
+  }
+}
+
+pub fn Look.is_in(self, verb: Verb, season: Season) -> Bool {
+  @verb == verb and @season() == season
+}
+
+// Most deeds look the same when they're just done as when she's back too soon.
+pub fn Look.is_unripe(self) -> Bool { @season() is none | some(:early) }
 
 pub fn Look.amount(self, verb: Verb) -> F64 {
   if @verb == verb { @done } else { 0.0 }
@@ -76,10 +93,14 @@ pub fn shot(before: Journey, after: Journey, progress: F64) -> Shot {
 fn look(shown: Journey, after: Journey, stop: Int, now: Int) -> Look {
   mark = after.marks.get(stop - 1) else return Look {}
   visit = shown.visit_to(stop)
+  season = mark.season_at(visit?.met_at else now)
   Look {
     verb: mark.deed.verb,
-    season: mark.season_at(visit?.met_at else now),
-    is_outward: not shown.is_homeward(),
+    occasion: if season == :early and not shown.is_homeward() {
+      :just_done
+    } else {
+      :returning(season)
+    },
     is_gathered: (visit?.reply?.crumbs else 0) > 0,
     is_settled: shown.has_kept_word(stop),
   }

@@ -1,4 +1,4 @@
-import ../rules/toy { played }
+import ../rules/toy { played, toy_desert }
 
 fn shot_of(picks: [Int], progress: F64) -> Shot {
   shot(played(picks[..picks.size - 1]), played(picks), progress)
@@ -12,9 +12,19 @@ test "the camera, the clock and the ant cross a road together" {
 test "each place is drawn in the season that she met it in" {
   // The last of the three was 44 s old when she met it, and has ripened since.
   home = shot_of([0, 0, 0, 0, 0, 0, 0, 0, 0, 0, 0, 1, 0, 0, 0], 1.0)
-  expect home.looks.map(look => look.season) == [:ripe, :ripe, :early]
+  expect home.looks.map(look => look.occasion)
+    == [:returning(:ripe), :returning(:ripe), :returning(:early)]
   expect home.looks.map(look => look.is_gathered) == [true, false, false]
   expect (home.ant.facing, home.ant.load) == (-1.0, 5)
+}
+
+test "on the way out, a deed is drawn as just done until it ripens" {
+  // She leaves marks at 24 and 48 s, and is at the third place at 62 s.
+  var desert = toy_desert()
+  desert.places[0].deeds[0].ripens = 30
+  trip = journey.replay(desert, [0, 0, 0, 0, 0]) else panic("a pick isn't offered")
+  expect shot(trip, trip, 1.0).looks[..2].map(look => look.occasion)
+    == [:returning(:ripe), :just_done]
 }
 
 test "noon stops her partway along the road" {

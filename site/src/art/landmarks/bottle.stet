@@ -45,7 +45,8 @@ fn flask(paints: Brush) {
 
 fn pane(paints: Brush, look: Look, time: F64) {
   fall = look.amount(:topple) * look.amount(:topple)
-  ringing = if look.is_in(:topple, :early) { (time * 20.0).sin() * 0.015 } else { 0.0 }
+  is_ringing = look.verb == :topple and look.is_unripe()
+  ringing = if is_ringing { (time * 20.0).sin() * 0.015 } else { 0.0 }
   paints.at(-140.0, 12.0, () => {
     paints.shape(
       if look.is_in(:topple, :late) { "#f6a070" } else { pale_glass },
@@ -81,15 +82,20 @@ fn cricket(paints: Brush, look: Look, time: F64) {
 }
 
 fn grub(paints: Brush, look: Look, time: F64) {
-  color = match look.season {
-    :early => "#fdf4e0"
-    :ripe => "#cf8434"
-    :late => "#3a2a2a"
+  color = match look.season() {
+    none | some(:early) => "#fdf4e0"
+    some(:ripe) => "#cf8434"
+    some(:late) => "#3a2a2a"
   }
 
-  if look.is_unmet { smoke(paints) } else if look.season == :late { fire(paints, time) }
+  match look.occasion {
+    :unmet(_) => smoke(paints)
+    :returning(:late) => fire(paints, time)
+    else => {}
+  }
+
   for segment in 0..5 {
-    wriggle = if look.season == :early { (time * 3.0 + F64(segment)).sin() * 3.0 } else { 0.0 }
+    wriggle = if look.is_unripe() { (time * 3.0 + F64(segment)).sin() * 3.0 } else { 0.0 }
     paints.bead(color, 98.0 + F64(segment) * 11.0, -2.0 + wriggle, 8.0, 9.5)
   }
 }

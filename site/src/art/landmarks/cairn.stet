@@ -15,7 +15,7 @@ pub fn draw(paints: Brush, look: Look, time: F64) {
   )
   paints.line("#e8b894", 3.0, "M-70 -122 q8 -20 40 -22 M-112 -50 q2 -26 30 -32")
   paints.shape("#3a2228", "M-52 4 Q-54 -62 4 -62 Q62 -62 60 4Z")
-  is_behind_stone = look.verb == :topple and look.season != :late
+  is_behind_stone = look.verb == :topple and look.season() != :late
   if is_behind_stone and fall < 0.8 { lizard_in_door(paints, look, time) }
   top_stone(paints, look, fall)
   if not is_behind_stone { lizard(paints, look, time) }
@@ -40,8 +40,9 @@ fn top_stone(paints: Brush, look: Look, fall: F64) {
 }
 
 fn lizard(paints: Brush, look: Look, time: F64) {
+  // He comes out as soon as his moth is left, since that deed's verse says that he eats it.
   is_out = look.verb is not none
-    and (look.season == :late or (look.is_in(:leave, :early) and look.done == 1.0))
+    and (look.season() == :late or (look.verb == :leave and look.is_unripe() and look.done == 1.0))
   if not is_out { return lizard_in_door(paints, look, time) }
   (x, y) = if look.verb == :topple { (-10.0, -156.0) } else { (20.0, 0.0) }
   lash = (time * 5.0).sin() * 18.0
@@ -64,15 +65,15 @@ fn lizard(paints: Brush, look: Look, time: F64) {
 
 fn lizard_in_door(paints: Brush, look: Look, time: F64) {
   paints.at(
-    if look.season == :ripe { -30.0 } else { 46.0 },
+    if look.season() == :ripe { -30.0 } else { 46.0 },
     0.0,
     () => head(paints, look, time),
-    facing: if look.season == :ripe { 1.0 } else { -1.0 },
+    facing: if look.season() == :ripe { 1.0 } else { -1.0 },
   )
 }
 
 fn head(paints: Brush, look: Look, time: F64) {
-  is_asleep = look.season == :ripe
+  is_asleep = look.season() == :ripe
   if not is_asleep and (time * 2.0).sin() > 0.6 {
     paints.line("#d2452c", 2.5, "M88 -12 h22 l8 -5 m-8 5 l8 5")
   }
@@ -86,7 +87,7 @@ fn head(paints: Brush, look: Look, time: F64) {
       2.5,
       "M96 {-58.0 + time.sin() * 4.0} h11 l-11 11 h11 m8 -32 h15 l-15 15 h15",
     )
-  } else if look.is_unmet and look.verb == :promise {
+  } else if look.occasion is :unmet(_) and look.verb == :promise {
     // The tick has swollen his eye shut.
     paints.bead("#c9705a", 42.0, -35.0, 14.0, 12.0)
     paints.line(ink, 2.5, "M30 -33 q12 6 24 0")
@@ -99,12 +100,12 @@ fn head(paints: Brush, look: Look, time: F64) {
 }
 
 fn moth(paints: Brush, look: Look) {
-  if look.season == :early {
+  if look.is_unripe() {
     paints.at(164.0, -6.0, () => {
       paints.shape("#e8dcc8", "M0 0 Q-34 -44 -4 -40 Q8 -24 2 0 Q22 -46 40 -22 Q30 -2 0 0Z")
       paints.bead("#9a8068", 4.0, 0.0, 20.0, 6.0)
     })
-  } else if look.season == :ripe and not look.is_gathered {
+  } else if look.season() == :ripe and not look.is_gathered {
     for x in [92.0, 124.0, 150.0] { ant.crumb(paints, x, 8.0 - x * 0.04) }
   }
 }

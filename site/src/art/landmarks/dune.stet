@@ -20,7 +20,7 @@ pub fn draw(paints: Brush, look: Look, time: F64) {
     "M0 {22.0 + footing(0.0, look)} {outline(look, 0, 43)} Q130 32 50 33 Q70 0 0 {22.0 + footing(0.0, look)}Z",
   )
   paints.line("#8c553c", 1.8, "M{-half_width} 22 {outline(look, -43, 43)}")
-  if look.is_in(:topple, :early) { avalanche(paints, look, time) }
+  if look.verb == :topple and look.is_unripe() { avalanche(paints, look, time) }
   if look.is_in(:topple, :ripe) and not look.is_gathered {
     ant.crumb(paints, -10.0, 10.0)
     ant.crumb(paints, 10.0, 14.0)
@@ -54,8 +54,7 @@ fn avalanche(paints: Brush, look: Look, time: F64) {
 }
 
 fn resident(paints: Brush, look: Look, time: F64) {
-  is_underground =
-    look.is_in(:promise, :late) or (look.is_in(:borrow, :early) and not look.is_outward)
+  is_underground = look.is_in(:promise, :late) or look.is_in(:borrow, :early)
   if is_underground {
     paints.oval("#4a2a2e", 0.0, 22.0, 20.0, 11.0)
     paints.line(ink, 2.0, "M-4 18 q-4 -14 -14 -16 M4 18 q4 -14 14 -16")

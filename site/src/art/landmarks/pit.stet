@@ -3,7 +3,7 @@ import ../brush { Brush, ink, mix }
 import ../staging { Look }
 
 pub fn ground(paints: Brush, look: Look) {
-  width = if look.season == :late and look.verb != :promise { 190.0 } else { 145.0 }
+  width = if look.season() == :late and look.verb != :promise { 190.0 } else { 145.0 }
   paints.oval("#fbdfa6", 0.0, -4.0, width + 14.0, 42.0)
   for ring, color in ["#e0aa6a", "#cd915a", "#b3744a", "#8c553c", "#5a3230"] {
     size = 1.0 - F64(ring) * 0.18
@@ -15,7 +15,7 @@ pub fn ground(paints: Brush, look: Look) {
 pub fn footing(x: F64) -> F64 { 26.0 * max(1.0 - (x / 220.0) * (x / 220.0), 0.0) }
 
 pub fn draw(paints: Brush, look: Look, time: F64) {
-  is_corked = look.verb == :topple and look.season != :late
+  is_corked = look.verb == :topple and look.season() != :late
   if not (is_corked and look.done > 0.8) { antlion(paints, look, time) }
   if look.is_in(:topple, :late) {
     pebble(paints, 130.0, -62.0, 2.0)
@@ -35,7 +35,7 @@ pub fn draw(paints: Brush, look: Look, time: F64) {
 }
 
 fn antlion(paints: Brush, look: Look, time: F64) {
-  is_polite = look.verb == :promise and look.season != :late
+  is_polite = look.verb == :promise and look.season() != :late
   gape = if is_polite { -0.12 } else { 0.2 + (time * 2.2).sin() * 0.2 }
   paints.at(
     0.0,
@@ -57,7 +57,7 @@ fn antlion(paints: Brush, look: Look, time: F64) {
         paints.oval(ink, x + time.sin() * 2.0, -24.0, 2.6, 3.2)
       }
     },
-    size: if look.verb is not none and look.season == :late { 1.45 } else { 1.1 },
+    size: if look.verb is not none and look.season() == :late { 1.45 } else { 1.1 },
   )
 }
 
@@ -69,13 +69,13 @@ fn pebble(paints: Brush, x: F64, y: F64, turn: F64) {
 }
 
 fn barley(paints: Brush, look: Look) {
-  match look.season {
-    :early => paints.at(140.0, -22.0, () => {
+  match look.season() {
+    none | some(:early) => paints.at(140.0, -22.0, () => {
       paints.shape("#d9a441", "M-28 0 Q0 -24 28 0 Q0 20 -28 0Z")
       paints.line("#96661c", 1.5, "M-20 0 H20")
     }, turn: -0.3)
-    :ripe => paints.at(140.0, -20.0, () => popped(paints))
-    :late => paints.at(66.0, 10.0, () => popped(paints), size: 0.7)
+    some(:ripe) => paints.at(140.0, -20.0, () => popped(paints))
+    some(:late) => paints.at(66.0, 10.0, () => popped(paints), size: 0.7)
   }
 }
 

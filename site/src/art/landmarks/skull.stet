@@ -94,7 +94,7 @@ fn spider(paints: Brush, x: F64, y: F64) {
 
 fn date(paints: Brush, look: Look, time: F64) {
   paints.bead("#8a3f2a", 96.0, -34.0, 22.0, 12.0, turn: -0.4)
-  if look.season == :early { return }
+  if look.is_unripe() { return }
   if not look.is_gathered {
     paints.shape(
       "#f0a92e",
@@ -102,7 +102,7 @@ fn date(paints: Brush, look: Look, time: F64) {
     )
   }
 
-  if look.season == :late {
+  if look.season() == :late {
     for (x, y) in [(150.0, 4.0), (50.0, 6.0), (-30.0, 2.0), (70.0, -198.0), (-100.0, -120.0)] {
       paints.at(x, y, () => ant.body(paints, "#d2452c", time * 5.0 + x, time), size: 0.5)
     }

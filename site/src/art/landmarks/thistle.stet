@@ -26,7 +26,7 @@ pub fn ground(paints: Brush) {
 // She walks over a fallen thistle, flies with its seed, and otherwise has to climb down and up.
 pub fn footing(x: F64, look: Look) -> F64 {
   dip = max(1.0 - (x / 90.0) * (x / 90.0), 0.0)
-  if look.verb == :topple and look.season != :late { return -12.0 * min(dip * 3.0, 1.0) }
+  if look.verb == :topple and look.season() != :late { return -12.0 * min(dip * 3.0, 1.0) }
   if look.verb == :borrow { -50.0 * dip * dip } else { 40.0 * dip * dip }
 }
 
@@ -39,7 +39,7 @@ pub fn draw(paints: Brush, look: Look, time: F64) {
     return
   }
 
-  rocking = if look.is_in(:topple, :early) { (time * 5.0).sin() * 0.03 } else { 0.0 }
+  rocking = if look.verb == :topple and look.is_unripe() { (time * 5.0).sin() * 0.03 } else { 0.0 }
   bow = if look.is_in(:borrow, :ripe) { 0.35 } else { 0.0 }
   turn = fall * 1.56 + rocking + bow + (1.0 - fall) * time.sin() * 0.015
   paints.at(-96.0, fall * 16.0, () => stalk(paints, has_seed), turn: turn)
@@ -80,13 +80,13 @@ fn stalk(paints: Brush, has_seed: Bool) {
 }
 
 fn sister(paints: Brush, look: Look, time: F64) {
-  if look.season == :late {
+  if look.season() == :late {
     paints.at(140.0, -20.0, () => ant.body(paints, "#f3d6cf", 0.0, 0.0), turn: 3.0, size: 0.6)
     return
   }
 
   paints.at(140.0, 4.0, () => ant.body(paints, ant.silver, 0.0, time), size: 0.6)
-  if look.season == :ripe {
+  if look.season() == :ripe {
     ant.crumb(paints, 176.0, -2.0)
     ant.crumb(paints, 190.0, 0.0)
   }
