@@ -1,17 +1,9 @@
 // The silver ant, and all that she can carry. She's drawn facing right.
 import math { pi }
-import ../rules/desert { Burden }
 import ./brush { Brush, ink, scatter }
 import ./staging { Ant }
 
 pub const silver = "#dfe6f0"
-
-// The piece of the locust that stands for a burden.
-pub type Cut = wing | haunch | head
-
-pub fn cut_of(burden: Burden) -> Cut {
-  if burden.crumbs < 4 { :wing } else if burden.crumbs < 8 { :haunch } else { :head }
-}
 
 pub fn heroine(paints: Brush, ant: Ant, time: F64) {
   paints.at(0.0, 0.0, () => laden(paints, ant, time), facing: ant.facing)
@@ -81,7 +73,7 @@ fn cargo(paints: Brush, ant: Ant) {
   paints.at(
     0.0,
     0.0,
-    () => match cut_of(burden) {
+    () => match burden.piece {
       :wing => wing(paints)
       :haunch => haunch(paints)
       :head => head(paints)

@@ -1,5 +1,4 @@
 // Chooses the drawing for each stop.
-import ./ant
 import ./brush { Brush }
 import ./landmarks/bottle
 import ./landmarks/cairn
@@ -27,7 +26,7 @@ pub fn paint(paints: Brush, shot: Shot, stop: Int, shadow_length: F64, time: F64
 
 fn draw(paints: Brush, shot: Shot, stop: Int, time: F64) {
   if stop == 0 { return nest.draw(paints, time) }
-  look = shot.looks.get(stop - 1) else return locust.draw(paints, shot.ant.burden.map(ant.cut_of))
+  look = shot.looks.get(stop - 1) else return locust.draw(paints, shot.ant.burden?.piece)
   match shot.landmarks[stop - 1] {
     :thistle => thistle.draw(paints, look, time)
     :pit => pit.draw(paints, look, time)

@@ -15,6 +15,7 @@ pub const whole = Desert {
   crumb_seconds: 3,
   burdens: [
     Burden {
+      piece: :wing,
       label: "Snip off a wing",
       seconds: 8,
       crumbs: 2,
@@ -24,6 +25,7 @@ pub const whole = Desert {
       ],
     },
     Burden {
+      piece: :haunch,
       label: "Saw off a haunch",
       seconds: 20,
       crumbs: 5,
@@ -33,6 +35,7 @@ pub const whole = Desert {
       ],
     },
     Burden {
+      piece: :head,
       label: "Take the head of the prince",
       seconds: 36,
       crumbs: 9,

@@ -28,6 +28,7 @@ pub table Gift | label: Str    | effect: Str {
 }
 
 pub type Landmark = thistle | pit | dune | skull | cairn | bottle
+pub type Piece = wing | haunch | head
 pub type Season = early | ripe | late
 pub type Omen = help | trouble
 
@@ -69,7 +70,9 @@ pub data Deed {
 pub data Place { landmark: Landmark, name: Text, verse: Couplet, deeds: List<Deed> }
   where deeds.size > 0
 
-pub data Burden { label: Text, seconds: Seconds, crumbs: Crumbs, verse: Couplet } where crumbs > 0
+// A piece of the locust, which she cuts off and carries home.
+pub data Burden { piece: Piece, label: Text, seconds: Seconds, crumbs: Crumbs, verse: Couplet }
+  where crumbs > 0
 
 pub data Desert {
   morning: Morning = 1,

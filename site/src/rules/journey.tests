@@ -97,7 +97,7 @@ test "thistledown takes the glare off a road, and dew takes 4 s" {
 test "home at exactly noon is home, and a second later isn't" {
   // There are two roads of 14 s, the second with 9 s of glare and 2 s of load.
   for (seconds, phase) in [(561, Phase.home), (562, Phase.caught)] {
-    burden = Burden { label: "", seconds, crumbs: 1, verse: ["", ""] }
+    burden = Burden { piece: :wing, label: "", seconds, crumbs: 1, verse: ["", ""] }
     desert = Desert { ..toy_desert(), places: [], burdens: [burden] }
     expect replay(desert, [0, 0, 0]).map(journey => journey.phase) == phase
   }

@@ -37,8 +37,8 @@ pub fn toy_desert() -> Desert {
     road_seconds: 14,
     crumb_seconds: 2,
     burdens: [
-      Burden { label: "light", seconds: 10, crumbs: 2, verse: sung("light") },
-      Burden { label: "heavy", seconds: 30, crumbs: 45, verse: sung("heavy") },
+      Burden { piece: :wing, label: "light", seconds: 10, crumbs: 2, verse: sung("light") },
+      Burden { piece: :head, label: "heavy", seconds: 30, crumbs: 45, verse: sung("heavy") },
     ],
   }
 }

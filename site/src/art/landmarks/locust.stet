@@ -1,8 +1,9 @@
-import ../ant { Cut }
+import ../../rules/desert { Piece }
+import ../ant
 import ../brush { Brush }
 
 // It's drawn without the piece that she has taken.
-pub fn draw(paints: Brush, taken: Cut?) {
+pub fn draw(paints: Brush, taken: Piece?) {
   paints.at(20.0, 0.0, () => {
     paints.shape("#c9b868", "M-20 -40 Q60 -44 122 -12 Q60 4 -20 0Z")
     paints.line(
