@@ -3,6 +3,7 @@
 import ../rules/calendar { Weather }
 import ../rules/desert { Burden, Gift, Landmark, Season, Verb }
 import ../rules/journey { Journey }
+import ../rules/last_road
 import ../rules/sun { noon }
 import ./brush { ease, mix }
 
@@ -111,11 +112,8 @@ pub fn center(stop: Int) -> F64 { F64(stop) * stop_spacing }
 // Where the camera and the ant end up. If noon catches her on a road, that's partway along it.
 fn goal(before: Journey, after: Journey) -> (F64, F64) {
   if after.phase != :caught { return (center(after.stop), standing(after)) }
-  step = after.steps[after.steps.size - 1]
-  destination = before.destination(step.offer.choice)
-  if destination == before.stop { return (center(before.stop), standing(before)) }
-  share = F64(noon - step.began) / F64(step.offer.seconds)
-  x = mix(standing(before), center(destination) + 240.0, share)
+  road = last_road.of(after) else return (center(before.stop), standing(before))
+  x = mix(standing(before), center(road.to) + 240.0, F64(road.seconds_run) / F64(road.seconds))
   (x, x)
 }
 

@@ -31,4 +31,8 @@ test "noon stops her partway along the road" {
   caught = shot_of([0, 0, 0, 0, 0, 0, 0, 1, 0, 0, 0, 0, 0, 0, 0], 1.0)
   expect caught.seconds == 600.0 and caught.blaze == 1.0
   expect center(0) + 240.0 < caught.ant.x < center(1) - 240.0
+
+  // She has run 103 s of 118, from 240 units before the first place to 240 past the nest.
+  expect (caught.ant.x - (860.0 - 620.0 * 103.0 / 118.0)).abs() < 0.000001
+  expect caught.camera == caught.ant.x
 }

@@ -1,6 +1,7 @@
 // A journey as a chart: her thread through the stops, and the ripening of what she left at each.
 import ./desert { Omen, Season }
 import ./journey { Journey }
+import ./last_road
 import ./sun { noon }
 
 // From `from` until just before `to`, she'd find this omen at this stop.
@@ -56,10 +57,8 @@ pub fn knots(trip: Journey) -> List<Knot> {
 }
 
 fn strayed(trip: Journey) -> F64 {
-  if trip.phase != :caught { return 0.0 }
-  step = trip.steps[trip.steps.size - 1]
-  stops = trip.destination(step.offer.choice) - trip.stop
-  F64(stops * (noon - step.began)) / F64(step.offer.seconds)
+  road = last_road.of(trip) else return 0.0
+  F64((road.to - trip.stop) * road.seconds_run) / F64(road.seconds)
 }
 
 // The seconds that the roads home would take with her present load and gifts, if no place held her

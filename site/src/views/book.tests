@@ -1,6 +1,7 @@
 import test_tabs { BrowserTab, css, wait }
 import ../known_trails { caught_by_noon, nearly_home }
 import ../playing { click_cards, clock, open_game, pixel, press_keys }
+import ../rules/journey { Offer }
 import ../rules/thread
 import ../trail
 import ../wandering
@@ -121,14 +122,32 @@ test "an ant who's caught a second from the gate isn't said to be at the thistle
   expect tab.name_of(css(".picture")) == "A silver ant between the Thistle and the Nest"
 }
 
+// A slow model of where noon caught her, which runs her last card a second at a time from the turn
+// before it. It shares nothing with rules/last_road.stet, which the page goes by.
+fn stop_at_noon(turn: Journey, card: Offer) -> F64 {
+  stops = match card.choice {
+    :run => 1
+    :cut(way) => way.from - way.to
+    else => 0
+  }
+
+  var at = F64(turn.stop)
+  for _ in turn.now..600 { at -= F64(stops) / F64(card.seconds) }
+  at
+}
+
 test "the places that an elegy names are those between which her thread ends" {
   set_time_limit(120s)
   var counts = Set<Int>()
   is_first_morning = each(true, false)
   for seed in 0..400 {
-    trip = wandering.finished(u64(seed), morning: if is_first_morning { 1 } else { seed % 330 + 1 })
+    moments =
+      wandering.moments(u64(seed), morning: if is_first_morning { 1 } else { seed % 330 + 1 })
+    trip = wandering.end_of(moments)
     if trip.phase != :caught { continue }
     end = thread.knots(trip).last()?.stop else panic("a thread has an end")
+    by_model = stop_at_noon(moments[moments.size - 2], trip.steps[trip.steps.size - 1].offer)
+    expect (end - by_model).abs() < 0.000001
     named = List
       .filled_by(8, stop => stop)
       .filter(stop => summary(trip).contains(sahara.the(trip.desert, stop)))

@@ -2,6 +2,7 @@
 import ../places/sahara
 import ../rules/desert { Deed, Desert, Reply, Seconds, Shortcut }
 import ../rules/journey { Journey, Offer }
+import ../rules/last_road
 import ../rules/sun { noon }
 import ../rules/way_home
 
@@ -155,12 +156,8 @@ fn pace_hint(trip: Journey, length: Seconds) -> Text {
 
 // She's at a stop, unless noon caught her after she'd set out on a road.
 pub fn whereabouts(trip: Journey) -> Text {
-  if trip.phase == :caught {
-    step = trip.steps[trip.steps.size - 1]
-    bound_for = trip.destination(step.offer.choice)
-    if bound_for != trip.stop and step.began < noon {
-      return "between {sahara.the(trip.desert, trip.stop)} and {sahara.the(trip.desert, bound_for)}"
-    }
+  if last_road.of(trip) is some(road) and road.seconds_run > 0 {
+    return "between {sahara.the(trip.desert, trip.stop)} and {sahara.the(trip.desert, road.to)}"
   }
 
   "at {sahara.the(trip.desert, trip.stop)}"
