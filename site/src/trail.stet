@@ -4,6 +4,7 @@
 import ./places/sahara
 import ./rules/calendar { Morning }
 import ./rules/journey { Journey }
+import ./rules/replaying
 
 pub fn of(trip: Journey) -> Text {
   if trip.desert.morning == 1 { digits_of(trip) } else { "{trip.desert.morning}-{digits_of(trip)}" }
@@ -29,7 +30,7 @@ fn parts(trail: Str) -> (Morning, Str)? {
 // This is none unless every card was really on offer.
 pub fn follow(trail: Str) -> Journey? {
   (morning, digits) = try parts(trail)
-  journey.replay(sahara.on(morning), picks_in(digits))
+  replaying.replay(sahara.on(morning), picks_in(digits))
 }
 
 pub fn follow_to_end(trail: Str) -> Journey? {
@@ -41,7 +42,7 @@ pub fn follow_to_end(trail: Str) -> Journey? {
 pub proof fn reads_back(trip: Journey) {
   require trip.desert.fits_turns_of(9)
   claim if of(trip) returns written and follow(written) returns found {
-    identical(found, journey.replayed(sahara.on(trip.desert.morning), trip.picks()))
+    identical(found, replaying.replayed(sahara.on(trip.desert.morning), trip.picks()))
   }
 
   prove every byte in digits_of(trip).bytes { byte != '-' }
@@ -53,7 +54,7 @@ pub proof fn reads_back(trip: Journey) {
 // The journey as it was after its first few steps.
 pub fn rewind(trip: Journey, steps: Int) -> Journey {
   picks = trip.steps[..max(steps, 0)].map(step => step.pick)
-  journey.replay(trip.desert, picks) else panic("the start of a journey is a journey")
+  replaying.replay(trip.desert, picks) else panic("the start of a journey is a journey")
 }
 
 expect follow("1312").map(of) == "1312"

@@ -1,3 +1,4 @@
+import ../rules/replaying
 import ../rules/toy { played, toy_desert }
 
 fn shot_of(picks: [Int], progress: F64) -> Shot {
@@ -22,7 +23,7 @@ test "on the way out, a deed is drawn as just done until it ripens" {
   // She leaves marks at 24 and 48 s, and is at the third place at 62 s.
   var desert = toy_desert()
   desert.places[0].deeds[0].ripens = 30
-  trip = journey.replay(desert, [0, 0, 0, 0, 0]) else panic("a pick isn't offered")
+  trip = replaying.replay(desert, [0, 0, 0, 0, 0]) else panic("a pick isn't offered")
   expect shot(trip, trip, 1.0).looks[..2].map(look => look.occasion)
     == [:returning(:ripe), :just_done]
 }

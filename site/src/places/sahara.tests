@@ -1,5 +1,6 @@
 import random
-import ../rules/journey { Journey, replay }
+import ../rules/journey { Journey }
+import ../rules/replaying { replay }
 import ../rules/saga { Name }
 import ../rules/desert { Landmark, Season }
 import ../rules/way_home

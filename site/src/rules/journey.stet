@@ -1,9 +1,7 @@
 // One ant's journey, out and back. Only `choose` changes it, so the page can't break its rules.
 import ./desert { Burden, Deed, Desert, Gift, Reply, Scene, Season, Shortcut }
+import ./prices
 import ./sun { noon }
-
-const dew_saving = 4
-pub const shedding_seconds = 1
 
 // At each stop she plays a scene and then takes a road, until she's home or noon has caught her.
 pub type Phase = scene | road | home | caught
@@ -139,6 +137,8 @@ pub fn Journey.is_homeward(self) -> Bool { @burden is not none }
 
 pub fn Journey.is_over(self) -> Bool { @phase is :home | :caught }
 
+pub spec fn Journey.picks(self) -> [Int] { @steps.map(step => step.pick) }
+
 pub fn Journey.visit_to(self, stop: Int) -> read Visit? {
   @visits.first_where(visit => visit.stop == stop)
 }
@@ -193,7 +193,7 @@ pub fn Journey.offers(self) -> List<Offer> {
     if @permits(choice) { result.any(offer => offer.choice == choice) }
   }
 
-  @choices().map(choice => Offer { choice, seconds: @cost(choice) })
+  @choices().map(choice => Offer { choice, seconds: prices.of(self, choice) })
 }
 
 // When each kind of choice is offered. A wait never runs past noon.
@@ -286,37 +286,6 @@ pub fn Mark.replies(self, now: Int, load: Int) -> List<Choice> {
   wait = @deed.seconds_until_help(now - @left_at) else return choices
   if wait <= sun.longest_wait(now) { choices.push(:wait(wait)) }
   choices
-}
-
-fn Journey.cost(self, choice: Choice) -> Int {
-  match choice {
-    :act(deed) => deed.seconds
-    :lift(burden) => if @holds(:blade) { burden.seconds.ceil_div(2) } else { burden.seconds }
-    :reply(reply) => reply.seconds
-    :wait(seconds) => seconds
-    :run => @pace(@desert.road_seconds).total()
-    :cut(way) => @pace(way.seconds).total()
-    :shed => shedding_seconds
-  }
-}
-
-// The seconds that a road takes, by their causes.
-pub data Pace { running: Int, glare: Int, load: Int }
-
-pub fn Pace.total(self) -> Int { @running + @glare + @load }
-
-pub fn Journey.pace(self, length: Int) -> Pace { @pace_at(@now, length) }
-
-pub fn Journey.pace_at(self, now: Int, length: Int) -> Pace {
-  pace_of(length, now, @load * @desert.crumb_seconds, gift => @holds(gift))
-}
-
-pub fn pace_of(length: Int, now: Int, weight: Int, holds: fn(Gift) -> Bool) -> Pace {
-  Pace {
-    running: if holds(:dew) { max(length - dew_saving, 1) } else { length },
-    glare: if holds(:parasol) { 0 } else { sun.glare(now) },
-    load: if holds(:sling) { weight / 2 } else { weight },
-  }
 }
 
 // The stop that she'll be at once the choice is done.
@@ -420,47 +389,6 @@ pub fn Journey.after(self, offer: Offer) -> Journey? {
   var next = copy self
   next.choose(offer) catch _ { return none }
   next
-}
-
-// Plays a journey from the start, where each number is a position among the offers of its turn.
-pub fn replay(desert: Desert, picks: [Int]) -> Journey? {
-  claim identical(result, replayed(desert, picks))
-
-  var journey = Journey(desert)
-  for at, pick in picks {
-    invariant identical(replayed(desert, picks[..at]), some(journey))
-
-    proof stays_refused(desert, picks, at + 1)
-    offers = journey.offers()
-    journey.choose(try offers.get(pick)) catch _ { return none }
-  }
-
-  journey
-}
-
-// `replay`, in the form that an induction needs: the last pick, after all the others.
-pub spec fn replayed(desert: Desert, picks: [Int]) -> Journey? {
-  pick = picks.last() else return Journey(desert)
-  before = try replayed(desert, picks[..picks.size - 1])
-  before.after(try before.offers().get(pick))
-}
-
-proof fn stays_refused(desert: Desert, picks: [Int], count: Int) {
-  require 0 <= count <= picks.size
-  claim if replayed(desert, picks[..count]) is none { replayed(desert, picks) is none }
-
-  if count < picks.size { stays_refused(desert, picks[..picks.size - 1], count) }
-}
-
-pub spec fn Journey.picks(self) -> [Int] { @steps.map(step => step.pick) }
-
-// A new journey comes back the same from its picks, and no choice changes that. So every one does.
-pub proof fn comes_back_the_same(desert: Desert, before: Journey, offer: Offer) {
-  claim identical(replayed(desert, Journey(desert).picks()), some(Journey(desert)))
-  claim if identical(replayed(desert, before.picks()), some(before))
-      and before.after(offer) is some(next) {
-    identical(replayed(desert, next.picks()), some(next))
-  }
 }
 
 // No shortcut, however it's laid out, can send her back outward or to the same place twice.

@@ -1,13 +1,7 @@
-import ./toy { played, toy_deed, toy_desert }
-
-fn costs(journey: Journey) -> List<Int> { journey.offers().map(offer => offer.seconds) }
+import ./replaying { replay }
+import ./toy { costs, plain, played, toy_deed, toy_desert, with_gifts, with_tunnel }
 
 fn route(journey: Journey) -> List<Int> { journey.visits.map(visit => visit.stop) }
-
-// These reach the far end at 87 s, having left marks at 24, 48 and 72 s.
-const plain: List<Int> = [0, 0, 0, 0, 0, 0, 0]
-const with_tunnel: List<Int> = [0, 1, 0, 0, 0, 0, 0]
-const with_gifts: List<Int> = [0, 0, 0, 1, 0, 1, 0]
 
 test "the way out leaves a mark at each place" {
   journey = played(plain)
@@ -20,12 +14,6 @@ test "the way home is the way out, backward" {
   journey = played(plain + [0, 0, 0, 0, 1, 0, 1, 0])
   expect route(journey) == [3, 2, 1, 0]
   expect journey.phase == :home and journey.offers().is_empty()
-}
-
-test "a road home costs running, glare and load" {
-  journey = played(plain + [0])
-  expect journey.pace(14) == Pace { running: 14, glare: 1, load: 4 }
-  expect costs(journey) == [19, 1]
 }
 
 test "a shortcut is offered only where it starts, and only if she learned it" {
@@ -52,13 +40,6 @@ test "she can't pay or drop her last crumb" {
 
 fn asks_for_food(offer: Offer) -> Bool { offer.choice is :reply(reply) and reply.crumbs < 0 }
 
-test "a borrowed thing helps until it's given back" {
-  expect costs(played(with_gifts)) == [5, 15]
-  expect played(with_gifts + [1]).pace(14).load == 45
-  expect played(with_gifts + [1, 0, 1, 0, 1]).holds(:sling)
-  expect not played(with_gifts + [1, 0, 1, 0, 0]).holds(:sling)
-}
-
 test "noon catches her on the road, and she never arrives" {
   journey = played(plain + [1, 0, 0, 0, 0, 0, 0, 0])
   expect journey.phase == :caught and journey.now > 600
@@ -82,16 +63,6 @@ test "she can't wait for longer than the shade will last" {
 
   // It ripens 256 s after she's back at 116 s, and the shade has 160 s left.
   expect replay(desert, plain + [0, 0]).map(costs) == [20]
-}
-
-test "thistledown takes the glare off a road, and dew takes 4 s" {
-  (gift, pace) = each(
-    (Gift.parasol, Pace { running: 14, glare: 0, load: 4 }),
-    (Gift.dew, Pace { running: 10, glare: 1, load: 4 }),
-  )
-  var desert = toy_desert()
-  desert.places[0].deeds = [Deed { ..toy_deed(:borrow), gift }]
-  expect replay(desert, plain + [0]).map(journey => journey.pace(14)) == pace
 }
 
 test "home at exactly noon is home, and a second later isn't" {

@@ -2,6 +2,7 @@
 import ./desert { Omen, Season }
 import ./journey { Journey }
 import ./last_road
+import ./prices
 import ./sun { noon }
 
 // From `from` until just before `to`, she'd find this omen at this stop.
@@ -66,6 +67,9 @@ fn strayed(trip: Journey) -> F64 {
 pub fn roads_home(trip: Journey) -> Int? {
   if not trip.is_homeward() or trip.is_over() { return none }
   var now = trip.now
-  for _ in 0..trip.stop { now += trip.pace_at(now, trip.desert.road_seconds).total() }
+  for _ in 0..trip.stop {
+    now += prices.pace_at(trip, now, trip.desert.road_seconds).total()
+  }
+
   now - trip.now
 }

@@ -1,6 +1,7 @@
 // A desert of three places, with round numbers that can be added up by hand.
 import ./desert { Burden, Couplet, Deed, Desert, Place, Reply, Scene, Shortcut, Verb }
-import ./journey { Journey, replay }
+import ./journey { Journey }
+import ./replaying { replay }
 
 fn sung(words: Str) -> Couplet { ["{words} 1", "{words} 2"] }
 
@@ -51,3 +52,10 @@ fn place(name: Str, deeds: List<Deed>) -> Place {
 pub fn played(picks: [Int]) -> Journey {
   replay(toy_desert(), picks) else panic("a pick isn't offered")
 }
+
+pub fn costs(trip: Journey) -> List<Int> { trip.offers().map(offer => offer.seconds) }
+
+// These picks reach the far end at 87 s, having left marks at 24, 48 and 72 s.
+pub const plain: List<Int> = [0, 0, 0, 0, 0, 0, 0]
+pub const with_tunnel: List<Int> = [0, 1, 0, 0, 0, 0, 0]
+pub const with_gifts: List<Int> = [0, 0, 0, 1, 0, 1, 0]

@@ -2,6 +2,7 @@
 // nor is lighter, since a crumb may buy a quick way past. So every run of choices is tried.
 import ./desert { Gift }
 import ./journey { Choice, Journey, Offer }
+import ./prices
 import ./sun { noon }
 
 // The rule: some run of choices ends at the nest by noon.
@@ -140,7 +141,7 @@ fn Standing.after(self, choice: Choice, start: Journey) -> Standing {
       next
     }
     :wait(seconds) => Standing { ..self, now: @now + seconds }
-    :shed => Standing { ..self, now: @now + journey.shedding_seconds, load: @load - 1 }
+    :shed => Standing { ..self, now: @now + prices.shedding_seconds, load: @load - 1 }
     :run => @after_road(@stop - 1, start.desert.road_seconds, start)
     :cut(way) => @after_road(way.to, way.seconds, start)
     :act(_) | :lift(_) => panic("she has turned back")
@@ -149,6 +150,6 @@ fn Standing.after(self, choice: Choice, start: Journey) -> Standing {
 
 fn Standing.after_road(self, stop: Int, length: Int, start: Journey) -> Standing {
   weight = @load * start.desert.crumb_seconds
-  pace = journey.pace_of(length, @now, weight, gift => @loans.has(gift))
+  pace = prices.pace_of(length, @now, weight, gift => @loans.has(gift))
   Standing { ..self, stop, is_in_scene: true, now: @now + pace.total() }
 }

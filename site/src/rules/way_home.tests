@@ -2,6 +2,7 @@ import ../trail
 import ../wandering
 import ./calendar { Morning }
 import ./desert { Burden, Deed, Desert, Reply, Scene }
+import ./replaying
 import ./toy { toy_deed, toy_desert }
 
 test "the search agrees with playing out every run of choices" (seed: u64, morning: Morning) {
@@ -29,13 +30,13 @@ test "waiting may be the only way home" {
   deed.early.replies = [Reply { ..deed.late.replies[0], seconds: 600 }]
   var desert = toy_desert()
   desert.places[2].deeds = [deed]
-  expect journey.replay(desert, [0, 0, 0, 0, 0, 0, 0, 0, 0]).map(ways) == [false, true]
+  expect replaying.replay(desert, [0, 0, 0, 0, 0, 0, 0, 0, 0]).map(ways) == [false, true]
 }
 
 test "in another desert, a deed on the way out may leave no way home" {
   var desert = toy_desert()
   desert.places[0].deeds = [toy_deed(:leave), Deed { ..toy_deed(:topple), seconds: 500 }]
-  expect journey.replay(desert, [0]).map(ways) == [true, false]
+  expect replaying.replay(desert, [0]).map(ways) == [true, false]
 }
 
 test "it agrees at the turn where the search is longest" {

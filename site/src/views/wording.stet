@@ -3,6 +3,7 @@ import ../places/sahara
 import ../rules/desert { Deed, Desert, Reply, Seconds, Shortcut }
 import ../rules/journey { Journey, Offer }
 import ../rules/last_road
+import ../rules/prices
 import ../rules/sun { noon }
 import ../rules/way_home
 
@@ -147,7 +148,7 @@ fn weight_hint(trip: Journey) -> Text {
 }
 
 fn pace_hint(trip: Journey, length: Seconds) -> Text {
-  pace = trip.pace(length)
+  pace = prices.pace(trip, length)
   var hint = "{pace.running} s of running"
   if pace.glare > 0 { hint.add(" + {pace.glare} s of glare") }
   if pace.load > 0 { hint.add(" + {pace.load} s of load") }
