@@ -21,7 +21,7 @@ live has_own_journey = @own_trail.found is not none
 
 // The journey that this tab shows, or would show if it went to the game now.
 fn in_hand() -> Journey {
-  trail.follow(@own_trail.found else @latest_trail.value) else Journey(sahara.whole)
+  trail.follow(@own_trail.found else @latest_trail.value) else Journey(sahara.first_morning)
 }
 
 // The journey on the page, and the same as it was before its latest choice.

@@ -8,8 +8,8 @@ import ./pit
 import ./skull
 import ./thistle
 
-// This is morning 1, from which the wind makes all the others.
-pub const whole = Desert {
+// The wind makes all the other mornings from this one.
+pub const first_morning = Desert {
   places: [thistle.place, pit.place, dune.place, skull.place, cairn.place, bottle.place],
   road_seconds: 20,
   crumb_seconds: 3,
@@ -49,7 +49,7 @@ pub const whole = Desert {
 
 // The same places, in words that are true wherever they lie.
 const reworded = Desert {
-  ..whole,
+  ..first_morning,
   places: [thistle.anywhere, pit.place, dune.anywhere, skull.place, cairn.place, bottle.anywhere],
 }
 
@@ -60,13 +60,13 @@ pub fn on(morning: Morning) -> Desert {
   claim result.fits_turns_of(9)
 
   order = calendar.order(morning)
-  unmoved = if morning == 1 { whole.places } else { reworded.places }
+  unmoved = if morning == 1 { first_morning.places } else { reworded.places }
   places = List.filled_by(
-    whole.places.size,
+    first_morning.places.size,
     i => blown(unmoved[order[i] - 1], i + 1 - order[i], calendar.weather(morning)),
   )
 
-  Desert { ..whole, morning, places }
+  Desert { ..first_morning, morning, places }
 }
 
 // She's back this much sooner at a place that's one stop farther out.

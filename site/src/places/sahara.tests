@@ -7,7 +7,7 @@ import ../rules/way_home
 import ../trail
 import ../wandering
 
-fn all_deeds() -> List<Deed> { whole.places.flat_map(place => place.deeds) }
+fn all_deeds() -> List<Deed> { first_morning.places.flat_map(place => place.deeds) }
 
 test "every deed can ripen into help, and into trouble" {
   for deed in all_deeds() {
@@ -28,8 +28,8 @@ test "she holds a gift just when she has borrowed" {
   for deed in all_deeds() { expect (deed.gift is not none) == (deed.verb == :borrow) }
 }
 
-test "each shortcut can be learned before its start, and ends short of the nest" {
-  for index, place in whole.places {
+test "on morning 1, each shortcut can be learned before its start, and ends short of the nest" {
+  for index, place in first_morning.places {
     for deed in place.deeds {
       if deed.shortcut is some(way) { expect index + 1 <= way.from <= 6 and way.to >= 1 }
     }
@@ -42,7 +42,7 @@ test "whatever she does on the way out, she can get home with a wing" {
   for way_out in 0..729 {
     var picks: List<Int> = [0]
     for place in 0..6 { picks.extend([way_out / 3.pow(place) % 3, 0]) }
-    var trip = replay(whole, picks + [0]) else panic("a pick isn't offered")
+    var trip = replay(first_morning, picks + [0]) else panic("a pick isn't offered")
     while trip.offers().min_by(offer => offer.seconds) is some(quickest) { trip.choose(quickest) }
     expect trip.phase == :home
   }
@@ -72,7 +72,7 @@ test "every return scene can be reached" {
   set_time_limit(120s)
   var rng = random.new(1), met = Set<Couplet>()
   for _ in 0..600 {
-    var trip = Journey(whole)
+    var trip = Journey(first_morning)
     while not trip.is_over() {
       offers = trip.offers()
       trip.choose(offers[rng.below(offers.size)])
@@ -105,7 +105,7 @@ test "after any wait she can still get home" {
   expect places.size == 6
 }
 
-test "morning 1 is the desert as it always was" { expect on(1) == whole }
+test "morning 1 is the desert as it always was" { expect on(1) == first_morning }
 
 const numbered: List<Landmark> = [:thistle, :pit, :dune, :skull, :cairn, :bottle]
 
@@ -125,15 +125,15 @@ test "a morning moves the places, their seasons and their shortcuts, forbids a v
   set_time_limit(120s)
   for morning in 1..=330 {
     desert = on(morning)
-    expect Desert { ..desert, morning: 1, places: whole.places } == whole
+    expect Desert { ..desert, morning: 1, places: first_morning.places } == first_morning
     expect desert.places.map(place => place.landmark)
       == calendar.order(morning).map(number => numbered[number - 1])
     forbidden = ["", "topple", "borrow", "promise", "leave"][(morning - 1) % 5]
     for index, place in desert.places {
       first_index = numbered.find(place.landmark) else panic("not a landmark")
       nearer = first_index - index
-      usual = whole.places[first_index].deeds.filter(deed => deed.verb.name != forbidden)
-      expect place.name == whole.places[first_index].name
+      usual = first_morning.places[first_index].deeds.filter(deed => deed.verb.name != forbidden)
+      expect place.name == first_morning.places[first_index].name
       expect place.deeds.map(deed => figures(deed)) == usual.map(deed => figures(deed))
       for i, deed in place.deeds {
         expect deed.ripens == usual[i].ripens + 70 * nearer

@@ -25,7 +25,11 @@ pub table Weather | label: Str     | forbids: Verb? | effect: Str {
 pub fn weather(morning: Morning) -> Weather { Weather.all[(morning - 1) % Weather.all.size] }
 
 // The places from the nest outward. Each is known by the stop that it has on morning 1.
-pub fn order(morning: Morning) -> List<Int> { orders[(morning - 1) * 127 % mornings] }
+pub fn order(morning: Morning) -> List<Int> { orders[(morning - 1) * stride % mornings] }
+
+// Neighbors in `orders` begin with the same places, so each morning's is this far on from the last.
+// It shares no factor with 330, so every order comes up just once. Links and saves depend on it.
+const stride = 127
 
 const dune = 3
 const skull = 4

@@ -226,16 +226,16 @@ fn Journey.choices(self) -> List<Choice> {
 
   match @phase {
     :home | :caught => []
-    :road if @is_homeward() => roads_from(@stop, @marks, @load)
+    :road if @is_homeward() => road_choices(@stop, @marks, @load)
     :road => [:run]
-    :scene if @is_homeward() => @marks[@stop - 1].replies(@now, @load)
+    :scene if @is_homeward() => @marks[@stop - 1].scene_choices(@now, @load)
     :scene if @stop == @desert.far_end() => @desert.burdens.map(burden => Choice.lift(burden))
     :scene => @desert.places[@stop - 1].deeds.map(deed => Choice.act(deed))
   }
 }
 
-// What she can do at the start of a road home.
-pub fn roads_from(stop: Int, marks: [Mark], load: Int) -> List<Choice> {
+// What she can do at the start of a road home: run, take a shortcut or drop a crumb.
+pub fn road_choices(stop: Int, marks: [Mark], load: Int) -> List<Choice> {
   require marks.size < 99
   claim never panics
   claim terminates
@@ -262,8 +262,8 @@ pub fn roads_from(stop: Int, marks: [Mark], load: Int) -> List<Choice> {
   choices
 }
 
-// What she can do when she comes back to a mark.
-pub fn Mark.replies(self, now: Int, load: Int) -> List<Choice> {
+// What she can do when she comes back to a mark: reply, or wait for it to ripen.
+pub fn Mark.scene_choices(self, now: Int, load: Int) -> List<Choice> {
   require 0 <= @left_at <= now <= noon and 1 <= load <= 99 * noon
   claim never panics
   claim terminates
@@ -391,15 +391,8 @@ pub fn Journey.after(self, offer: Offer) -> Journey? {
   next
 }
 
-// No shortcut, however it's laid out, can send her back outward or to the same place twice.
-pub proof fn never_doubles_back(journey: Journey, earlier: Int, later: Int) {
-  require 0 <= earlier < later < journey.visits.size
-  claim journey.visits[later].stop < journey.visits[earlier].stop
-
-  if earlier < later - 1 { never_doubles_back(journey, earlier, later - 1) }
-}
-
-// The same for every pair of visits at once. So a stop is enough to find a visit by.
+// No shortcut, however it's laid out, can send her back outward or to the same place twice. So a
+// stop is enough to find a visit by.
 pub proof fn visits_descend(journey: Journey) {
   claim every later in 0..journey.visits.size {
     every earlier in 0..later { journey.visits[later].stop < journey.visits[earlier].stop }

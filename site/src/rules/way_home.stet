@@ -117,9 +117,9 @@ fn Standing.choices(self, start: Journey) -> List<Choice> {
   }
 
   if @is_in_scene {
-    start.marks[@stop - 1].replies(@now, @load)
+    start.marks[@stop - 1].scene_choices(@now, @load)
   } else {
-    journey.roads_from(@stop, start.marks, @load)
+    journey.road_choices(@stop, start.marks, @load)
   }
 }
 

@@ -314,7 +314,7 @@ fn count_unwarned_ways_out(trip: Journey) -> Int {
 
 test "no card on any way out has a warning, and nor does any burden" {
   set_time_limit(120s)
-  expect count_unwarned_ways_out(Journey(sahara.whole)) == 729
+  expect count_unwarned_ways_out(Journey(sahara.first_morning)) == 729
 }
 
 test "always taking the first card with no warning gets her home" {
