@@ -210,6 +210,7 @@ test "between places the road is first, though it costs most, and Enter takes it
   expect clock(tab) == "257 s"
 }
 
+// This is README.md's first journey.
 test "key 1 at every turn takes the quickest card at each place, and gets her home" {
   set_time_limit(120s)
   tab = new_ant(1, "1".repeat(13))
@@ -217,7 +218,9 @@ test "key 1 at every turn takes the quickest card at each place, and gets her ho
   expect tab.texts(css(".cost")) == ["4 s", "10 s", "18 s"]
   press_keys(tab, "1".repeat(14))
   expect tab.texts(css(".book h2")) == ["Argenta the Empty-Worded"]
-  expect tab.has_text(css(".summary"), "Home with 2 crumbs and 134 s to spare.")
+  expect tab.texts(css(".summary"))
+    == ["Home with 2 crumbs and 134 s to spare. She kept her word 2 of 6 times."]
+  expect tab.stored(:local, "trail") == "\"131213121212111112121212111\""
   expect tab.texts(css(".there .rubric"))
     == ["Promise", "Promise", "Promise", "Promise", "Promise", "Borrow"]
 }
