@@ -122,9 +122,9 @@ These hold on every morning.
 - A finished saga can be shared as a link, `?saga=TRAIL`, and a copied link is the way to keep one.
 - A linked saga offers "Try this morning", which asks first if the tab's journey has begun and isn't over.
   In a tab that has shown only the link, that's the journey that it would take up.
-- A journey can be lost without a question in three ways. "Send out another ant", or choosing a morning,
-  discards a finished saga. Closing a tab loses its journey if another tab's has moved since. Closing it
-  also loses the journey if a second tab has taken that up and then started over.
+- Starting a new ant, as "Send out another ant" does, discards a finished saga without asking.
+- Closing a tab loses its journey if another tab's has moved since. It also loses it if a second tab has
+  taken that journey up and then started over.
 
 ### The almanac
 
